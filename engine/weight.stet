@@ -1,0 +1,111 @@
+// Numbers that are never negative, with a float's precision and a far wider range.
+//
+// A product of a few thousand ordinary floats underflows to zero, which would make an unlikely
+// state look impossible. A Weight is zero only if it was made from a zero.
+
+const exponent_limit = 1 << 60
+
+type Exponent = Int where -exponent_limit <= it <= exponent_limit
+
+// The value is fraction * 2^exponent.
+pub type Weight { fraction: F64, exponent: Exponent }
+  claim @fraction == 0.0 or 1.0 <= @fraction < 2.0
+
+pub const zero = Weight { fraction: 0.0, exponent: 0 }
+pub const one = Weight { fraction: 1.0, exponent: 0 }
+
+// Returns none for a number that's negative, infinite or NaN.
+pub fn Weight.of(number: F64) -> Weight? {
+  if not number.is_finite() or number < 0.0 { return none }
+  if number == 0.0 { return zero }
+  (half, exponent) = number.frexp()
+  if not 0.5 <= half < 1.0 { panic("frexp returns a fraction from a half up to one") }
+  Weight { fraction: half * 2.0, exponent: exponent - 1 }
+}
+
+pub fn Weight.is_zero(self) -> Bool { @fraction == 0.0 }
+
+pub fn Weight.times(self, other: Weight) -> Weight {
+  claim result.is_zero() == (@is_zero() or other.is_zero())
+
+  if @is_zero() or other.is_zero() { return zero }
+  scaled(@fraction * other.fraction, @exponent + other.exponent)
+}
+
+pub fn Weight.divided_by(self, other: Weight) -> Weight {
+  require not other.is_zero()
+  claim result.is_zero() == @is_zero()
+
+  if @is_zero() { return zero }
+  if @fraction >= other.fraction {
+    scaled(@fraction / other.fraction, @exponent - other.exponent)
+  } else {
+    scaled(2.0 * @fraction / other.fraction, @exponent - other.exponent - 1)
+  }
+}
+
+pub fn Weight.plus(self, other: Weight) -> Weight {
+  claim result.is_zero() == (@is_zero() and other.is_zero())
+
+  if @is_zero() { return other }
+  if other.is_zero() { return self }
+  (large, small) = if @exponent >= other.exponent { (self, other) } else { (other, self) }
+  gap = large.exponent - small.exponent
+  if gap > 60 { return large }  // The smaller one would be lost in rounding.
+  scaled(large.fraction + small.fraction / F64(1 << gap), large.exponent)
+}
+
+// Makes a Weight from a fraction that may have carried past 2.
+fn scaled(fraction: F64, exponent: Int) -> Weight {
+  proved require 1.0 <= fraction < 4.0
+
+  is_large = fraction >= 2.0
+  carried = exponent + Int(is_large)
+
+  // No model that fits in memory has a product this far from 1. But messages that feed on each
+  // other around loops can be squared again and again. They stop here, still above zero.
+  if carried < -exponent_limit { return Weight { fraction: 1.0, exponent: -exponent_limit } }
+  if carried > exponent_limit { return Weight { fraction: 1.0, exponent: exponent_limit } }
+  Weight { fraction: if is_large { fraction * 0.5 } else { fraction }, exponent: carried }
+}
+
+pub fn Weight.is_below(self, other: Weight) -> Bool {
+  if @is_zero() or other.is_zero() or @exponent == other.exponent {
+    @fraction < other.fraction
+  } else {
+    @exponent < other.exponent
+  }
+}
+
+// Returns the natural logarithm of the larger weight over the smaller. That's 0 only if they're
+// equal, and infinite only if just one of them is zero.
+pub fn Weight.distance(self, other: Weight) -> F64 {
+  if self == other { return 0.0 }
+  if @is_zero() or other.is_zero() { return F64.infinity() }
+  ratio = if @is_below(other) { other.divided_by(self) } else { @divided_by(other) }
+  ratio.fraction.ln() + F64(ratio.exponent) * ln_2
+}
+
+const ln_2 = 0.6931471805599453
+
+// Rounds to the nearest float, which is 0 for a weight under about 2.5e-324.
+pub fn Weight.to_float(self) -> F64 {
+  claim if @is_zero() { result == 0.0 }
+
+  if @is_zero() { 0.0 } else { @fraction.ldexp(@exponent) }
+}
+
+// Scales weights so that they add up to 1, unless they're all zero.
+pub fn normalize(edit weights: [Weight]) {
+  var total = zero
+  for weight in weights { total = total.plus(weight) }
+  if total.is_zero() { return }
+  for edit weight in weights { weight = weight.divided_by(total) }
+}
+
+// Multiplies each weight by the factor at the same position.
+pub fn multiply(edit weights: [Weight], factors: [Weight]) {
+  require factors.size == weights.size
+
+  for at in 0..weights.size { weights[at] = weights[at].times(factors[at]) }
+}
