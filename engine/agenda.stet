@@ -1,0 +1,47 @@
+// Keeps how much each message would change, and finds the one that would change most.
+
+// Infinity is allowed, and NaN isn't.
+pub type Change = F64 where it >= 0.0
+
+// A tournament tree. The second half of `peaks` has each message's change, padded with zeros to a
+// power of two. Before that, position i has the larger of positions 2i and 2i + 1, so position 1
+// has the largest of all.
+pub type Agenda { peaks: List<Change> }
+
+// Every message starts with a change of 0.
+pub fn Agenda.new(message_count: Size) -> Agenda {
+  var width = 1
+  while width < message_count { width *= 2 }
+  Agenda { peaks: List<Change>.filled(2 * width, 0.0) }
+}
+
+fn Agenda.width(self) -> Size { @peaks.size / 2 }
+
+pub fn Agenda.set(edit self, message: Size, change: Change) {
+  require message < @width()
+
+  var at = @width() + message
+  @peaks[at] = change
+  while at > 1 {
+    at /= 2
+    peak = larger(@peaks[2 * at], @peaks[2 * at + 1])
+    if @peaks[at] == peak { break }
+    @peaks[at] = peak
+  }
+}
+
+pub fn Agenda.largest_change(self) -> Change { @peaks[1] }
+
+// Returns the message that would change most. In a tie, it's the one with the lowest number.
+pub fn Agenda.most_changed(self) -> Size {
+  var at = 1
+  while at < @width() {
+    at = if @peaks[2 * at] >= @peaks[2 * at + 1] { 2 * at } else { 2 * at + 1 }
+  }
+
+  at - @width()
+}
+
+fn larger(a: Change, b: Change) -> Change {
+  if a >= b { a } else { b }
+}

@@ -1,0 +1,21 @@
+// With so few sizes of change, ties are common.
+table Level | change: Change {
+  nothing   | 0.0
+  small     | 1e-16
+  large     | 3.0
+  infinite  | F64.infinity()
+}
+
+type Count = Int where 1 <= it <= 20
+
+test "agrees with searching a plain list" (count: Count, steps: List<(u8, Level)>) {
+  var agenda = Agenda.new(count), plain = List.filled(count, 0.0)
+  for (pick, level) in steps {
+    agenda.set(pick % count, level.change)
+    plain[pick % count] = level.change
+    expect plain.all(change => change <= agenda.largest_change())
+    expect plain.find(agenda.largest_change()) == agenda.most_changed()
+  }
+}
+
+expect Agenda.new(0).largest_change() == 0.0
