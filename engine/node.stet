@@ -1,0 +1,86 @@
+// What one node knows: its own evidence, and the latest message from each neighbor.
+
+import ./weight { Weight, multiply, normalize }
+
+// `evidence` has a weight for each state. `heard` and `waiting` have a row of that size for each
+// neighbor: the message that it last sent, and the one that it would send now.
+pub type Node {
+  pub readonly evidence: List<Weight>,
+  neighbor_count: Size,
+  heard: List<Weight>,
+  waiting: List<Weight>,
+}
+
+// A new node has no evidence, and has heard nothing that favors any state.
+pub fn Node.new(state_count: Size, neighbor_count: Size) -> Node {
+  even = List.filled(state_count * neighbor_count, weight.one)
+  Node {
+    evidence: List.filled(state_count, weight.one),
+    neighbor_count,
+    heard: even,
+    waiting: even,
+  }
+}
+
+pub fn Node.state_count(self) -> Size { @evidence.size }
+
+pub fn Node.set_evidence(edit self, take evidence: List<Weight>) {
+  require evidence.size == @state_count()
+
+  @evidence = evidence
+}
+
+pub fn Node.heard_from(self, slot: Size) -> [Weight] {
+  @heard[slot * @state_count()..(slot + 1) * @state_count()]
+}
+
+// Holds the message that a neighbor would send now, and returns how much it would change the last
+// one: the logarithm of the largest factor by which a state's share would grow or shrink.
+pub fn Node.offer(edit self, slot: Size, message: [Weight]) -> F64 {
+  require message.size == @state_count()
+
+  start = slot * message.size
+  var change = 0.0
+  for state, share in message {
+    @waiting[start + state] = share
+    change = max(change, share.distance(@heard[start + state]))
+  }
+
+  change
+}
+
+// Hears the message that a neighbor last offered.
+pub fn Node.accept(edit self, slot: Size) {
+  for at in slot * @state_count()..(slot + 1) * @state_count() { @heard[at] = @waiting[at] }
+}
+
+// Fills `views` with a row for each neighbor: the product of the evidence and what all the other
+// neighbors said. Dividing one message out of the whole product would fail on zeros, and would echo
+// a neighbor's rounding back to it, so that even a tree might never come to rest.
+pub fn Node.leave_each_out(self, edit views: List<Weight>) {
+  views.clear()
+  views.grow_to(@heard.size, weight.zero)
+  for state, own in @evidence {
+    var before = own, after = weight.one
+    for slot in 0..@neighbor_count {
+      at = slot * @state_count() + state
+      views[at] = before
+      before = before.times(@heard[at])
+    }
+
+    for slot in reverse 0..@neighbor_count {
+      at = slot * @state_count() + state
+      views[at] = views[at].times(after)
+      after = after.times(@heard[at])
+    }
+  }
+}
+
+// Returns each state's probability, or none if no state is possible.
+pub fn Node.probabilities(self) -> List<F64>? {
+  var weights = copy @evidence
+  for slot in 0..@neighbor_count { multiply(edit weights, @heard_from(slot)) }
+  if weights.all(each => each.is_zero()) { return none }
+  normalize(edit weights)
+  weights.map(share => share.to_float())
+}
