@@ -1,0 +1,146 @@
+// Passes messages between numbered nodes, always sending the one that would change most.
+
+import ./agenda { Agenda }
+import ./graph { Edge, survey }
+import ./node { Node }
+import ./weight { Weight, normalize }
+
+// One direction of an edge. `slot` is the sender's position among the receiver's neighbors.
+type Message { edge: Size, sender: Size, receiver: Size, slot: Size, is_sent: Bool = false }
+
+// A node is stale if its evidence or what it has heard has changed since it last offered its
+// neighbors their messages. The agenda is right about every message whose sender isn't stale.
+pub type Exchange {
+  pub readonly nodes: List<Node>,
+  pub readonly has_loops: Bool,
+  edges: List<Edge>,
+  messages: List<Message>,     // In the survey's order, which is how the agenda breaks ties.
+  outgoing: List<List<Size>>,  // For each node, its message to the neighbor in each slot.
+  agenda: Agenda,
+  is_stale: List<Bool>,
+  stale_nodes: List<Size>,   // This may also have some that are no longer stale.
+  views: List<Weight> = [],  // Scratch space for `refresh`.
+  draft: List<Weight> = [],  // The same.
+}
+
+pub fn Exchange.new(state_counts: [Size], take edges: List<Edge>) -> Exchange {
+  shape = survey(state_counts.size, edges)
+  var outgoing = List.filled(state_counts.size, List<Size>())
+  var slots = List<(Size, Size)>()  // Where each edge is among its first and its second node's.
+  for edge in edges {
+    slots.push((outgoing[edge.first].size, outgoing[edge.second].size))
+    outgoing[edge.first].push(0)
+    outgoing[edge.second].push(0)
+  }
+
+  var messages = List<Message>()
+  for number, route in shape.routes {
+    (first, second) = slots[route.edge]
+    (near, far) = if route.sender == edges[route.edge].first {
+      (first, second)
+    } else {
+      (second, first)
+    }
+
+    outgoing[route.sender][near] = number
+    messages.push(Message {
+      edge: route.edge,
+      sender: route.sender,
+      receiver: route.receiver,
+      slot: far,
+    })
+  }
+
+  var agenda = Agenda.new(messages.size)
+  for number in 0..messages.size { agenda.set(number, F64.infinity()) }
+
+  Exchange {
+    nodes: List.filled_by(
+      state_counts.size,
+      node => Node.new(state_counts[node], outgoing[node].size),
+    ),
+    has_loops: shape.has_loops,
+    edges,
+    messages,
+    outgoing,
+    agenda,
+    is_stale: List.filled(state_counts.size, true),
+    stale_nodes: List.filled_by(state_counts.size, node => node),
+  }
+}
+
+pub fn Exchange.message_count(self) -> Size { @messages.size }
+
+pub fn Exchange.set_evidence(edit self, node: Size, take evidence: List<Weight>) {
+  @nodes[node].set_evidence(evidence)
+  @mark_stale(node)
+}
+
+pub data Progress { updates: Size, largest_change: F64 }
+
+// Sends messages until none would change by more than `tolerance`, or `max_updates` have been sent.
+pub fn Exchange.run(edit self, tolerance: F64, max_updates: Int) -> Progress {
+  @refresh_all()
+  var updates = 0
+  while updates < max_updates {
+    // Nothing can outrank an infinite change, and no other update can make it finite. So stale
+    // nodes can wait, and a node with many neighbors isn't refreshed as each of them first speaks.
+    if @agenda.largest_change().is_finite() { @refresh_all() }
+    if @agenda.largest_change() <= tolerance { break }
+    @send(@agenda.most_changed())
+    updates += 1
+  }
+
+  @refresh_all()
+  Progress { updates, largest_change: @agenda.largest_change() }
+}
+
+fn Exchange.send(edit self, number: Size) {
+  message = @messages[number]
+  @refresh(message.sender)
+  @nodes[message.receiver].accept(message.slot)
+  @messages[number].is_sent = true
+  @agenda.set(number, 0.0)
+  @mark_stale(message.receiver)
+}
+
+fn Exchange.mark_stale(edit self, node: Size) {
+  if @is_stale[node] { return }
+  @is_stale[node] = true
+  @stale_nodes.push(node)
+}
+
+fn Exchange.refresh_all(edit self) {
+  while @stale_nodes.pop() is some(node) { @refresh(node) }
+}
+
+// If a node is stale, works out what it would now send to each neighbor.
+fn Exchange.refresh(edit self, node: Size) {
+  if not @is_stale[node] { return }
+  @is_stale[node] = false
+  @nodes[node].leave_each_out(edit @views)
+  size = @nodes[node].state_count()
+  for slot, number in @outgoing[node] {
+    message = @messages[number]
+    carry(@views[slot * size..(slot + 1) * size], @edges[message.edge], node, edit @draft)
+    change = @nodes[message.receiver].offer(message.slot, @draft)
+    if message.is_sent { @agenda.set(number, change) }
+  }
+}
+
+// Turns weights for the sender's states into shares for the states at the edge's other end.
+fn carry(view: [Weight], edge: Edge, sender: Size, edit shares: List<Weight>) {
+  far_size = edge.weights.size / view.size
+  (near_step, far_step) = if sender == edge.first { (far_size, 1) } else { (1, view.size) }
+  shares.clear()
+  for far in 0..far_size {
+    var total = weight.zero
+    for near, own in view {
+      total = total.plus(own.times(edge.weights[near * near_step + far * far_step]))
+    }
+
+    shares.push(total)
+  }
+
+  normalize(edit shares)
+}
