@@ -1,14 +1,141 @@
 // Estimates each node's likely state from local evidence and pairwise tendencies, by belief
-// propagation.
+// propagation. Describe the graph as a Model, make a Network of it, give that evidence, run it, and
+// read each node's belief.
 
 pub module
 
+import ./engine/exchange { Exchange }
+import ./engine/weight { Weight }
 import ./model
+import ./names { Names }
 import ./problem
-
-pub type Ends = problem.Ends
-
-pub type NodeState = problem.NodeState
 
 pub type Model = model.Model
 pub type Problem = problem.Problem
+pub type NodeState = problem.NodeState
+pub type Ends = problem.Ends
+
+// An exact answer matches full enumeration, up to rounding. One that has converged can still be far
+// from that, since loops count the same evidence more than once.
+pub type Accuracy = exact | approximate(Convergence)
+pub type Convergence = converged | not_converged
+
+pub Accuracy is Shown {
+  fn text(self) -> Text {
+    match self {
+      :exact => "exact"
+      :approximate(:converged) => "approximate, converged"
+      :approximate(:not_converged) => "approximate, not converged"
+    }
+  }
+}
+
+pub data Report {
+  accuracy: Accuracy,
+  updates: Size,        // The number of messages that this run sent.
+  largest_change: F64,  // How much the next one would have changed, measured as `tolerance` is.
+}
+
+pub data Belief { states: List<Text>, probabilities: List<F64>, accuracy: Accuracy }
+
+// The evidence and the tables leave this node with no possible state.
+pub data Contradiction { node: Text }
+
+pub Contradiction is Shown {
+  fn text(self) -> Text { "contradiction: {@node} has no possible state" }
+}
+
+pub type Network { names: Names, exchange: Exchange, accuracy: Accuracy }
+  claim if @accuracy is :exact { not @exchange.has_loops }
+
+// Every node starts with no evidence.
+pub fn Network.new(take model: Model) -> Network {
+  exchange = Exchange.new(model.names.state_counts(), take model.edges)
+  Network { names: take model.names, exchange, accuracy: :approximate(:not_converged) }
+}
+
+// Replaces a node's evidence with a weight for each of its states. Only their ratios matter, and a
+// zero rules a state out.
+pub fn Network.set_evidence(edit self, node: Str, weights: [F64]) fails Problem {
+  claim if fails { identical(self, old self) }
+
+  number = @names.number_of(node)
+  if weights.size != @names.states(number).size { fail :wrong_evidence_size(node) }
+  var evidence = List<Weight>()
+  for given in weights {
+    evidence.push(Weight.of(given) else fail :bad_evidence_weight(node))
+  }
+
+  if evidence == @exchange.nodes[number].evidence { return }
+  @exchange.set_evidence(number, evidence)
+  @accuracy = :approximate(:not_converged)
+}
+
+// Replaces a node's evidence with certainty that it's in one state.
+pub fn Network.observe(edit self, node: Str, state: Str) fails Problem {
+  claim if fails { identical(self, old self) }
+
+  states = @names.states(@names.number_of(node))
+  if not states.any(each => each == state) { fail :unknown_state(NodeState { node, state }) }
+  @set_evidence(node, states.map(each => if each == state { 1.0 } else { 0.0 }))
+}
+
+// Gives all of a node's states the same weight again.
+pub fn Network.clear_evidence(edit self, node: Str) fails Problem {
+  claim if fails { identical(self, old self) }
+
+  @set_evidence(node, List.filled(@names.states(@names.number_of(node)).size, 1.0))
+}
+
+// Passes messages, carrying on from where the last run stopped.
+//
+// A graph with loops has converged once no state's share of any message would change by more than
+// a factor of e^tolerance. A graph without loops ignores `tolerance`, and runs until nothing would
+// change at all. Loops may never converge, so there `max_updates` defaults to 400 for each edge, or
+// 100,000 if that's more.
+pub fn Network.run(edit self, tolerance: F64 = 1e-9, max_updates: Size? = none) -> Report
+    fails Problem {
+  claim if fails { identical(self, old self) }
+
+  if not tolerance.is_finite() or tolerance < 0.0 { fail :bad_tolerance }
+  has_loops = @exchange.has_loops
+  allowed = if has_loops { tolerance } else { 0.0 }
+  usual_limit = if has_loops {
+    max(200 * @exchange.message_count(), 100_000)
+  } else {
+    Int.max_value()
+  }
+
+  progress = @exchange.run(allowed, if max_updates is some(limit) { limit } else { usual_limit })
+  @accuracy = accuracy_of(has_loops, progress.largest_change <= allowed)
+  Report { accuracy: @accuracy, updates: progress.updates, largest_change: progress.largest_change }
+}
+
+table accuracy_of(has_loops: Bool, has_converged: Bool) -> Accuracy {
+  false | true  => :exact
+  true  | true  => :approximate(:converged)
+  _     | false => :approximate(:not_converged)
+}
+
+// Returns a node's probabilities. If any evidence has changed since the last run, they're marked as
+// not converged.
+pub fn Network.belief(self, node: Str) -> Belief fails Problem | Contradiction {
+  number = @names.number_of(node)
+  probabilities = @exchange.nodes[number].probabilities() else fail Contradiction { node }
+  Belief { states: @names.states(number), probabilities, accuracy: @accuracy }
+}
+
+// Returns the probability of one state, or none if the node has no state of that name.
+pub fn Belief.probability(self, state: Str) -> F64? {
+  @probabilities[try @states.find_where(each => each == state)]
+}
+
+// Returns the state with the highest probability, or the first of them in a tie.
+pub fn Belief.likeliest(self) -> Str {
+  var best = 0
+  for state, probability in @probabilities {
+    if probability > @probabilities[best] { best = state }
+  }
+
+  @states[best]
+}

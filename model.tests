@@ -1,3 +1,5 @@
+import ./problem { NodeState }
+
 fn pump_and_valve() -> Model {
   var model = Model.new()
   model.add_node("pump", ["on", "off"])

@@ -9,6 +9,10 @@ pub type Problem =
   | repeated_edge(Ends)
   | wrong_table_shape(Ends)
   | bad_table_weight(Ends)
+  | unknown_state(NodeState)
+  | wrong_evidence_size(Text)
+  | bad_evidence_weight(Text)
+  | bad_tolerance
 
 pub data NodeState { node: Text, state: Text }
 pub data Ends { first: Text, second: Text }
@@ -25,6 +29,11 @@ pub Problem is Shown {
       :wrong_table_shape(ends) => "the table needs a row for each state of {ends.first}, and a column for each of {ends.second}"
       :bad_table_weight(ends) =>
         "the table for {ends.first} and {ends.second} has a weight that's negative or isn't finite"
+      :unknown_state(at) => "{at.node} has no state named {at.state}"
+      :wrong_evidence_size(node) => "the evidence needs one weight for each state of {node}"
+      :bad_evidence_weight(node) =>
+        "the evidence for {node} has a weight that's negative or isn't finite"
+      :bad_tolerance => "the tolerance is negative or isn't finite"
     }
   }
 }

@@ -1,0 +1,113 @@
+// Random graphs, and their answers by full enumeration. The answers share no code with the package,
+// and are worked out in logarithms so that extreme weights can't underflow.
+
+import beliefs { Model, Network }
+import random { Rng }
+
+pub data PlainEdge { first: Size, second: Size, rows: List<List<F64>> }
+pub data Plain { evidence: List<List<F64>>, edges: List<PlainEdge> }
+
+// The kinds of weight that a random graph has.
+pub type Mix = mild | with_zeros | extreme
+
+pub fn name(node: Int) -> Text { "n{node}" }
+
+pub fn random_weights(edit rng: Rng, mix: Mix, count: Size) -> List<F64> {
+  List.filled_by(count, _ => match mix {
+    :mild => 0.1 + rng.float()
+    :with_zeros => if rng.chance(0.25) { 0.0 } else { 0.1 + rng.float() }
+    :extreme => if rng.chance(0.1) {
+      0.0
+    } else {
+      (1.0 + rng.float()).ldexp(rng.between(-1070, 1020))
+    }
+  })
+}
+
+// Returns a connected graph, which has loops if `extra_edges` is above 0 and there's room for them.
+pub fn random_graph(edit rng: Rng, mix: Mix, node_count: Size, extra_edges: Size = 0) -> Plain {
+  var plain = Plain { evidence: [], edges: [] }, order = List.filled_by(node_count, node => node)
+  for _ in 0..node_count {
+    state_count = if rng.chance(0.1) { 1 } else { 2 + rng.below(2) }
+    plain.evidence.push(random_weights(edit rng, mix, state_count))
+  }
+
+  rng.shuffle(edit order)
+  for at in 1..node_count { plain.join(edit rng, mix, order[at], order[rng.below(at)]) }
+  while plain.edges.size < min(node_count - 1 + extra_edges, node_count * (node_count - 1) / 2) {
+    plain.join(edit rng, mix, rng.below(node_count), rng.below(node_count))
+  }
+
+  plain
+}
+
+fn Plain.join(edit self, edit rng: Rng, mix: Mix, a: Size, b: Size) {
+  (first, second) = if rng.chance(0.5) { (a, b) } else { (b, a) }
+  is_taken =
+    @edges.any(edge => (edge.first, edge.second) == (a, b) or (edge.first, edge.second) == (b, a))
+  if a == b or is_taken { return }
+  rows = List.filled_by(
+    @evidence[first].size,
+    _ => random_weights(edit rng, mix, @evidence[second].size),
+  )
+  @edges.push(PlainEdge { first, second, rows })
+}
+
+// Gives one node new evidence, in both the plain graph and its network.
+pub fn Plain.change_evidence(edit self, edit network: Network, edit rng: Rng, mix: Mix) {
+  node = rng.below(@evidence.size)
+  @evidence[node] = random_weights(edit rng, mix, @evidence[node].size)
+  network.set_evidence(name(node), @evidence[node])
+}
+
+pub fn Plain.network(self) -> Network {
+  states: [Str; 3] = ["a", "b", "c"]
+  var model = Model.new()
+  for node, weights in @evidence { model.add_node(name(node), states[..weights.size]) }
+  for edge in @edges {
+    model.connect(name(edge.first), name(edge.second), edge.rows)
+  }
+
+  var network = Network.new(model)
+  for node, weights in @evidence { network.set_evidence(name(node), weights) }
+  network
+}
+
+// Returns each way to give every node a state that no zero forbids, with the log of its weight.
+pub fn Plain.possible_worlds(self) -> List<(List<Int>, F64)> {
+  var worlds: List<List<Int>> = [[]]
+  for weights in @evidence {
+    worlds = worlds.flat_map(world => List.filled_by(weights.size, state => world + [state]))
+  }
+
+  worlds.filter_map(world => {
+    var log = 0.0
+    for node, state in world { log += @evidence[node][state].ln() }
+    for edge in @edges { log += edge.rows[world[edge.first]][world[edge.second]].ln() }
+    if log.is_finite() { some((world, log)) } else { none }
+  })
+}
+
+// Returns each node's probabilities, or none if no world is possible.
+pub fn Plain.enumerate(self) -> List<List<F64>>? {
+  worlds = @possible_worlds()
+  (_, top) = try worlds.max_by(((_, log)) => log)
+  var sums = @evidence.map(weights => List.filled(weights.size, 0.0))
+  for (world, log) in worlds {
+    for node, state in world { sums[node][state] += (log - top).exp() }
+  }
+
+  sums.map(row => shares(row))
+}
+
+pub fn shares(weights: [F64]) -> List<F64> {
+  var total = 0.0
+  for weight in weights { total += weight }
+  weights.map(weight => weight / total)
+}
+
+// The error is relative, so that tiny probabilities are checked too.
+pub fn are_close(actual: [F64], expected: [F64], error: F64 = 1e-10) -> Bool {
+  actual.size == expected.size
+    and every i in 0..actual.size { actual[i].is_near(expected[i], error * expected[i] + 1e-300) }
+}

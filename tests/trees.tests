@@ -1,0 +1,85 @@
+import beliefs { Contradiction, Model, Network }
+import random
+import ./plain { Mix, Plain, are_close, name, random_graph }
+
+type NodeCount = Int where 1 <= it <= 6
+
+fn expect_enumeration(plain: Plain, network: Network) {
+  expected = plain.enumerate()
+  for node, evidence in plain.evidence {
+    probabilities = expected else {
+      expect network.belief(name(node)) fails Contradiction { .. }
+      continue
+    }
+
+    belief = network.belief(name(node))
+    expect belief.accuracy == :exact and are_close(belief.probabilities, probabilities[node])
+    for state, weight in evidence {
+      if weight == 0.0 { expect belief.probabilities[state] == 0.0 }
+    }
+  }
+}
+
+test "a tree matches enumeration as its evidence changes" (seed: u32, mix: Mix, size: NodeCount) {
+  var rng = random.new(seed)
+  var plain = random_graph(edit rng, mix, size)
+  var network = plain.network()
+  for _ in 0..4 {
+    expect network.run().accuracy == :exact
+    expect_enumeration(plain, network)
+    for _ in 0..1 + rng.below(3) {
+      plain.change_evidence(edit network, edit rng, mix)
+      if rng.chance(0.5) { _ = network.run(max_updates: rng.below(4)) }
+    }
+  }
+}
+
+test "a resumed tree gives the very same numbers as a new one" (seed: u32, mix: Mix) {
+  var rng = random.new(seed)
+  var plain = random_graph(edit rng, mix, 20)
+  var resumed = plain.network()
+  for _ in 0..5 {
+    _ = resumed.run(max_updates: rng.below(60))
+    plain.change_evidence(edit resumed, edit rng, mix)
+  }
+
+  var fresh = plain.network()
+  expect resumed.run().accuracy == :exact and fresh.run().accuracy == :exact
+  for node in 0..20 {
+    found = some(resumed.belief(name(node))) catch Contradiction(_) { none }
+    expect found == (some(fresh.belief(name(node))) catch Contradiction(_) { none })
+  }
+}
+
+test "thousands of neighbors that cancel out don't underflow into a contradiction" {
+  var model = Model.new()
+  model.add_node("hub", ["a", "b"])
+  for leaf in 0..3001 {
+    model.add_node(name(leaf), ["a", "b"])
+    model.connect("hub", name(leaf), [[9.0, 1.0], [1.0, 9.0]])
+  }
+
+  var network = Network.new(model)
+  for leaf in 0..3001 {
+    network.observe(name(leaf), if leaf <= 1500 { "a" } else { "b" })
+  }
+
+  expect network.run().updates == 6002
+  expect are_close(network.belief("hub").probabilities, [0.9, 0.1])
+}
+
+test "a tolerance can't hide a small change that strong evidence magnifies" {
+  var model = Model.new()
+  for node in 0..3 { model.add_node(name(node), ["a", "b"]) }
+  for node in 0..2 {
+    model.connect(name(node), name(node + 1), [[1.0, 0.0], [0.0, 1.0]])
+  }
+
+  var network = Network.new(model)
+  network.set_evidence("n0", [1.0, 1e-200])
+  network.set_evidence("n2", [1e-200, 1.0])
+  _ = network.run()
+  network.set_evidence("n0", [1.0, 3e-200])
+  expect network.run(tolerance: 10.0).accuracy == :exact
+  expect are_close(network.belief("n2").probabilities, [0.25, 0.75])
+}
