@@ -117,6 +117,13 @@ table accuracy_of(has_loops: Bool, has_converged: Bool) -> Accuracy {
   _     | false => :approximate(:not_converged)
 }
 
+// Forgets every message and keeps the evidence, so that the next run starts afresh. Strong loops
+// can keep up a lean after the evidence that caused it has changed, and this gets rid of it.
+pub fn Network.restart(edit self) {
+  @exchange.withdraw_all()
+  @accuracy = :approximate(:not_converged)
+}
+
 // Returns a node's probabilities. If any evidence has changed since the last run, they're marked as
 // not converged.
 pub fn Network.belief(self, node: Str) -> Belief fails Problem | Contradiction {

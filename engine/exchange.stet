@@ -72,8 +72,47 @@ pub fn Exchange.new(state_counts: [Size], take edges: List<Edge>) -> Exchange {
 pub fn Exchange.message_count(self) -> Size { @messages.size }
 
 pub fn Exchange.set_evidence(edit self, node: Size, take evidence: List<Weight>) {
+  var revives_a_state = false
+  for state, before in @nodes[node].evidence {
+    if before.is_zero() and not evidence[state].is_zero() { revives_a_state = true }
+  }
+
   @nodes[node].set_evidence(evidence)
   @mark_stale(node)
+  if revives_a_state { @withdraw_zeros(node) }
+}
+
+// Withdraws every message whose zeros may have come from this node's evidence. Around a loop, zeros
+// would otherwise go on justifying each other after their cause had gone.
+fn Exchange.withdraw_zeros(edit self, origin: Size) {
+  var reached = Set.of([origin]), to_visit: List<Size> = [origin]
+  while to_visit.pop() is some(node) {
+    for number in copy @outgoing[node] {
+      message = @messages[number]
+      if not @nodes[message.receiver].heard_from(message.slot).any(share => share.is_zero()) {
+        continue
+      }
+
+      @withdraw(number)
+      if not reached.has(message.receiver) {
+        reached.add(message.receiver)
+        to_visit.push(message.receiver)
+      }
+    }
+  }
+}
+
+pub fn Exchange.withdraw_all(edit self) {
+  for number in 0..@messages.size { @withdraw(number) }
+}
+
+// Makes it as if a message had never been sent.
+fn Exchange.withdraw(edit self, number: Size) {
+  message = @messages[number]
+  @nodes[message.receiver].forget(message.slot)
+  @messages[number].is_sent = false
+  @agenda.set(number, F64.infinity())
+  @mark_stale(message.receiver)
 }
 
 pub data Progress { updates: Size, largest_change: F64 }

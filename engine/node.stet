@@ -54,6 +54,11 @@ pub fn Node.accept(edit self, slot: Size) {
   for at in slot * @state_count()..(slot + 1) * @state_count() { @heard[at] = @waiting[at] }
 }
 
+// Goes back to having heard nothing from a neighbor.
+pub fn Node.forget(edit self, slot: Size) {
+  @heard[slot * @state_count()..(slot + 1) * @state_count()].fill(weight.one)
+}
+
 // Fills `views` with a row for each neighbor: the product of the evidence and what all the other
 // neighbors said. Dividing one message out of the whole product would fail on zeros, and would echo
 // a neighbor's rounding back to it, so that even a tree might never come to rest.

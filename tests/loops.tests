@@ -1,0 +1,115 @@
+import beliefs { Contradiction, Network }
+import random
+import ./plain { Mix, Plain, PlainEdge, are_close, name, random_graph }
+
+// Connects every pair of some two-state nodes by the same table.
+fn clique(node_count: Size, same: F64, different: F64) -> Network {
+  var plain = Plain { evidence: List<List<F64>>.filled(node_count, [1.0, 1.0]), edges: [] }
+  for first in 0..node_count {
+    for second in 0..first {
+      plain.edges.push(PlainEdge { first, second, rows: [[same, different], [different, same]] })
+    }
+  }
+
+  plain.network()
+}
+
+test "a loop converges on its known fixed point, and is marked approximate" {
+  var network = clique(3, 3.0, 1.0)
+  network.set_evidence("n0", [2.0, 1.0])
+  report = network.run(tolerance: 1e-13)
+  expect report.accuracy == :approximate(:converged) and report.largest_change <= 1e-13
+
+  // Three edges multiply to [[36, 28], [28, 36]], so the odds that come back to n0 from each side
+  // solve r = (72r + 28) / (56r + 36). Enumeration would give 2/3.
+  r = (36.0 + (36.0 * 36.0 + 4.0 * 56.0 * 28.0).sqrt()) / (2.0 * 56.0)
+  odds = 2.0 * r * r
+  belief = network.belief("n0")
+  expect belief.accuracy == :approximate(:converged)
+  expect are_close(belief.probabilities, [odds / (odds + 1.0), 1.0 / (odds + 1.0)])
+}
+
+test "messages that circle forever are stopped, and said not to have converged" {
+  var network = clique(3, 0.0, 1.0)
+  network.set_evidence("n0", [2.0, 1.0])
+  report = network.run()
+  expect report.accuracy == :approximate(:not_converged)
+  expect report.updates == 100_000 and report.largest_change > 0.1
+  expect network.belief("n1").accuracy == :approximate(:not_converged)
+}
+
+test "messages that feed on each other never make a possible state impossible" {
+  var network = clique(5, 1.0, 0.0)
+  network.set_evidence("n0", [2.0, 1.0])
+  _ = network.run()
+  network.observe("n1", "b")
+  _ = network.run()
+  expect network.belief("n3").probabilities == [0.0, 1.0]
+}
+
+test "withdrawn evidence doesn't live on around a loop" {
+  var network = clique(3, 1.0, 0.0)
+  network.observe("n0", "a")
+  _ = network.run()
+  expect network.belief("n2").probabilities == [1.0, 0.0]
+  network.observe("n0", "b")
+  _ = network.run()
+  expect network.belief("n2").probabilities == [0.0, 1.0]
+  network.clear_evidence("n0")
+  _ = network.run()
+  expect network.belief("n2").probabilities == [0.5, 0.5]
+}
+
+test "restarting forgets a lean that loops have kept up" {
+  var network = clique(4, 9.0, 1.0)
+  network.observe("n0", "a")
+  _ = network.run()
+  network.clear_evidence("n0")
+  _ = network.run()
+  expect network.belief("n2").probabilities[0] > 0.99
+  network.restart()
+  expect network.belief("n2").accuracy == :approximate(:not_converged)
+  _ = network.run()
+  expect network.belief("n2").probabilities == [0.5, 0.5]
+}
+
+test "a restarted network keeps its evidence, and runs like a new one" (seed: u32) {
+  var rng = random.new(seed)
+  var plain = random_graph(edit rng, :mild, 6, extra_edges: 3)
+  var restarted = plain.network()
+  _ = restarted.run()
+  plain.change_evidence(edit restarted, edit rng, :mild)
+  restarted.restart()
+  var fresh = plain.network()
+  expect restarted.run() == fresh.run()
+  for node in 0..6 {
+    expect restarted.belief(name(node)) == fresh.belief(name(node))
+  }
+}
+
+test "with loops, answers are never exact and contradictions are real" (seed: u32, mix: Mix) {
+  var rng = random.new(seed)
+  var plain = random_graph(edit rng, mix, 3 + rng.below(3), extra_edges: 1 + rng.below(4))
+  var network = plain.network()
+  for _ in 0..6 {
+    limit = rng.below(200)
+    report = network.run(tolerance: 1e-6, max_updates: limit)
+    has_converged = report.largest_change <= 1e-6
+    expect report.accuracy == :approximate(if has_converged { :converged } else { :not_converged })
+    expect report.updates == limit or (has_converged and report.updates < limit)
+
+    plain.change_evidence(edit network, edit rng, mix)
+    is_impossible = plain.possible_worlds().is_empty()
+    for node, evidence in plain.evidence {
+      belief = network.belief(name(node)) catch Contradiction(_) {
+        expect is_impossible
+        continue
+      }
+
+      expect belief.accuracy != :exact and belief.probabilities.sum().is_near(1.0, 1e-14)
+      for state, weight in evidence {
+        if weight == 0.0 { expect belief.probabilities[state] == 0.0 }
+      }
+    }
+  }
+}
