@@ -34,6 +34,8 @@ pub data Report {
   accuracy: Accuracy,
   updates: Size,        // The number of messages that this run sent.
   largest_change: F64,  // How much the next one would have changed, measured as `tolerance` is.
+  // The nodes that are left with no possible state, in the order that they were added.
+  contradictions: List<Text>,
 }
 
 pub data Belief { states: List<Text>, probabilities: List<F64>, accuracy: Accuracy }
@@ -108,7 +110,12 @@ pub fn Network.run(edit self, tolerance: F64 = 1e-9, max_updates: Size? = none) 
 
   progress = @exchange.run(allowed, if max_updates is some(limit) { limit } else { usual_limit })
   @accuracy = accuracy_of(has_loops, progress.largest_change <= allowed)
-  Report { accuracy: @accuracy, updates: progress.updates, largest_change: progress.largest_change }
+  Report {
+    accuracy: @accuracy,
+    updates: progress.updates,
+    largest_change: progress.largest_change,
+    contradictions: @exchange.contradicted.keys().sorted().map(node => @names.name(node)),
+  }
 }
 
 table accuracy_of(has_loops: Bool, has_converged: Bool) -> Accuracy {

@@ -13,6 +13,7 @@ type Message { edge: Size, sender: Size, receiver: Size, slot: Size, is_sent: Bo
 pub type Exchange {
   pub readonly nodes: List<Node>,
   pub readonly has_loops: Bool,
+  pub readonly contradicted: Set<Size> = Set(),  // This is up to date after each run.
   edges: List<Edge>,
   messages: List<Message>,     // In the survey's order, which is how the agenda breaks ties.
   outgoing: List<List<Size>>,  // For each node, its message to the neighbor in each slot.
@@ -157,6 +158,12 @@ fn Exchange.refresh_all(edit self) {
 fn Exchange.refresh(edit self, node: Size) {
   if not @is_stale[node] { return }
   @is_stale[node] = false
+  if @nodes[node].has_possible_state() {
+    _ = @contradicted.swap_remove(node)
+  } else {
+    @contradicted.add(node)
+  }
+
   @nodes[node].leave_each_out(edit @views)
   size = @nodes[node].state_count()
   for slot, number in @outgoing[node] {

@@ -81,6 +81,14 @@ pub fn Node.leave_each_out(self, edit views: List<Weight>) {
   }
 }
 
+// Whether some state has been ruled out neither by the evidence nor by a neighbor.
+pub fn Node.has_possible_state(self) -> Bool {
+  any state in 0..@state_count() {
+    not @evidence[state].is_zero()
+      and every slot in 0..@neighbor_count { not @heard_from(slot)[state].is_zero() }
+  }
+}
+
 // Returns each state's probability, or none if no state is possible.
 pub fn Node.probabilities(self) -> List<F64>? {
   var weights = copy @evidence

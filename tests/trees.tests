@@ -25,7 +25,9 @@ test "a tree matches enumeration as its evidence changes" (seed: u32, mix: Mix, 
   var plain = random_graph(edit rng, mix, size)
   var network = plain.network()
   for _ in 0..4 {
-    expect network.run().accuracy == :exact
+    report = network.run()
+    expect report.accuracy == :exact
+    expect report.contradictions.size == if plain.enumerate() is none { size } else { 0 }
     expect_enumeration(plain, network)
     for _ in 0..1 + rng.below(3) {
       plain.change_evidence(edit network, edit rng, mix)
