@@ -5,12 +5,14 @@
 pub module
 
 import ./engine/exchange { Exchange }
-import ./engine/weight { Weight }
+import ./engine/weight { Weight, to_shares }
 import ./model
 import ./names { Names }
 import ./problem
+import ./push
 
 pub type Model = model.Model
+pub type Push = push.Push
 pub type Problem = problem.Problem
 pub type NodeState = problem.NodeState
 pub type Ends = problem.Ends
@@ -39,6 +41,14 @@ pub data Report {
 }
 
 pub data Belief { states: List<Text>, probabilities: List<F64>, accuracy: Accuracy }
+
+// A node's probabilities are its `evidence` times every push's `support`, scaled to add up to 1.
+pub data Explanation {
+  states: List<Text>,
+  evidence: List<F64>,  // The node's own evidence, as shares.
+  pushes: List<Push>,   // One for each neighbor, strongest first.
+  accuracy: Accuracy,
+}
 
 // The evidence and the tables leave this node with no possible state.
 pub data Contradiction { node: Text }
@@ -137,6 +147,21 @@ pub fn Network.belief(self, node: Str) -> Belief fails Problem | Contradiction {
   number = @names.number_of(node)
   probabilities = @exchange.nodes[number].probabilities() else fail Contradiction { node }
   Belief { states: @names.states(number), probabilities, accuracy: @accuracy }
+}
+
+// Shows which neighbors pushed a node toward which answer. For a contradiction, it shows which of
+// them ruled out each state.
+pub fn Network.explain(self, node: Str) -> Explanation fails Problem {
+  number = @names.number_of(node)
+  states = @names.states(number)
+  known = @exchange.nodes[number]
+  var pushes = List<Push>()
+  for slot, neighbor in @exchange.neighbors(number) {
+    pushes.push(push.describe(@names.name(neighbor), known.heard_from(slot), states))
+  }
+
+  pushes.sort_by(each => -each.strength)
+  Explanation { states, evidence: to_shares(known.evidence), pushes, accuracy: @accuracy }
 }
 
 // Returns the probability of one state, or none if the node has no state of that name.

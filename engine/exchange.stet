@@ -72,6 +72,11 @@ pub fn Exchange.new(state_counts: [Size], take edges: List<Edge>) -> Exchange {
 
 pub fn Exchange.message_count(self) -> Size { @messages.size }
 
+// Returns a node's neighbors in the order of their slots.
+pub fn Exchange.neighbors(self, node: Size) -> List<Size> {
+  @outgoing[node].map(number => @messages[number].receiver)
+}
+
 pub fn Exchange.set_evidence(edit self, node: Size, take evidence: List<Weight>) {
   var revives_a_state = false
   for state, before in @nodes[node].evidence {

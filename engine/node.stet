@@ -1,6 +1,6 @@
 // What one node knows: its own evidence, and the latest message from each neighbor.
 
-import ./weight { Weight, multiply, normalize }
+import ./weight { Weight, multiply, to_shares }
 
 // `evidence` has a weight for each state. `heard` and `waiting` have a row of that size for each
 // neighbor: the message that it last sent, and the one that it would send now.
@@ -94,6 +94,5 @@ pub fn Node.probabilities(self) -> List<F64>? {
   var weights = copy @evidence
   for slot in 0..@neighbor_count { multiply(edit weights, @heard_from(slot)) }
   if weights.all(each => each.is_zero()) { return none }
-  normalize(edit weights)
-  weights.map(share => share.to_float())
+  to_shares(weights)
 }

@@ -103,6 +103,13 @@ pub fn normalize(edit weights: [Weight]) {
   for edit weight in weights { weight = weight.divided_by(total) }
 }
 
+// Returns each weight's share of their total, or all zeros if that's zero.
+pub fn to_shares(weights: [Weight]) -> List<F64> {
+  var shares = copy weights
+  normalize(edit shares)
+  shares.map(share => share.to_float())
+}
+
 // Multiplies each weight by the factor at the same position.
 pub fn multiply(edit weights: [Weight], factors: [Weight]) {
   require factors.size == weights.size

@@ -24,6 +24,17 @@ test "clashing evidence contradicts its own piece, until it's withdrawn" {
   expect network.belief("right").probabilities == [1.0, 0.0]
 }
 
+test "a contradiction's explanation shows who ruled out each state" {
+  var network = switches()
+  network.observe("right", "off")
+  network.observe("left", "on")
+  _ = network.run()
+  pushes = network.explain("middle").pushes
+  expect pushes.map(push => (push.neighbor, push.ruled_out))
+    == [("left", ["off"]), ("right", ["on"])]
+  expect pushes.all(push => push.strength == F64.infinity())
+}
+
 test "evidence that's all zeros is a contradiction, even with no neighbors" {
   var network = switches()
   network.set_evidence("lamp", [0.0, -0.0])
