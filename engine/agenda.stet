@@ -7,6 +7,27 @@ pub type Change = F64 where it >= 0.0
 // power of two. Before that, position i has the larger of positions 2i and 2i + 1, so position 1
 // has the largest of all.
 pub type Agenda { peaks: List<Change> }
+  claim @peaks.size >= 2 and @peaks.size % 2 == 0
+  claim every at in 1..@peaks.size / 2 { is_peak(@peaks, at) }
+
+spec fn is_peak(peaks: [Change], at: Int) -> Bool {
+  peaks[at] >= peaks[2 * at]
+    and peaks[at] >= peaks[2 * at + 1]
+    and (peaks[at] == peaks[2 * at] or peaks[at] == peaks[2 * at + 1])
+}
+
+pub spec fn Agenda.changes(self) -> [Change] { @peaks[@peaks.size / 2..] }
+
+proof fn root_is_highest(peaks: [Change], at: Int) {
+  require peaks.size % 2 == 0, 1 <= at < peaks.size
+  require every parent in 1..peaks.size / 2 { is_peak(peaks, parent) }
+  claim peaks[at] <= peaks[1]
+
+  if at > 1 {
+    root_is_highest(peaks, at / 2)
+    prove is_peak(peaks, at / 2)
+  }
+}
 
 // Every message starts with a change of 0.
 pub fn Agenda.new(message_count: Size) -> Agenda {
@@ -20,9 +41,17 @@ fn Agenda.width(self) -> Size { @peaks.size / 2 }
 pub fn Agenda.set(edit self, message: Size, change: Change) {
   require message < @width()
 
+  claim @changes().size == (old self).changes().size
+  claim every other, now in @changes() {
+    now == if other == message { change } else { (old self).changes()[other] }
+  }
+
   var at = @width() + message
   @peaks[at] = change
   while at > 1 {
+    invariant 1 <= at < @peaks.size
+    invariant every parent in 1..@peaks.size / 2 { parent == at / 2 or is_peak(@peaks, parent) }
+
     at /= 2
     peak = larger(@peaks[2 * at], @peaks[2 * at + 1])
     if @peaks[at] == peak { break }
@@ -30,12 +59,21 @@ pub fn Agenda.set(edit self, message: Size, change: Change) {
   }
 }
 
-pub fn Agenda.largest_change(self) -> Change { @peaks[1] }
+pub fn Agenda.largest_change(self) -> Change {
+  claim every change in @changes() { change <= result }
+
+  prove every at in 1..@peaks.size { @peaks[at] <= @peaks[1] } by { root_is_highest(@peaks, at) }
+  @peaks[1]
+}
 
 // Returns the message that would change most. In a tie, it's the one with the lowest number.
 pub fn Agenda.most_changed(self) -> Size {
+  claim result < @changes().size and @changes()[result] == @largest_change()
+
   var at = 1
   while at < @width() {
+    invariant 1 <= at < @peaks.size and @peaks[at] == @peaks[1]
+
     at = if @peaks[2 * at] >= @peaks[2 * at + 1] { 2 * at } else { 2 * at + 1 }
   }
 
