@@ -41,6 +41,7 @@ pub data Report {
 }
 
 pub data Belief { states: List<Text>, probabilities: List<F64>, accuracy: Accuracy }
+  where states.size > 0 and probabilities.size == states.size
 
 // A node's probabilities are its `evidence` times every push's `support`, scaled to add up to 1.
 pub data Explanation {
@@ -60,6 +61,23 @@ pub Contradiction is Shown {
 pub type Network { names: Names, exchange: Exchange, accuracy: Accuracy }
   claim if @accuracy is :exact { not @exchange.has_loops }
 
+// Whether a node's current evidence gives zero weight to the state at this position.
+pub spec fn Network.gives_zero_weight(self, node: Str, state: Int) -> Bool {
+  @names.find(node) is some(number)
+    and @exchange.nodes.get(number) is some(known)
+    and known.evidence.get(state) is some(own)
+    and own.is_zero()
+}
+
+// Whether every node has the evidence that it had before, apart from `changed`.
+spec fn Network.keeps_evidence_of(self, before: Network, changed: Size?) -> Bool {
+  identical(@names, before.names)
+    and @exchange.nodes.size == before.exchange.nodes.size
+    and every number, known in @exchange.nodes {
+      changed == number or identical(known.evidence, before.exchange.nodes[number].evidence)
+    }
+}
+
 // Every node starts with no evidence.
 pub fn Network.new(take model: Model) -> Network {
   exchange = Exchange.new(model.names.state_counts(), take model.edges)
@@ -69,6 +87,11 @@ pub fn Network.new(take model: Model) -> Network {
 // Replaces a node's evidence with a weight for each of its states. Only their ratios matter, and a
 // zero rules a state out.
 pub fn Network.set_evidence(edit self, node: Str, weights: [F64]) fails Problem {
+  claim if succeeds {
+    every state, given in weights { @gives_zero_weight(node, state) == (given == 0.0) }
+  }
+
+  claim @keeps_evidence_of(old self, changed: @names.find(node))
   claim if fails { identical(self, old self) }
 
   number = @names.number_of(node)
@@ -85,6 +108,11 @@ pub fn Network.set_evidence(edit self, node: Str, weights: [F64]) fails Problem 
 
 // Replaces a node's evidence with certainty that it's in one state.
 pub fn Network.observe(edit self, node: Str, state: Str) fails Problem {
+  claim if succeeds and @names.find(node) is some(number) {
+    every at, each in @names.states(number) { @gives_zero_weight(node, at) == (each != state) }
+  }
+
+  claim @keeps_evidence_of(old self, changed: @names.find(node))
   claim if fails { identical(self, old self) }
 
   states = @names.states(@names.number_of(node))
@@ -94,6 +122,7 @@ pub fn Network.observe(edit self, node: Str, state: Str) fails Problem {
 
 // Gives all of a node's states the same weight again.
 pub fn Network.clear_evidence(edit self, node: Str) fails Problem {
+  claim @keeps_evidence_of(old self, changed: @names.find(node))
   claim if fails { identical(self, old self) }
 
   @set_evidence(node, List.filled(@names.states(@names.number_of(node)).size, 1.0))
@@ -107,6 +136,16 @@ pub fn Network.clear_evidence(edit self, node: Str) fails Problem {
 // 100,000 if that's more.
 pub fn Network.run(edit self, tolerance: F64 = 1e-9, max_updates: Size? = none) -> Report
     fails Problem {
+  claim fails == not (tolerance.is_finite() and tolerance >= 0.0)
+  claim if succeeds {
+    result.accuracy == @accuracy and match result.accuracy {
+      :exact => not @exchange.has_loops and result.largest_change == 0.0
+      :approximate(:converged) => result.largest_change <= tolerance
+      :approximate(:not_converged) => result.largest_change > 0.0
+    }
+  }
+
+  claim @keeps_evidence_of(old self, changed: none)
   claim if fails { identical(self, old self) }
 
   if not tolerance.is_finite() or tolerance < 0.0 { fail :bad_tolerance }
@@ -137,6 +176,8 @@ table accuracy_of(has_loops: Bool, has_converged: Bool) -> Accuracy {
 // Forgets every message and keeps the evidence, so that the next run starts afresh. Strong loops
 // can keep up a lean after the evidence that caused it has changed, and this gets rid of it.
 pub fn Network.restart(edit self) {
+  claim @keeps_evidence_of(old self, changed: none)
+
   @exchange.withdraw_all()
   @accuracy = :approximate(:not_converged)
 }
@@ -144,6 +185,16 @@ pub fn Network.restart(edit self) {
 // Returns a node's probabilities. If any evidence has changed since the last run, they're marked as
 // not converged.
 pub fn Network.belief(self, node: Str) -> Belief fails Problem | Contradiction {
+  claim if @names.find(node) is some(number) { fails == @exchange.nodes[number].is_contradicted() }
+
+  claim if succeeds {
+    every state, probability in result.probabilities {
+      if @gives_zero_weight(node, state) { probability == 0.0 }
+    }
+  }
+
+  claim if succeeds and result.accuracy is :exact { not @exchange.has_loops }
+
   number = @names.number_of(node)
   probabilities = @exchange.nodes[number].probabilities() else fail Contradiction { node }
   Belief { states: @names.states(number), probabilities, accuracy: @accuracy }

@@ -23,8 +23,10 @@ pub fn Names.add(edit self, name: Str, states: [Str]) fails Problem {
   @nodes.push(Node { name, states: seen.keys() })
 }
 
+pub fn Names.find(self, name: Str) -> Size? { @numbers.get(name) }
+
 pub fn Names.number_of(self, name: Str) -> Size fails Problem {
-  @numbers.get(name) else fail :unknown_node(name)
+  @find(name) else fail :unknown_node(name)
 }
 
 pub fn Names.name(self, node: Size) -> Str { @nodes[node].name }

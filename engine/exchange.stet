@@ -1,6 +1,6 @@
 // Passes messages between numbered nodes, always sending the one that would change most.
 
-import ./agenda { Agenda }
+import ./agenda { Agenda, Change }
 import ./graph { Edge, survey }
 import ./node { Node }
 import ./weight { Weight, normalize }
@@ -78,6 +78,11 @@ pub fn Exchange.neighbors(self, node: Size) -> List<Size> {
 }
 
 pub fn Exchange.set_evidence(edit self, node: Size, take evidence: List<Weight>) {
+  claim @nodes.size == old @nodes.size
+  claim every other, now in @nodes {
+    identical(now.evidence, if other == node { old evidence } else { (old @nodes)[other].evidence })
+  }
+
   var revives_a_state = false
   for state, before in @nodes[node].evidence {
     if before.is_zero() and not evidence[state].is_zero() { revives_a_state = true }
@@ -91,6 +96,8 @@ pub fn Exchange.set_evidence(edit self, node: Size, take evidence: List<Weight>)
 // Withdraws every message whose zeros may have come from this node's evidence. Around a loop, zeros
 // would otherwise go on justifying each other after their cause had gone.
 fn Exchange.withdraw_zeros(edit self, origin: Size) {
+  claim @keeps_evidence_of(old self)
+
   var reached = Set.of([origin]), to_visit: List<Size> = [origin]
   while to_visit.pop() is some(node) {
     for number in copy @outgoing[node] {
@@ -109,11 +116,15 @@ fn Exchange.withdraw_zeros(edit self, origin: Size) {
 }
 
 pub fn Exchange.withdraw_all(edit self) {
+  claim @keeps_evidence_of(old self)
+
   for number in 0..@messages.size { @withdraw(number) }
 }
 
 // Makes it as if a message had never been sent.
 fn Exchange.withdraw(edit self, number: Size) {
+  claim @keeps_evidence_of(old self)
+
   message = @messages[number]
   @nodes[message.receiver].forget(message.slot)
   @messages[number].is_sent = false
@@ -121,10 +132,18 @@ fn Exchange.withdraw(edit self, number: Size) {
   @mark_stale(message.receiver)
 }
 
-pub data Progress { updates: Size, largest_change: F64 }
+pub spec fn Exchange.keeps_evidence_of(self, before: Exchange) -> Bool {
+  @nodes.size == before.nodes.size and every node in 0..@nodes.size {
+    identical(@nodes[node].evidence, before.nodes[node].evidence)
+  }
+}
+
+pub data Progress { updates: Size, largest_change: Change }
 
 // Sends messages until none would change by more than `tolerance`, or `max_updates` have been sent.
 pub fn Exchange.run(edit self, tolerance: F64, max_updates: Int) -> Progress {
+  claim @keeps_evidence_of(old self)
+
   @refresh_all()
   var updates = 0
   while updates < max_updates {
@@ -141,6 +160,8 @@ pub fn Exchange.run(edit self, tolerance: F64, max_updates: Int) -> Progress {
 }
 
 fn Exchange.send(edit self, number: Size) {
+  claim @keeps_evidence_of(old self)
+
   message = @messages[number]
   @refresh(message.sender)
   @nodes[message.receiver].accept(message.slot)
@@ -156,11 +177,15 @@ fn Exchange.mark_stale(edit self, node: Size) {
 }
 
 fn Exchange.refresh_all(edit self) {
+  claim @keeps_evidence_of(old self)
+
   while @stale_nodes.pop() is some(node) { @refresh(node) }
 }
 
 // If a node is stale, works out what it would now send to each neighbor.
 fn Exchange.refresh(edit self, node: Size) {
+  claim @keeps_evidence_of(old self)
+
   if not @is_stale[node] { return }
   @is_stale[node] = false
   if @nodes[node].has_possible_state() {

@@ -81,6 +81,20 @@ pub fn Node.leave_each_out(self, edit views: List<Weight>) {
   }
 }
 
+// Whether a state has a zero in the evidence, or in the message from one of the first few slots.
+spec fn Node.is_ruled_out(self, state: Int, slots: Int) -> Bool {
+  is_zero_at(@evidence, state)
+    or any slot in 0..slots { is_zero_at(@heard, slot * @evidence.size + state) }
+}
+
+spec fn is_zero_at(weights: [Weight], at: Int) -> Bool {
+  0 <= at < weights.size and weights[at].is_zero()
+}
+
+pub spec fn Node.is_contradicted(self) -> Bool {
+  every state in 0..@evidence.size { @is_ruled_out(state, slots: @neighbor_count) }
+}
+
 // Whether some state has been ruled out neither by the evidence nor by a neighbor.
 pub fn Node.has_possible_state(self) -> Bool {
   any state in 0..@state_count() {
@@ -91,8 +105,23 @@ pub fn Node.has_possible_state(self) -> Bool {
 
 // Returns each state's probability, or none if no state is possible.
 pub fn Node.probabilities(self) -> List<F64>? {
+  claim (result is none) == @is_contradicted()
+  claim if result is some(shares) {
+    shares.size == @state_count() and every state, own in @evidence {
+      if own.is_zero() { shares[state] == 0.0 }
+    }
+  }
+
   var weights = copy @evidence
-  for slot in 0..@neighbor_count { multiply(edit weights, @heard_from(slot)) }
+  for slot in 0..@neighbor_count {
+    invariant weights.size == @state_count()
+    invariant every state in 0..weights.size {
+      weights[state].is_zero() == @is_ruled_out(state, slots: slot)
+    }
+
+    multiply(edit weights, @heard_from(slot))
+  }
+
   if weights.all(each => each.is_zero()) { return none }
   to_shares(weights)
 }

@@ -16,6 +16,9 @@ pub const one = Weight { fraction: 1.0, exponent: 0 }
 
 // Returns none for a number that's negative, infinite or NaN.
 pub fn Weight.of(number: F64) -> Weight? {
+  claim (result is not none) == (number.is_finite() and number >= 0.0)
+  claim if result is some(weight) { weight.is_zero() == (number == 0.0) }
+
   if not number.is_finite() or number < 0.0 { return none }
   if number == 0.0 { return zero }
   (half, exponent) = number.frexp()
@@ -97,6 +100,8 @@ pub fn Weight.to_float(self) -> F64 {
 
 // Scales weights so that they add up to 1, unless they're all zero.
 pub fn normalize(edit weights: [Weight]) {
+  claim every at in 0..weights.size { weights[at].is_zero() == (old weights)[at].is_zero() }
+
   var total = zero
   for weight in weights { total = total.plus(weight) }
   if total.is_zero() { return }
@@ -105,6 +110,11 @@ pub fn normalize(edit weights: [Weight]) {
 
 // Returns each weight's share of their total, or all zeros if that's zero.
 pub fn to_shares(weights: [Weight]) -> List<F64> {
+  claim result.size == weights.size
+  claim every at, weight in weights {
+    if weight.is_zero() { result[at] == 0.0 }
+  }
+
   var shares = copy weights
   normalize(edit shares)
   shares.map(share => share.to_float())
@@ -113,6 +123,9 @@ pub fn to_shares(weights: [Weight]) -> List<F64> {
 // Multiplies each weight by the factor at the same position.
 pub fn multiply(edit weights: [Weight], factors: [Weight]) {
   require factors.size == weights.size
+  claim every at in 0..weights.size {
+    weights[at].is_zero() == ((old weights)[at].is_zero() or factors[at].is_zero())
+  }
 
   for at in 0..weights.size { weights[at] = weights[at].times(factors[at]) }
 }
