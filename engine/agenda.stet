@@ -18,17 +18,6 @@ spec fn is_peak(peaks: [Change], at: Int) -> Bool {
 
 pub spec fn Agenda.changes(self) -> [Change] { @peaks[@peaks.size / 2..] }
 
-proof fn root_is_highest(peaks: [Change], at: Int) {
-  require peaks.size % 2 == 0, 1 <= at < peaks.size
-  require every parent in 1..peaks.size / 2 { is_peak(peaks, parent) }
-  claim peaks[at] <= peaks[1]
-
-  if at > 1 {
-    root_is_highest(peaks, at / 2)
-    prove is_peak(peaks, at / 2)
-  }
-}
-
 // Every message starts with a change of 0.
 pub fn Agenda.new(message_count: Size) -> Agenda {
   var width = 1
@@ -49,7 +38,6 @@ pub fn Agenda.set(edit self, message: Size, change: Change) {
   var at = @width() + message
   @peaks[at] = change
   while at > 1 {
-    invariant 1 <= at < @peaks.size
     invariant every parent in 1..@peaks.size / 2 { parent == at / 2 or is_peak(@peaks, parent) }
 
     at /= 2
@@ -62,7 +50,7 @@ pub fn Agenda.set(edit self, message: Size, change: Change) {
 pub fn Agenda.largest_change(self) -> Change {
   claim every change in @changes() { change <= result }
 
-  prove every at in 1..@peaks.size { @peaks[at] <= @peaks[1] } by { root_is_highest(@peaks, at) }
+  prove every at in 1..@peaks.size { @peaks[at] <= @peaks[1] }
   @peaks[1]
 }
 

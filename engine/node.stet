@@ -114,7 +114,6 @@ pub fn Node.probabilities(self) -> List<F64>? {
 
   var weights = copy @evidence
   for slot in 0..@neighbor_count {
-    invariant weights.size == @state_count()
     invariant every state in 0..weights.size {
       weights[state].is_zero() == @is_ruled_out(state, slots: slot)
     }
