@@ -5,6 +5,11 @@ import ./graph { Edge, survey }
 import ./node { Node }
 import ./weight { Weight, normalize }
 
+// A message's change is infinite if it's unsent, or would gain a zero. The agenda keeps the two
+// apart, so that the order of updates doesn't depend on when stale nodes are refreshed.
+const unsent_rank = F64.infinity()
+const new_zero_rank = F64.max_value()
+
 // One direction of an edge. `slot` is the sender's position among the receiver's neighbors.
 type Message { edge: Size, sender: Size, receiver: Size, slot: Size, is_sent: Bool = false }
 
@@ -53,7 +58,7 @@ pub fn Exchange.new(state_counts: [Size], take edges: List<Edge>) -> Exchange {
   }
 
   var agenda = Agenda.new(messages.size)
-  for number in 0..messages.size { agenda.set(number, F64.infinity()) }
+  for number in 0..messages.size { agenda.set(number, unsent_rank) }
 
   Exchange {
     nodes: List.filled_by(
@@ -128,7 +133,7 @@ fn Exchange.withdraw(edit self, number: Size) {
   message = @messages[number]
   @nodes[message.receiver].forget(message.slot)
   @messages[number].is_sent = false
-  @agenda.set(number, F64.infinity())
+  @agenda.set(number, unsent_rank)
   @mark_stale(message.receiver)
 }
 
@@ -147,16 +152,21 @@ pub fn Exchange.run(edit self, tolerance: F64, max_updates: Int) -> Progress {
   @refresh_all()
   var updates = 0
   while updates < max_updates {
-    // Nothing can outrank an infinite change, and no other update can make it finite. So stale
-    // nodes can wait, and a node with many neighbors isn't refreshed as each of them first speaks.
-    if @agenda.largest_change().is_finite() { @refresh_all() }
-    if @agenda.largest_change() <= tolerance { break }
+    // Nothing can outrank an unsent message. So stale nodes can wait, and a node with many
+    // neighbors isn't refreshed as each of them first speaks.
+    if @agenda.largest_change() < unsent_rank { @refresh_all() }
+    if @largest_change() <= tolerance { break }
     @send(@agenda.most_changed())
     updates += 1
   }
 
   @refresh_all()
-  Progress { updates, largest_change: @agenda.largest_change() }
+  Progress { updates, largest_change: @largest_change() }
+}
+
+fn Exchange.largest_change(self) -> Change {
+  rank = @agenda.largest_change()
+  if rank >= new_zero_rank { F64.infinity() } else { rank }
 }
 
 fn Exchange.send(edit self, number: Size) {
@@ -200,7 +210,7 @@ fn Exchange.refresh(edit self, node: Size) {
     message = @messages[number]
     carry(@views[slot * size..(slot + 1) * size], @edges[message.edge], node, edit @draft)
     change = @nodes[message.receiver].offer(message.slot, @draft)
-    if message.is_sent { @agenda.set(number, change) }
+    if message.is_sent { @agenda.set(number, min(change, new_zero_rank)) }
   }
 }
 

@@ -77,7 +77,7 @@ test "each update is the largest, and the report gives the next largest" (seed: 
   }
 }
 
-test "one long run sends the same messages as many runs of one" (seed: u32, mix: Mix) {
+fn expect_same_when_stepped(seed: u32, mix: Mix) {
   var rng = random.new(seed)
   var plain = random_graph(edit rng, :mild, 6, extra_edges: 3)
   var whole = plain.network()
@@ -92,6 +92,14 @@ test "one long run sends the same messages as many runs of one" (seed: u32, mix:
 
     plain.change_evidence(edit whole, edit rng, mix)
   }
+}
+
+test "one long run sends the same messages as many runs of one" (seed: u32, mix: Mix) {
+  expect_same_when_stepped(seed, mix)
+}
+
+test "messages that gain zeros go in the same order, however a run is split" {
+  expect_same_when_stepped(209135716, :with_zeros)
 }
 
 test "after converging, no message would change by more than the tolerance" (seed: u32) {
