@@ -5,6 +5,7 @@ import ./problem { NodeState, Problem }
 type Node { name: Text, states: List<Text> }
 
 pub type Names { nodes: List<Node>, numbers: Map<Text, Size> }
+  claim every name, number in @numbers { number < @nodes.size and @nodes[number].name == name }
 
 pub fn Names.new() -> Names { Names { nodes: [], numbers: Map() } }
 
