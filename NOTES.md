@@ -18,7 +18,22 @@
 3. A state that I gave zero weight has exactly zero probability.
 4. A node with no possible state is reported as a contradiction, and never given probabilities.
    I'm never told of a contradiction that isn't real, or that came from evidence I've withdrawn.
-5. The message that's updated next is always one that would change most, and a change of evidence
-   keeps the work that it doesn't affect.
+5. The message that's updated next is always one that would change most, and after a change of
+   evidence the work resumes from the messages that have already been passed.
 6. The pushes that I'm shown, with the node's own evidence, account for its whole answer.
 7. Input that's refused changes nothing.
+
+## Other rules
+- One loop anywhere makes every node's answer approximate, even in a piece that has none.
+- Unsent messages go first, in toward one node of each piece and then out again. Messages that
+  would gain a zero go next, and ties follow that same order. Splitting a run into shorter ones
+  doesn't change the order.
+- Evidence that makes a state possible again withdraws the messages with zeros that lead away from
+  its node. They count as unsent.
+- Giving a node the very weights that it already has changes nothing, not even the accuracy.
+- Once a run finishes, a contradiction has spread to every node of its piece. Following the pushes
+  that rule out every state leads back to its source.
+- A possible state whose probability is too small for a float is shown as 0, but isn't ruled out.
+- A share that loops drive below 2^-(2^60) stays there, and so stops counting as a change.
+- Shares within one part in 10^12 count as tied in a push's `toward`.
+- An edge from a node to itself is refused, as is a node with no states, or a repeated name.
