@@ -1,6 +1,6 @@
 import beliefs { Contradiction, Network }
 import random
-import ./plain { Mix, Plain, PlainEdge, are_close, name, random_graph }
+import ./plain { Mix, Plain, PlainEdge, are_close, name, random_graph, random_pieces }
 
 // Connects every pair of some two-state nodes by the same table.
 fn clique(node_count: Size, same: F64, different: F64) -> Network {
@@ -112,4 +112,37 @@ test "with loops, answers are never exact and contradictions are real" (seed: u3
       }
     }
   }
+}
+
+test "a loop in one piece makes every piece's answers approximate" (seed: u32) {
+  var rng = random.new(seed)
+  plain = random_pieces(edit rng, :mild, extra_edges: 1)
+  var network = plain.network()
+  accuracy = network.run().accuracy
+  has_loop = plain.edges.any(edge => {
+    var without = copy plain
+    without.edges.retain(other => other != edge)
+    labels = without.piece_labels()
+    labels[edge.first] == labels[edge.second]
+  })
+
+  expect accuracy == if has_loop { :approximate(:converged) } else { :exact }
+  for node in 0..plain.evidence.size {
+    expect network.belief(name(node)).accuracy == accuracy
+    expect network.explain(name(node)).accuracy == accuracy
+  }
+}
+
+test "a loop is noticed however long it is" {
+  size = each(3, 6, 7, 500)
+  var plain = Plain { evidence: List<List<F64>>.filled(size + 2, [1.0]), edges: [] }
+  for first in 0..size {
+    plain.edges.push(PlainEdge { first, second: (first + 1) % size, rows: [[1.0]] })
+  }
+
+  var ring = plain.network()
+  expect ring.run().accuracy == :approximate(:converged)
+  _ = plain.edges.pop()
+  var chain = plain.network()
+  expect chain.run().accuracy == :exact
 }

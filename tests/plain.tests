@@ -10,6 +10,8 @@ pub data Plain { evidence: List<List<F64>>, edges: List<PlainEdge> }
 // The kinds of weight that a random graph has.
 pub type Mix = mild | with_zeros | extreme
 
+pub const state_names: List<Text> = ["a", "b", "c", "d", "e", "f"]
+
 pub fn name(node: Int) -> Text { "n{node}" }
 
 pub fn random_weights(edit rng: Rng, mix: Mix, count: Size) -> List<F64> {
@@ -25,10 +27,16 @@ pub fn random_weights(edit rng: Rng, mix: Mix, count: Size) -> List<F64> {
 }
 
 // Returns a connected graph, which has loops if `extra_edges` is above 0 and there's room for them.
-pub fn random_graph(edit rng: Rng, mix: Mix, node_count: Size, extra_edges: Size = 0) -> Plain {
+pub fn random_graph(
+  edit rng: Rng,
+  mix: Mix,
+  node_count: Size,
+  extra_edges: Size = 0,
+  max_states: Size = 3,
+) -> Plain {
   var plain = Plain { evidence: [], edges: [] }, order = List.filled_by(node_count, node => node)
   for _ in 0..node_count {
-    state_count = if rng.chance(0.1) { 1 } else { 2 + rng.below(2) }
+    state_count = if rng.chance(0.1) { 1 } else { 2 + rng.below(max_states - 1) }
     plain.evidence.push(random_weights(edit rng, mix, state_count))
   }
 
@@ -39,6 +47,33 @@ pub fn random_graph(edit rng: Rng, mix: Mix, node_count: Size, extra_edges: Size
   }
 
   plain
+}
+
+// Returns a graph of up to four pieces, whose nodes have up to six states. The pieces' nodes and
+// edges are shuffled together. Each piece gets up to `extra_edges` more edges than a tree has.
+pub fn random_pieces(edit rng: Rng, mix: Mix, extra_edges: Size = 0) -> Plain {
+  var evidence = List<List<F64>>(), edges = List<PlainEdge>()
+  for _ in 0..1 + rng.below(4) {
+    piece = random_graph(edit rng, mix, 1 + rng.below(4), rng.below(extra_edges + 1), max_states: 6)
+    start = evidence.size
+    evidence.extend(piece.evidence)
+    for edge in piece.edges {
+      edges.push(PlainEdge { ..edge, first: start + edge.first, second: start + edge.second })
+    }
+  }
+
+  var number = List.filled_by(evidence.size, node => node), shuffled = copy evidence
+  rng.shuffle(edit number)
+  rng.shuffle(edit edges)
+  for node, weights in evidence { shuffled[number[node]] = weights }
+  Plain {
+    evidence: shuffled,
+    edges: edges.map(edge => PlainEdge {
+      ..edge,
+      first: number[edge.first],
+      second: number[edge.second],
+    }),
+  }
 }
 
 fn Plain.join(edit self, edit rng: Rng, mix: Mix, a: Size, b: Size) {
@@ -61,9 +96,11 @@ pub fn Plain.change_evidence(edit self, edit network: Network, edit rng: Rng, mi
 }
 
 pub fn Plain.network(self) -> Network {
-  states: [Str; 3] = ["a", "b", "c"]
   var model = Model.new()
-  for node, weights in @evidence { model.add_node(name(node), states[..weights.size]) }
+  for node, weights in @evidence {
+    model.add_node(name(node), state_names[..weights.size].map(state => state[..]))
+  }
+
   for edge in @edges {
     model.connect(name(edge.first), name(edge.second), edge.rows)
   }
@@ -98,6 +135,29 @@ pub fn Plain.enumerate(self) -> List<List<F64>>? {
   }
 
   sums.map(row => shares(row))
+}
+
+// Labels each node with one of the nodes of its connected piece.
+pub fn Plain.piece_labels(self) -> List<Int> {
+  var labels = List.filled_by(@evidence.size, node => node)
+  for edge in @edges {
+    (kept, merged) = (labels[edge.first], labels[edge.second])
+    labels = labels.map(label => if label == merged { kept } else { label })
+  }
+
+  labels
+}
+
+// Returns the graph with just one node's piece left. The other nodes have one state and no edges.
+pub fn Plain.piece_of(self, node: Size) -> Plain {
+  labels = @piece_labels()
+  var piece = copy self
+  piece.edges.retain(edge => labels[edge.first] == labels[node])
+  for other, label in labels {
+    if label != labels[node] { piece.evidence[other] = [1.0] }
+  }
+
+  piece
 }
 
 pub fn shares(weights: [F64]) -> List<F64> {

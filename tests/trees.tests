@@ -1,6 +1,8 @@
 import beliefs { Contradiction, Model, Network }
 import random
-import ./plain { Mix, Plain, are_close, name, random_graph }
+import ./plain {
+  Mix, Plain, PlainEdge, are_close, name, random_graph, random_pieces, random_weights,
+}
 
 type NodeCount = Int where 1 <= it <= 6
 
@@ -34,6 +36,49 @@ test "a tree matches enumeration as its evidence changes" (seed: u32, mix: Mix, 
       if rng.chance(0.5) { _ = network.run(max_updates: rng.below(4)) }
     }
   }
+}
+
+test "each piece of a forest matches its own enumeration" (seed: u32, mix: Mix) {
+  var rng = random.new(seed)
+  var plain = random_pieces(edit rng, mix)
+  var network = plain.network()
+  for _ in 0..3 {
+    report = network.run()
+    var impossible = List<Text>()
+    for node in 0..plain.evidence.size {
+      expected = plain.piece_of(node).enumerate() else {
+        expect network.belief(name(node)) fails Contradiction { .. }
+        impossible.push(name(node))
+        continue
+      }
+
+      belief = network.belief(name(node))
+      expect belief.accuracy == :exact and are_close(belief.probabilities, expected[node])
+    }
+
+    expect report.accuracy == :exact and report.contradictions == impossible
+    for _ in 0..1 + rng.below(4) {
+      plain.change_evidence(edit network, edit rng, mix)
+      if rng.chance(0.5) { _ = network.run(max_updates: rng.below(4)) }
+    }
+  }
+}
+
+test "nodes with hundreds of states match enumeration" {
+  var rng = random.new(1), model = Model.new()
+  evidence = [300, 17].map(count => random_weights(edit rng, :with_zeros, count))
+  rows = List.filled_by(300, _ => random_weights(edit rng, :with_zeros, 17))
+  for node, weights in evidence {
+    states = List.filled_by(weights.size, state => "{state}")
+    model.add_node(name(node), states.map(state => state[..]))
+  }
+
+  model.connect("n0", "n1", rows)
+  var network = Network.new(model)
+  for node, weights in evidence { network.set_evidence(name(node), weights) }
+  _ = network.run()
+  plain = Plain { evidence, edges: [PlainEdge { first: 0, second: 1, rows }] }
+  expect_enumeration(plain, network)
 }
 
 test "a resumed tree gives the very same numbers as a new one" (seed: u32, mix: Mix) {
