@@ -1,6 +1,6 @@
-import beliefs { Model, Network }
+import beliefs { Model, Network, Push }
 import random
-import ./plain { are_close, name, random_graph, shares }
+import ./plain { Mix, Plain, are_close, name, random_graph, random_pieces, shares, state_names }
 
 test "pushes name their neighbor and their answer, strongest first" {
   var model = Model.new()
@@ -42,18 +42,53 @@ test "the pushes and the evidence account for the whole belief, at any point" (s
   }
 }
 
-test "on a tree, a push is what the node would believe from that side alone" (seed: u32) {
+// Returns what's beyond one neighbor of a node in a forest, and the node without its evidence.
+fn one_side(plain: Plain, node: Size, neighbor: Size) -> Plain {
+  var side = copy plain
+  side.evidence[node].fill(1.0)
+  side.edges.retain(edge => {
+    ends = [edge.first, edge.second]
+    ends.has(neighbor) or not ends.has(node)
+  })
+
+  side.piece_of(node)
+}
+
+// `logs` has the log of each state's share. Random weights don't come close to a tie by chance.
+fn expect_push(push: Push, logs: [F64]) {
+  expect are_close(push.support, logs.map(log => log.exp()))
+  (most, least) = (logs.max() else 0.0, logs.min() else 0.0)
+  var toward = List<Text>(), ruled_out = List<Text>()
+  for state, log in logs {
+    if not log.is_finite() { ruled_out.push(state_names[state]) }
+    if log > most - 1e-9 and least < most - 1e-9 { toward.push(state_names[state]) }
+  }
+
+  expect push.ruled_out == ruled_out and push.toward == toward
+  if ruled_out.is_empty() {
+    expect push.strength.is_near(most - least, 1e-10)
+  } else {
+    expect push.strength == F64.infinity()
+  }
+}
+
+test "on a tree, a push is what the node would believe from that side alone" (seed: u32, mix: Mix) {
   var rng = random.new(seed)
-  plain = random_graph(edit rng, :mild, 5)
+  plain = if rng.chance(0.5) {
+    random_graph(edit rng, mix, 5)
+  } else {
+    random_pieces(edit rng, mix)
+  }
+
   var network = plain.network()
   _ = network.run()
-  for edge in plain.edges {
-    node = edge.first
-    var one_side = copy plain
-    one_side.evidence[node].fill(1.0)
-    one_side.edges.retain(other => other == edge or (other.first != node and other.second != node))
-    expected = one_side.enumerate() else panic("mild weights rule nothing out")
-    pushes = network.explain(name(node)).pushes.filter(push => push.neighbor == name(edge.second))
-    expect pushes.size == 1 and are_close(pushes[0].support, expected[node])
+  for node in 0..plain.evidence.size {
+    pushes = network.explain(name(node)).pushes
+    neighbors = plain.neighbors(node)
+    expect pushes.size == neighbors.size and pushes.map(push => -push.strength).is_sorted()
+    for neighbor in neighbors {
+      push = pushes.first_where(push => push.neighbor == name(neighbor)) else panic("it has a push")
+      expect_push(push, one_side(plain, node, neighbor).log_probabilities(node))
+    }
   }
 }

@@ -137,6 +137,11 @@ pub fn Plain.enumerate(self) -> List<List<F64>>? {
   sums.map(row => shares(row))
 }
 
+pub fn Plain.neighbors(self, node: Size) -> List<Size> {
+  @edges.filter(edge => edge.first == node).map(edge => edge.second)
+    + @edges.filter(edge => edge.second == node).map(edge => edge.first)
+}
+
 // Labels each node with one of the nodes of its connected piece.
 pub fn Plain.piece_labels(self) -> List<Int> {
   var labels = List.filled_by(@evidence.size, node => node)
@@ -158,6 +163,33 @@ pub fn Plain.piece_of(self, node: Size) -> Plain {
   }
 
   piece
+}
+
+// Returns the log of each of a node's probabilities, which is -infinity for an impossible state.
+pub fn Plain.log_probabilities(self, node: Size) -> List<F64> {
+  worlds = @possible_worlds()
+  log_shares(
+    List.filled_by(
+      @evidence[node].size,
+      state => log_of_sum(worlds.filter_map(((world, log)) => if world[node] == state {
+        some(log)
+      } else {
+        none
+      })),
+    )
+  )
+}
+
+// Takes the logs of some numbers, and returns the log of their sum.
+pub fn log_of_sum(logs: [F64]) -> F64 {
+  top = logs.max() else -F64.infinity()
+  if top.is_finite() { top + logs.map(log => (log - top).exp()).sum().ln() } else { top }
+}
+
+// Takes the logs of some weights, and returns the logs of their shares. Zeros stay zero.
+pub fn log_shares(logs: [F64]) -> List<F64> {
+  total = log_of_sum(logs)
+  logs.map(log => if log.is_finite() { log - total } else { log })
 }
 
 pub fn shares(weights: [F64]) -> List<F64> {
