@@ -56,6 +56,11 @@ demo/main.stet is a longer example, with a loop.
 | `explain(node)` | Returns the node's own `evidence`, and its neighbors' `pushes`, strongest first. Each has its `support` for every state, the states that it pushes `toward` or has `ruled_out`, and its `strength`. It works on a contradiction too. |
 | `restart()` | Forgets the messages and keeps the evidence. |
 
+A node's belief is its `evidence` times every push's `support`, scaled to add up to 1. But a strong
+push can have a share that's too small for a float, which shows as 0. So to work a belief out, add
+every push's `log_support` to the explanation's `log_evidence`. Those are the same shares as natural
+logarithms, and are -infinity only for a true zero.
+
 A weight can be any finite number from 0 up, and only ratios matter. Bad input fails with a
 `Problem` that says what's wrong.
 
@@ -104,7 +109,7 @@ evidence has changed can take quadratic time. Call `restart()` first in that cas
   with evidence that changes after runs that finished or were cut short.
 - Each update is the largest, against working out every message again with plain floats.
 - Contradictions are real, go away with the evidence that caused them, and are listed in the report.
-- A node's pushes and evidence multiply to its belief.
+- The logarithms of a node's pushes and evidence add up to its belief.
 - Loops are found, on every graph of five nodes.
 
 Indexes and sizes inside the package are checked at run time.

@@ -5,7 +5,7 @@
 pub module
 
 import ./engine/exchange { Exchange }
-import ./engine/weight { Weight, to_shares }
+import ./engine/weight { Weight, to_log_shares, to_shares }
 import ./model
 import ./names { Names }
 import ./problem
@@ -44,10 +44,13 @@ pub data Belief { states: List<Text>, probabilities: List<F64>, accuracy: Accura
   where states.size > 0 and probabilities.size == states.size
 
 // A node's probabilities are its `evidence` times every push's `support`, scaled to add up to 1.
+// Strong pushes have shares that are too small for a float, so to work that out, add their
+// `log_support` to `log_evidence`.
 pub data Explanation {
   states: List<Text>,
-  evidence: List<F64>,  // The node's own evidence, as shares.
-  pushes: List<Push>,   // One for each neighbor, strongest first.
+  evidence: List<F64>,      // The node's own evidence, as shares.
+  log_evidence: List<F64>,  // The natural logarithm of each of those shares.
+  pushes: List<Push>,       // One for each neighbor, strongest first.
   accuracy: Accuracy,
 }
 
@@ -212,7 +215,13 @@ pub fn Network.explain(self, node: Str) -> Explanation fails Problem {
   }
 
   pushes.sort_by(each => -each.strength)
-  Explanation { states, evidence: to_shares(known.evidence), pushes, accuracy: @accuracy }
+  Explanation {
+    states,
+    evidence: to_shares(known.evidence),
+    log_evidence: to_log_shares(known.evidence),
+    pushes,
+    accuracy: @accuracy,
+  }
 }
 
 // Returns the probability of one state, or none if the node has no state of that name.

@@ -1,12 +1,15 @@
 // Describes a neighbor's message in a user's terms.
 
-import ./engine/weight { Weight, to_shares }
+import ./engine/weight { Weight, to_log_shares, to_shares }
 
 // What one neighbor says about a node, on behalf of everything that lies beyond it.
 pub data Push {
   neighbor: Text,
   // A share for each of the node's states. They add up to 1, unless every state is ruled out.
   support: List<F64>,
+  // The natural logarithm of each share. A share that's too small for a float is 0 in `support`,
+  // but keeps its size here. It's -infinity only for a state that's ruled out.
+  log_support: List<F64>,
   // The states with the most support. It's empty if all of them have the same.
   toward: List<Text>,
   ruled_out: List<Text>,
@@ -42,5 +45,12 @@ pub fn describe(neighbor: Str, message: [Weight], states: [Text]) -> Push {
     most.distance(least)
   }
 
-  Push { neighbor, support: to_shares(message), toward, ruled_out, strength }
+  Push {
+    neighbor,
+    support: to_shares(message),
+    log_support: to_log_shares(message),
+    toward,
+    ruled_out,
+    strength,
+  }
 }

@@ -20,6 +20,7 @@ test "a push has a direction and a strength unless all of its shares are tied" {
 test "a share that's too small for a float isn't ruled out" {
   push = push_of([1e300, 1e-300])
   expect push.support == [1.0, 0.0] and push.ruled_out == [] and push.toward == ["a"]
+  expect push.log_support[0] == 0.0 and push.log_support[1].is_near(-600.0 * 10.0.ln(), 1e-11)
   expect push.strength.is_near(600.0 * 10.0.ln(), 1e-11)
 }
 
@@ -29,5 +30,6 @@ test "a zero is ruled out, and a push of nothing but zeros points nowhere" {
   all_zero = push_of([0.0, 0.0])
   expect all_zero.ruled_out == ["a", "b"] and all_zero.toward == []
   expect all_zero.support == [0.0, 0.0]
+  expect all_zero.log_support == [-F64.infinity(), -F64.infinity()]
   expect some_zero.strength == F64.infinity() and all_zero.strength == F64.infinity()
 }

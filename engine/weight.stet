@@ -86,8 +86,11 @@ pub fn Weight.distance(self, other: Weight) -> F64 {
   if self == other { return 0.0 }
   if @is_zero() or other.is_zero() { return F64.infinity() }
   ratio = if @is_below(other) { other.divided_by(self) } else { @divided_by(other) }
-  ratio.fraction.ln() + F64(ratio.exponent) * ln_2
+  ratio.ln()
 }
+
+// Returns the natural logarithm, which is finite for every weight but zero.
+pub fn Weight.ln(self) -> F64 { @fraction.ln() + F64(@exponent) * ln_2 }
 
 const ln_2 = 0.6931471805599453
 
@@ -118,6 +121,13 @@ pub fn to_shares(weights: [Weight]) -> List<F64> {
   var shares = copy weights
   normalize(edit shares)
   shares.map(share => share.to_float())
+}
+
+// Returns the natural logarithm of each weight's share, which is -infinity for a zero.
+pub fn to_log_shares(weights: [Weight]) -> List<F64> {
+  var shares = copy weights
+  normalize(edit shares)
+  shares.map(share => share.ln())
 }
 
 // Multiplies each weight by the factor at the same position.

@@ -1,6 +1,9 @@
-import beliefs { Model, Network, Push }
+import beliefs { Contradiction, Model, Network, Push }
 import random
-import ./plain { Mix, Plain, are_close, name, random_graph, random_pieces, shares, state_names }
+import ./plain {
+  Mix, Plain, PlainEdge, are_close, are_close_logs, log_shares, name, random_graph, random_pieces,
+  shares, state_names,
+}
 
 test "pushes name their neighbor and their answer, strongest first" {
   var model = Model.new()
@@ -42,6 +45,67 @@ test "the pushes and the evidence account for the whole belief, at any point" (s
   }
 }
 
+// Adds up an explanation's logs as a user would, and compares that with the node's belief. Each log
+// is rounded, so the error that's allowed grows with their size.
+fn expect_accounted_for(network: Network, node: Str) {
+  explanation = network.explain(node)
+  var sums = copy explanation.log_evidence, error = 1e-10
+  for push in explanation.pushes {
+    for state, log in push.log_support {
+      sums[state] += log
+      if log.is_finite() { error += 1e-15 * log.abs() }
+    }
+  }
+
+  if sums.all(sum => sum == -F64.infinity()) {
+    expect network.belief(node) fails Contradiction { .. }
+  } else {
+    expected = log_shares(sums).map(log => log.exp())
+    expect error < 1e-4 and are_close(network.belief(node).probabilities, expected, error)
+  }
+}
+
+test "their logs account for it whatever the weights, and as evidence changes" (
+  seed: u32,
+  mix: Mix,
+) {
+  var rng = random.new(seed)
+  var plain = random_pieces(edit rng, mix, extra_edges: 3)
+  var network = plain.network()
+  for _ in 0..4 {
+    _ = network.run(max_updates: rng.below(60))
+    if rng.chance(0.5) { plain.change_evidence(edit network, edit rng, mix) }
+    for node, evidence in plain.evidence {
+      expected = log_shares(evidence.map(weight => weight.ln()))
+      expect are_close_logs(network.explain(name(node)).log_evidence, expected)
+      expect_accounted_for(network, name(node))
+    }
+  }
+}
+
+test "opposite pushes that are each too strong for a float still account for the belief" {
+  // n0 has to agree with two hubs, whose leaves were seen in opposite states.
+  var plain = Plain { evidence: List<List<F64>>.filled(3, [1.0, 1.0]), edges: [] }
+  for (hub, leaves, seen) in [(1, 401, [1.0, 0.0]), (2, 400, [0.0, 1.0])] {
+    plain.edges.push(PlainEdge { first: 0, second: hub, rows: [[1.0, 0.0], [0.0, 1.0]] })
+    for _ in 0..leaves {
+      leaf = plain.evidence.size
+      plain.evidence.push(seen)
+      plain.edges.push(PlainEdge { first: hub, second: leaf, rows: [[9.0, 1.0], [1.0, 9.0]] })
+    }
+  }
+
+  var network = plain.network()
+  _ = network.run()
+  expect are_close(network.belief("n0").probabilities, [0.9, 0.1])
+  [stronger, weaker] = network.explain("n0").pushes else panic("n0 has two neighbors")
+  expect stronger.support == [1.0, 0.0] and stronger.ruled_out == []
+  expect weaker.support == [0.0, 1.0] and weaker.ruled_out == []
+  expect are_close_logs(stronger.log_support, [0.0, -401.0 * 9.0.ln()])
+  expect are_close_logs(weaker.log_support, [-400.0 * 9.0.ln(), 0.0])
+  expect_accounted_for(network, "n0")
+}
+
 // Returns what's beyond one neighbor of a node in a forest, and the node without its evidence.
 fn one_side(plain: Plain, node: Size, neighbor: Size) -> Plain {
   var side = copy plain
@@ -57,6 +121,7 @@ fn one_side(plain: Plain, node: Size, neighbor: Size) -> Plain {
 // `logs` has the log of each state's share. Random weights don't come close to a tie by chance.
 fn expect_push(push: Push, logs: [F64]) {
   expect are_close(push.support, logs.map(log => log.exp()))
+  expect are_close_logs(push.log_support, logs)
   (most, least) = (logs.max() else 0.0, logs.min() else 0.0)
   var toward = List<Text>(), ruled_out = List<Text>()
   for state, log in logs {

@@ -203,3 +203,14 @@ pub fn are_close(actual: [F64], expected: [F64], error: F64 = 1e-10) -> Bool {
   actual.size == expected.size
     and every i in 0..actual.size { actual[i].is_near(expected[i], error * expected[i] + 1e-300) }
 }
+
+// Whether two lists of logs have the same zeros, and the rest agree up to their own rounding.
+pub fn are_close_logs(actual: [F64], expected: [F64]) -> Bool {
+  actual.size == expected.size and every i, log in expected {
+    if log.is_finite() {
+      actual[i].is_near(log, 1e-10 + 1e-14 * log.abs())
+    } else {
+      actual[i] == log
+    }
+  }
+}
