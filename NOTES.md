@@ -34,6 +34,7 @@
 - Once a run finishes, a contradiction has spread to every node of its piece. Following the pushes
   that rule out every state leads back to its source.
 - A possible state whose probability is too small for a float is shown as 0, but isn't ruled out.
-- A share that loops drive below 2^-(2^60) stays there, and so stops counting as a change.
+- On a graph with loops, a message's share that would fall below 2^-(2^32) stays there, and so stops
+  counting as a change. A graph without loops has no such floor.
 - Shares within one part in 10^12 count as tied in a push's `toward`.
 - An edge from a node to itself is refused, as is a node with no states, or a repeated name.

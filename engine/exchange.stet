@@ -3,7 +3,7 @@
 import ./agenda { Agenda, Change }
 import ./graph { Edge, survey }
 import ./node { Node }
-import ./weight { Weight, normalize }
+import ./weight { Weight, normalize, raise_to_floor }
 
 // A message's change is infinite if it's unsent, or would gain a zero. The agenda keeps the two
 // apart, so that the order of updates doesn't depend on when stale nodes are refreshed.
@@ -209,6 +209,7 @@ fn Exchange.refresh(edit self, node: Size) {
   for slot, number in @outgoing[node] {
     message = @messages[number]
     carry(@views[slot * size..(slot + 1) * size], @edges[message.edge], node, edit @draft)
+    if @has_loops { raise_to_floor(edit @draft) }
     change = @nodes[message.receiver].offer(message.slot, @draft)
     if message.is_sent { @agenda.set(number, min(change, new_zero_rank)) }
   }

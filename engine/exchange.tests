@@ -40,3 +40,21 @@ test "the larger change goes first, and a run that's cut short says what's left"
   expect exchange.nodes[1].probabilities() == some([0.5, 0.5])
   expect exchange.nodes[3].probabilities() == some([0.75, 0.25])
 }
+
+test "only a graph with loops has a floor under its shares" {
+  has_loops = each(false, true)
+  var tiny = weights([0.5])[0]
+  for _ in 0..33 { tiny = tiny.times(tiny) }
+  pairs: List<(Size, Size)> = [(0, 1), (2, 3), (3, 4), (4, 2)]
+  edges = pairs[..if has_loops { 4 } else { 3 }].map(((first, second)) => Edge {
+    first,
+    second,
+    weights: weights([1.0, 0.0, 0.0, 1.0]),
+  })
+
+  var exchange = Exchange.new(List<Size>.filled(5, 2), edges)
+  exchange.set_evidence(0, [weight.one, tiny])
+  _ = exchange.run(0.0, 999)
+  halvings = -exchange.nodes[1].heard_from(0)[1].ln() / 2.0.ln()
+  expect halvings.is_near(F64(if has_loops { 1 << 32 } else { 1 << 33 }), 1e-3)
+}

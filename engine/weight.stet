@@ -14,6 +14,11 @@ pub type Weight { fraction: F64, exponent: Exponent }
 pub const zero = Weight { fraction: 0.0, exponent: 0 }
 pub const one = Weight { fraction: 1.0, exponent: 0 }
 
+// Messages that feed on each other around loops can be squared again and again, so their shares
+// stop here. It has to be far above the smallest Weight, or a product of such shares would be cut
+// off, and lose its other factors. It also leaves a share's logarithm about six decimal places.
+const floor = Weight { fraction: 1.0, exponent: -(1 << 32) }
+
 // Returns none for a number that's negative, infinite or NaN.
 pub fn Weight.of(number: F64) -> Weight? {
   claim (result is not none) == (number.is_finite() and number >= 0.0)
@@ -65,8 +70,7 @@ fn scaled(fraction: F64, exponent: Int) -> Weight {
   is_large = fraction >= 2.0
   carried = exponent + Int(is_large)
 
-  // No model that fits in memory has a product this far from 1. But messages that feed on each
-  // other around loops can be squared again and again. They stop here, still above zero.
+  // No model that fits in memory has a product this far from 1, since loops stop at `floor`.
   if carried < -exponent_limit { return Weight { fraction: 1.0, exponent: -exponent_limit } }
   if carried > exponent_limit { return Weight { fraction: 1.0, exponent: exponent_limit } }
   Weight { fraction: if is_large { fraction * 0.5 } else { fraction }, exponent: carried }
@@ -109,6 +113,15 @@ pub fn normalize(edit weights: [Weight]) {
   for weight in weights { total = total.plus(weight) }
   if total.is_zero() { return }
   for edit weight in weights { weight = weight.divided_by(total) }
+}
+
+// Raises any share that's below `floor`, apart from a zero.
+pub fn raise_to_floor(edit shares: [Weight]) {
+  claim every at in 0..shares.size { shares[at].is_zero() == (old shares)[at].is_zero() }
+
+  for edit share in shares {
+    if share.exponent < floor.exponent and not share.is_zero() { share = floor }
+  }
 }
 
 // Returns each weight's share of their total, or all zeros if that's zero.

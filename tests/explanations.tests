@@ -106,6 +106,26 @@ test "opposite pushes that are each too strong for a float still account for the
   expect_accounted_for(network, "n0")
 }
 
+test "evidence still counts among states that loops have made vanishingly unlikely" {
+  // Five nodes all have to agree, so their lean toward the first state feeds on itself.
+  rows: List<List<F64>> = [[1.0, 0.0, 0.0], [0.0, 1.0, 0.0], [0.0, 0.0, 1.0]]
+  var plain = Plain { evidence: List<List<F64>>.filled(5, [1.0, 1.0, 1.0]), edges: [] }
+  plain.evidence[0] = [2.0, 1.0, 1.0]
+  for first in 0..5 {
+    for second in 0..first { plain.edges.push(PlainEdge { first, second, rows }) }
+  }
+
+  var network = plain.network()
+  expect network.run().accuracy == :approximate(:converged)
+  network.set_evidence("n1", [0.0, 1.0, 9.0])
+  expect are_close(network.belief("n1").probabilities, [0.0, 0.1, 0.9])
+  expect_accounted_for(network, "n1")
+  for push in network.explain("n1").pushes {
+    expect push.ruled_out == []
+      and are_close_logs(push.log_support[1..2], [-F64(1 << 32) * 2.0.ln()])
+  }
+}
+
 // Returns what's beyond one neighbor of a node in a forest, and the node without its evidence.
 fn one_side(plain: Plain, node: Size, neighbor: Size) -> Plain {
   var side = copy plain
