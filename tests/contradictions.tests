@@ -1,6 +1,6 @@
 import beliefs { Contradiction, Model, Network }
 import random
-import ./plain { name, random_graph }
+import ./plain { name, random_graph, random_pieces, state_names }
 
 // Three switches in a row that have to agree, and a lamp that isn't connected to them.
 fn switches() -> Network {
@@ -55,5 +55,52 @@ test "a report lists exactly the nodes that have no belief" (seed: u32) {
 
     expect report.contradictions == without_belief
     plain.change_evidence(edit network, edit rng, :with_zeros)
+  }
+}
+
+test "a push never rules out a state that's possible, even just after a change" (seed: u32) {
+  var rng = random.new(seed)
+  var plain = random_pieces(edit rng, :with_zeros, extra_edges: 3)
+  var network = plain.network()
+  for _ in 0..4 {
+    _ = network.run(max_updates: rng.below(60))
+    for _ in 0..1 + rng.below(4) { plain.change_evidence(edit network, edit rng, :with_zeros) }
+    for node in 0..plain.evidence.size {
+      pushes = network.explain(name(node)).pushes
+      for state, log in plain.piece_of(node).log_probabilities(node) {
+        if log.is_finite() {
+          expect not pushes.any(push => push.ruled_out.has(state_names[state]))
+        }
+      }
+    }
+  }
+}
+
+// Returns the states that each of a node's neighbors rules out, in the order of their names.
+fn ruled_out_at(network: Network, node: Int) -> List<(Text, List<Text>)> {
+  network.explain(name(node)).pushes.map(push => (push.neighbor, push.ruled_out)).sorted()
+}
+
+test "around loops, zeros spread as in a new network, and a contradiction fills its piece" (
+  seed: u32,
+) {
+  var rng = random.new(seed)
+  var plain = random_pieces(edit rng, :with_zeros, extra_edges: 3)
+  var network = plain.network()
+  labels = plain.piece_labels()
+  for _ in 0..4 {
+    // Only a message that's unsent, or would gain a zero, changes by more than this tolerance.
+    var fresh = plain.network()
+    report = network.run(tolerance: F64.max_value())
+    expect report.contradictions == fresh.run(tolerance: F64.max_value()).contradictions
+    for node, label in labels {
+      expect ruled_out_at(network, node) == ruled_out_at(fresh, node)
+      expect report.contradictions.has(name(node)) == report.contradictions.has(name(label))
+    }
+
+    for _ in 0..1 + rng.below(4) {
+      plain.change_evidence(edit network, edit rng, :with_zeros)
+      if rng.chance(0.5) { _ = network.run(max_updates: rng.below(6)) }
+    }
   }
 }

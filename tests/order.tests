@@ -1,36 +1,48 @@
 // Checks the order of updates from outside, by running one at a time and working out every message
-// again with plain floats.
+// again with plain floats. They hold logarithms, so that any weights can be used.
 
 import beliefs { Network }
 import random
-import ./plain { Mix, Plain, are_close, name, random_graph }
+import ./plain {
+  Mix, Plain, log_of_sum, log_shares, name, random_graph, random_pieces, random_weights,
+}
 
-data Seen { sent: List<F64>, due: List<F64> }
+// `sent` is a message as it was last sent, and `due` is what it would be now. `error` is how far
+// rounding can move them, which grows with the size of the logs that were added.
+data Seen { sender: Size, receiver: Size, sent: List<F64>, due: List<F64>, error: F64 }
 
 fn heard(network: Network, sender: Int, receiver: Int) -> List<F64> {
   pushes = network.explain(name(receiver)).pushes
-  pushes.first_where(push => push.neighbor == name(sender))?.support else panic("they're neighbors")
+  pushes.first_where(push => push.neighbor == name(sender))?.log_support
+    else panic("they're neighbors")
 }
 
 fn look(
   plain: Plain,
   network: Network,
-  sender: Int,
-  receiver: Int,
+  sender: Size,
+  receiver: Size,
   entry: fn(Int, Int) -> F64,
 ) -> Seen {
-  var view = copy plain.evidence[sender], due = List.filled(plain.evidence[receiver].size, 0.0)
+  var view = plain.evidence[sender].map(weight => weight.ln())
   for push in network.explain(name(sender)).pushes {
     if push.neighbor == name(receiver) { continue }
-    for state, share in push.support { view[state] *= share }
+    for state, log in push.log_support { view[state] += log }
   }
 
-  for far in 0..due.size {
-    for near, weight in view { due[far] += weight * entry(near, far) }
+  sums = List.filled_by(
+    plain.evidence[receiver].size,
+    far => log_of_sum(List.filled_by(view.size, near => view[near] + entry(near, far).ln())),
+  )
+  floor = -F64(1 << 32) * 2.0.ln()
+  due = log_shares(sums).map(log => if log.is_finite() { max(log, floor) } else { log })
+  sent = heard(network, sender, receiver)
+  var error = 1e-12
+  for log in view + sums + sent {
+    if log.is_finite() { error = max(error, 1e-14 * log.abs()) }
   }
 
-  total = due.sum()
-  Seen { sent: heard(network, sender, receiver), due: due.map(weight => weight / total) }
+  Seen { sender, receiver, sent, due, error }
 }
 
 fn all_messages(plain: Plain, network: Network) -> List<Seen> {
@@ -47,33 +59,96 @@ fn all_messages(plain: Plain, network: Network) -> List<Seen> {
   messages
 }
 
-fn Seen.change(self) -> F64 {
+fn largest_gap(a: [F64], b: [F64]) -> F64 {
   var largest = 0.0
-  for state, share in @sent { largest = max(largest, (@due[state] / share).ln().abs()) }
+  for state, log in a {
+    if log != b[state] { largest = max(largest, (log - b[state]).abs()) }
+  }
+
   largest
 }
 
-test "each update is the largest, and the report gives the next largest" (seed: u32) {
+fn Seen.change(self) -> F64 { largest_gap(@sent, @due) }
+
+fn expect_largest_is_sent(plain: Plain, edit network: Network) {
+  before = all_messages(plain, network)
+  largest = before.map(seen => seen.change()).max() else 0.0
+  error = before.map(seen => seen.error).max() else 1e-12
+  reported = network.run(max_updates: 0).largest_change
+  expect reported == largest or reported.is_near(largest, error)
+  _ = network.run(tolerance: 0.0, max_updates: 1)
+
+  var changed = 0
+  for seen in before {
+    now = heard(network, seen.sender, seen.receiver)
+    if now == seen.sent { continue }
+    changed += 1
+    expect seen.change() >= largest - error and largest_gap(now, seen.due) <= seen.error
+  }
+
+  expect changed == 1 or (changed == 0 and largest < error)
+}
+
+// Returns the positions of the messages with zeros that lead away from a node.
+fn zeros_leading_from(origin: Size, messages: [Seen]) -> Set<Size> {
+  var reached = Set.of([origin]), found = Set<Size>()
+  for _ in messages {
+    for at, seen in messages {
+      if reached.has(seen.sender) and seen.sent.has(-F64.infinity()) {
+        reached.add(seen.receiver)
+        found.add(at)
+      }
+    }
+  }
+
+  found
+}
+
+// Gives a node new evidence, which has to keep every message but those that it withdraws. Those
+// count as unsent, so they have to be the next to go.
+fn expect_resumes(edit plain: Plain, edit network: Network, node: Size, weights: [F64]) {
+  before = all_messages(plain, network)
+  revives = any state, weight in weights { weight > 0.0 and plain.evidence[node][state] == 0.0 }
+  withdrawn = if revives { zeros_leading_from(node, before) } else { Set<Size>() }
+  plain.evidence[node] = weights
+  network.set_evidence(name(node), weights)
+  for at, seen in before {
+    now = heard(network, seen.sender, seen.receiver)
+    expect if withdrawn.has(at) {
+      now.all(log => log.is_finite() and log == now[0])
+    } else {
+      now == seen.sent
+    }
+  }
+
+  for _ in withdrawn {
+    expect network.run(max_updates: 0).largest_change == F64.infinity()
+    expect network.run(max_updates: 1).updates == 1
+  }
+
+  for at, seen in before {
+    expect withdrawn.has(at) or heard(network, seen.sender, seen.receiver) == seen.sent
+  }
+}
+
+test "each update is the largest, and new evidence resumes from the last" (seed: u32, mix: Mix) {
   var rng = random.new(seed)
-  var plain = random_graph(edit rng, :mild, 5, extra_edges: rng.below(4))
+  var plain = if rng.chance(0.5) {
+    random_graph(edit rng, mix, 5, extra_edges: rng.below(4))
+  } else {
+    random_pieces(edit rng, mix, extra_edges: 2)
+  }
+
   var network = plain.network()
   _ = network.run(max_updates: 2 * plain.edges.size)  // Every message has now been sent once.
   for _ in 0..12 {
-    if rng.chance(0.3) { plain.change_evidence(edit network, edit rng, :mild) }
-    before = all_messages(plain, network)
-    largest = before.map(seen => seen.change()).max() else 0.0
-    expect network.run(max_updates: 0).largest_change.is_near(largest, 1e-12)
-    _ = network.run(tolerance: 0.0, max_updates: 1)
-
-    var changed = 0
-    for number, after in all_messages(plain, network) {
-      if after.sent == before[number].sent { continue }
-      changed += 1
-      expect before[number].change().is_near(largest, 1e-12)
-        and are_close(after.sent, before[number].due)
+    if rng.chance(0.3) {
+      node = rng.below(plain.evidence.size)
+      weights = random_weights(edit rng, mix, plain.evidence[node].size)
+      expect_resumes(edit plain, edit network, node, weights)
     }
 
-    expect changed == 1 or (changed == 0 and largest < 1e-12)
+    expect_largest_is_sent(plain, edit network)
   }
 }
 
@@ -108,4 +183,23 @@ test "after converging, no message would change by more than the tolerance" (see
   var network = plain.network()
   expect network.run(tolerance: 1e-6).accuracy == :approximate(:converged)
   expect all_messages(plain, network).all(seen => seen.change() <= 1e-6 + 1e-12)
+}
+
+test "nor would one whatever the weights, the tolerance and the earlier runs" (
+  seed: u32,
+  mix: Mix,
+) {
+  var rng = random.new(seed)
+  var plain = random_graph(edit rng, mix, 5, extra_edges: 1 + rng.below(4))
+  var network = plain.network()
+  for _ in 0..4 {
+    tolerance = [0.0, 1e-9, 0.1, 1000.0, F64.max_value()][rng.below(5)]
+    report = network.run(tolerance, max_updates: rng.below(300))
+    messages = all_messages(plain, network)
+    if report.accuracy == :approximate(:converged) {
+      expect messages.all(seen => seen.change() <= tolerance + seen.error)
+    }
+
+    plain.change_evidence(edit network, edit rng, mix)
+  }
 }
