@@ -5,7 +5,7 @@
 pub module
 
 import ./engine/exchange { Exchange }
-import ./engine/weight { Weight, to_log_shares, to_shares }
+import ./engine/weight { Weight, are_weights, to_log_shares, to_shares }
 import ./model
 import ./names { Names }
 import ./problem
@@ -83,13 +83,24 @@ spec fn Network.keeps_evidence_of(self, before: Network, changed: Size?) -> Bool
 
 // Every node starts with no evidence.
 pub fn Network.new(take model: Model) -> Network {
-  exchange = Exchange.new(model.names.state_counts(), take model.edges)
-  Network { names: take model.names, exchange, accuracy: :approximate(:not_converged) }
+  (names, edges) = model.into_parts()
+  exchange = Exchange.new(names.state_counts(), edges)
+  Network { names, exchange, accuracy: :approximate(:not_converged) }
 }
 
 // Replaces a node's evidence with a weight for each of its states. Only their ratios matter, and a
 // zero rules a state out.
 pub fn Network.set_evidence(edit self, node: Str, weights: [F64]) fails Problem {
+  claim succeeds
+    == (@names.find(node) is some(number)
+      and weights.size == @names.states(number).size
+      and are_weights(weights))
+  claim if succeeds and @names.find(node) is some(number) {
+    @exchange.nodes[number].evidence.size == weights.size and every state, given in weights {
+      Weight.of(given) == @exchange.nodes[number].evidence[state]
+    }
+  }
+
   claim if succeeds {
     every state, given in weights { @gives_zero_weight(node, state) == (given == 0.0) }
   }
@@ -111,6 +122,8 @@ pub fn Network.set_evidence(edit self, node: Str, weights: [F64]) fails Problem 
 
 // Replaces a node's evidence with certainty that it's in one state.
 pub fn Network.observe(edit self, node: Str, state: Str) fails Problem {
+  claim succeeds
+    == (@names.find(node) is some(number) and @names.states(number).any(each => each == state))
   claim if succeeds and @names.find(node) is some(number) {
     every at, each in @names.states(number) { @gives_zero_weight(node, at) == (each != state) }
   }
@@ -125,6 +138,11 @@ pub fn Network.observe(edit self, node: Str, state: Str) fails Problem {
 
 // Gives all of a node's states the same weight again.
 pub fn Network.clear_evidence(edit self, node: Str) fails Problem {
+  claim succeeds == (@names.find(node) is not none)
+  claim if @names.find(node) is some(number) {
+    every own in @exchange.nodes[number].evidence { own == weight.one }
+  }
+
   claim @keeps_evidence_of(old self, changed: @names.find(node))
   claim if fails { identical(self, old self) }
 
@@ -206,6 +224,8 @@ pub fn Network.belief(self, node: Str) -> Belief fails Problem | Contradiction {
 // Shows which neighbors pushed a node toward which answer. For a contradiction, it shows which of
 // them ruled out each state.
 pub fn Network.explain(self, node: Str) -> Explanation fails Problem {
+  claim succeeds == (@names.find(node) is not none)
+
   number = @names.number_of(node)
   states = @names.states(number)
   known = @exchange.nodes[number]

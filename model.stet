@@ -1,28 +1,58 @@
 // A graph as its user describes it: named nodes and states, and a table on each edge.
 
 import ./engine/graph { Edge }
-import ./engine/weight { Weight }
+import ./engine/weight { Weight, are_weights }
 import ./names { Names }
 import ./problem { Ends, Problem }
 
 pub type Model {
-  internal names: Names,
-  internal edges: List<Edge>,
+  names: Names,
+  edges: List<Edge>,
   connected: Set<(Size, Size)>,  // Each edge's two nodes, with the lower number first.
 }
+  claim every edge in @edges {
+    @connected.has((min(edge.first, edge.second), max(edge.first, edge.second)))
+  }
+  claim every (low, high) in @connected { @edges.any(edge => joins(edge, low, high)) }
 
 pub fn Model.new() -> Model { Model { names: Names.new(), edges: [], connected: Set() } }
 
 // Adds a node. Its evidence, tables and probabilities all list its states in this order.
 pub fn Model.add_node(edit self, name: Str, states: [Str]) fails Problem {
+  claim succeeds == (old self).names.can_add(name, states)
+  claim if succeeds { @names.has_added(name, states, before: old @names) }
+  claim identical(@edges, old @edges)
   claim if fails { identical(self, old self) }
 
   @names.add(name, states)
 }
 
+// Whether two nodes differ and aren't connected yet, and a table has their shape and good weights.
+spec fn Model.can_connect(self, first: Str, second: Str, rows: [List<F64>]) -> Bool {
+  @names.find(first) is some(a)
+    and @names.find(second) is some(b)
+    and a != b
+    and not @edges.any(edge => joins(edge, a, b))
+    and rows.size == @names.states(a).size
+    and every row in rows { row.size == @names.states(b).size and are_weights(row) }
+}
+
+spec fn joins(edge: Edge, a: Int, b: Int) -> Bool {
+  (edge.first == a and edge.second == b) or (edge.first == b and edge.second == a)
+}
+
 // Adds an edge. `rows[i][j]` says how well state i of `first` goes with state j of `second`. Only
 // the ratios between the weights matter, and a zero forbids that pair of states.
 pub fn Model.connect(edit self, first: Str, second: Str, rows: [List<F64>]) fails Problem {
+  claim succeeds == (old self).can_connect(first, second, rows)
+  claim if succeeds {
+    @edges.last() is some(added)
+      and @names.find(first) == added.first
+      and @names.find(second) == added.second
+      and identical(@edges, old @edges + [added])
+  }
+
+  claim identical(@names, old @names)
   claim if fails { identical(self, old self) }
 
   a = @names.number_of(first)
@@ -43,4 +73,9 @@ pub fn Model.connect(edit self, first: Str, second: Str, rows: [List<F64>]) fail
 
   @connected.add(pair)
   @edges.push(Edge { first: a, second: b, weights })
+}
+
+internal fn Model.into_parts(take self) -> (Names, List<Edge>) {
+  Model { names, edges, .. } = take self
+  (names, edges)
 }

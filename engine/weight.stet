@@ -19,6 +19,10 @@ pub const one = Weight { fraction: 1.0, exponent: 0 }
 // off, and lose its other factors. It also leaves a share's logarithm about six decimal places.
 const floor = Weight { fraction: 1.0, exponent: -(1 << 32) }
 
+pub spec fn are_weights(numbers: [F64]) -> Bool {
+  every number in numbers { number.is_finite() and number >= 0.0 }
+}
+
 // Returns none for a number that's negative, infinite or NaN.
 pub fn Weight.of(number: F64) -> Weight? {
   claim (result is not none) == (number.is_finite() and number >= 0.0)
