@@ -62,7 +62,8 @@ pub Contradiction is Shown {
 }
 
 pub type Network { names: Names, exchange: Exchange, accuracy: Accuracy }
-  claim if @accuracy is :exact { not @exchange.has_loops }
+  claim if @accuracy is :exact { not @exchange.has_loops and @exchange.is_at_rest(0.0) }
+  claim if @accuracy is :approximate(:converged) { @exchange.is_at_rest(F64.max_value()) }
 
 // Whether a node's current evidence gives zero weight to the state at this position.
 pub spec fn Network.gives_zero_weight(self, node: Str, state: Int) -> Bool {
@@ -166,17 +167,45 @@ pub fn Network.run(edit self, tolerance: F64 = 1e-9, max_updates: Size? = none) 
     }
   }
 
+  claim if succeeds and result.accuracy is :approximate(:converged) {
+    @exchange.is_at_rest(tolerance)
+  }
+
+  // A run gives up only at its limit, and a graph without loops has none unless it's given one.
+  claim if succeeds and max_updates is some(limit) { result.updates <= limit }
+  claim if succeeds and result.accuracy is :approximate(:not_converged) {
+    if max_updates is some(limit) {
+      result.updates == limit
+    } else {
+      @exchange.has_loops and result.updates == max(400 * @exchange.edge_count(), 100_000)
+    }
+  }
+
+  claim if succeeds and not @exchange.has_loops and max_updates is none {
+    result.accuracy is :exact
+  }
+
+  claim if succeeds {
+    every number, known in @exchange.nodes {
+      if known.is_contradicted() { result.contradictions.has(@names.name(number)) }
+    }
+  }
+
+  claim if succeeds {
+    every listed in result.contradictions {
+      any number, known in @exchange.nodes {
+        known.is_contradicted() and @names.name(number) == listed
+      }
+    }
+  }
+
   claim @keeps_evidence_of(old self, changed: none)
   claim if fails { identical(self, old self) }
 
   if not tolerance.is_finite() or tolerance < 0.0 { fail :bad_tolerance }
   has_loops = @exchange.has_loops
   allowed = if has_loops { tolerance } else { 0.0 }
-  usual_limit = if has_loops {
-    max(200 * @exchange.message_count(), 100_000)
-  } else {
-    Int.max_value()
-  }
+  usual_limit = if has_loops { max(400 * @exchange.edge_count(), 100_000) } else { Int.max_value() }
 
   progress = @exchange.run(allowed, if max_updates is some(limit) { limit } else { usual_limit })
   @accuracy = accuracy_of(has_loops, progress.largest_change <= allowed)
@@ -197,6 +226,7 @@ table accuracy_of(has_loops: Bool, has_converged: Bool) -> Accuracy {
 // Forgets every message and keeps the evidence, so that the next run starts afresh. Strong loops
 // can keep up a lean after the evidence that caused it has changed, and this gets rid of it.
 pub fn Network.restart(edit self) {
+  claim @exchange.has_sent_nothing() and @accuracy is :approximate(:not_converged)
   claim @keeps_evidence_of(old self, changed: none)
 
   @exchange.withdraw_all()
@@ -214,6 +244,7 @@ pub fn Network.belief(self, node: Str) -> Belief fails Problem | Contradiction {
     }
   }
 
+  claim if succeeds { result.accuracy == @accuracy }
   claim if succeeds and result.accuracy is :exact { not @exchange.has_loops }
 
   number = @names.number_of(node)
@@ -225,6 +256,7 @@ pub fn Network.belief(self, node: Str) -> Belief fails Problem | Contradiction {
 // them ruled out each state.
 pub fn Network.explain(self, node: Str) -> Explanation fails Problem {
   claim succeeds == (@names.find(node) is not none)
+  claim if succeeds { result.accuracy == @accuracy }
 
   number = @names.number_of(node)
   states = @names.states(number)

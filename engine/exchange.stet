@@ -28,6 +28,35 @@ pub type Exchange {
   views: List<Weight> = [],  // Scratch space for `refresh`.
   draft: List<Weight> = [],  // The same.
 }
+  claim @is_stale.size == @nodes.size and @messages.size <= @agenda.changes().size
+  claim every node in 0..@nodes.size {
+    if @is_stale[node] { @stale_nodes.has(node) }
+  }
+  claim every node in @contradicted { node < @nodes.size }
+  claim every node in 0..@nodes.size {
+    @is_stale[node] or @contradicted.has(node) == @nodes[node].is_contradicted()
+  }
+
+  claim every number, change in @agenda.changes() {
+    (change == unsent_rank) == (number < @messages.size and not @messages[number].is_sent)
+  }
+
+// Whether every node's messages have been worked out from its latest evidence and what it has
+// heard.
+pub spec fn Exchange.is_up_to_date(self) -> Bool {
+  every is_stale in @is_stale { not is_stale }
+}
+
+// Whether every message has been sent, and none would now change by more than `tolerance`.
+pub spec fn Exchange.is_at_rest(self, tolerance: F64) -> Bool {
+  @is_up_to_date()
+    and (every message in @messages { message.is_sent })
+    and every change in @agenda.changes() { change <= tolerance and change < new_zero_rank }
+}
+
+pub spec fn Exchange.has_sent_nothing(self) -> Bool {
+  every message in @messages { not message.is_sent }
+}
 
 pub fn Exchange.new(state_counts: [Size], take edges: List<Edge>) -> Exchange {
   shape = survey(state_counts.size, edges)
@@ -75,7 +104,7 @@ pub fn Exchange.new(state_counts: [Size], take edges: List<Edge>) -> Exchange {
   }
 }
 
-pub fn Exchange.message_count(self) -> Size { @messages.size }
+pub fn Exchange.edge_count(self) -> Size { @edges.size }
 
 // Returns a node's neighbors in the order of their slots.
 pub fn Exchange.neighbors(self, node: Size) -> List<Size> {
@@ -93,8 +122,8 @@ pub fn Exchange.set_evidence(edit self, node: Size, take evidence: List<Weight>)
     if before.is_zero() and not evidence[state].is_zero() { revives_a_state = true }
   }
 
-  @nodes[node].set_evidence(evidence)
   @mark_stale(node)
+  @nodes[node].set_evidence(evidence)
   if revives_a_state { @withdraw_zeros(node) }
 }
 
@@ -121,6 +150,7 @@ fn Exchange.withdraw_zeros(edit self, origin: Size) {
 }
 
 pub fn Exchange.withdraw_all(edit self) {
+  claim @has_sent_nothing()
   claim @keeps_evidence_of(old self)
 
   for number in 0..@messages.size { @withdraw(number) }
@@ -131,10 +161,10 @@ fn Exchange.withdraw(edit self, number: Size) {
   claim @keeps_evidence_of(old self)
 
   message = @messages[number]
+  @mark_stale(message.receiver)
   @nodes[message.receiver].forget(message.slot)
   @messages[number].is_sent = false
   @agenda.set(number, unsent_rank)
-  @mark_stale(message.receiver)
 }
 
 pub spec fn Exchange.keeps_evidence_of(self, before: Exchange) -> Bool {
@@ -147,6 +177,10 @@ pub data Progress { updates: Size, largest_change: Change }
 
 // Sends messages until none would change by more than `tolerance`, or `max_updates` have been sent.
 pub fn Exchange.run(edit self, tolerance: F64, max_updates: Int) -> Progress {
+  claim @is_up_to_date()
+  claim if tolerance.is_finite() and result.largest_change <= tolerance { @is_at_rest(tolerance) }
+  claim result.updates <= max(max_updates, 0)
+  claim result.largest_change <= tolerance or result.updates >= max_updates
   claim @keeps_evidence_of(old self)
 
   @refresh_all()
@@ -170,14 +204,18 @@ fn Exchange.largest_change(self) -> Change {
 }
 
 fn Exchange.send(edit self, number: Size) {
+  // Either it's unsent, or the agenda is up to date and has no larger change.
+  proved require number < @agenda.changes().size
+  proved require every change in @agenda.changes() { change <= @agenda.changes()[number] }
+  proved require @agenda.changes()[number] == unsent_rank or @is_up_to_date()
   claim @keeps_evidence_of(old self)
 
   message = @messages[number]
   @refresh(message.sender)
+  @mark_stale(message.receiver)
   @nodes[message.receiver].accept(message.slot)
   @messages[number].is_sent = true
   @agenda.set(number, 0.0)
-  @mark_stale(message.receiver)
 }
 
 fn Exchange.mark_stale(edit self, node: Size) {
@@ -187,13 +225,23 @@ fn Exchange.mark_stale(edit self, node: Size) {
 }
 
 fn Exchange.refresh_all(edit self) {
+  claim @is_up_to_date()
+  claim if (old self).is_up_to_date() { identical(@agenda, old @agenda) }
   claim @keeps_evidence_of(old self)
 
-  while @stale_nodes.pop() is some(node) { @refresh(node) }
+  while @stale_nodes.last() is some(node) {
+    invariant if (old self).is_up_to_date() { @is_up_to_date() and identical(@agenda, old @agenda) }
+
+    @refresh(node)
+    _ = @stale_nodes.pop()
+  }
 }
 
 // If a node is stale, works out what it would now send to each neighbor.
 fn Exchange.refresh(edit self, node: Size) {
+  claim @is_stale.size == old @is_stale.size
+    and every other, now in @is_stale { now == (other != node and (old @is_stale)[other]) }
+  claim if not (old @is_stale)[node] { identical(self, old self) }
   claim @keeps_evidence_of(old self)
 
   if not @is_stale[node] { return }

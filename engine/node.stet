@@ -97,6 +97,8 @@ pub spec fn Node.is_contradicted(self) -> Bool {
 
 // Whether some state has been ruled out neither by the evidence nor by a neighbor.
 pub fn Node.has_possible_state(self) -> Bool {
+  claim result == not @is_contradicted()
+
   any state in 0..@state_count() {
     not @evidence[state].is_zero()
       and every slot in 0..@neighbor_count { not @heard_from(slot)[state].is_zero() }
