@@ -22,6 +22,14 @@ const rounding = 1e-12
 
 pub fn describe(neighbor: Str, message: [Weight], states: [Text]) -> Push {
   require message.size == states.size, states.size > 0
+  claim result.neighbor == neighbor
+  claim every state, share in message {
+    if share.is_zero() { result.ruled_out.has(states[state]) }
+  }
+
+  claim every listed in result.ruled_out {
+    any state, share in message { share.is_zero() and states[state] == listed }
+  }
 
   var most = message[0], least = message[0]
   for share in message {

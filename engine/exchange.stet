@@ -265,12 +265,24 @@ fn Exchange.refresh(edit self, node: Size) {
 
 // Turns weights for the sender's states into shares for the states at the edge's other end.
 fn carry(view: [Weight], edge: Edge, sender: Size, edit shares: List<Weight>) {
+  // A state gets a zero exactly when no state that's open to the sender goes with it.
+  claim shares.size == edge.weights.size / view.size
+  claim every far, share in shares {
+    share.is_zero() == not is_supported(view, edge, sender, far, view.size)
+  }
+
   far_size = edge.weights.size / view.size
   (near_step, far_step) = if sender == edge.first { (far_size, 1) } else { (1, view.size) }
   shares.clear()
   for far in 0..far_size {
+    invariant shares.size == far and every done, share in shares {
+      share.is_zero() == not is_supported(view, edge, sender, done, view.size)
+    }
+
     var total = weight.zero
     for near, own in view {
+      invariant total.is_zero() == not is_supported(view, edge, sender, far, near)
+
       total = total.plus(own.times(edge.weights[near * near_step + far * far_step]))
     }
 
@@ -278,4 +290,17 @@ fn carry(view: [Weight], edge: Edge, sender: Size, edit shares: List<Weight>) {
   }
 
   normalize(edit shares)
+}
+
+// Whether one of the sender's first few states has some weight, and goes with the state `far`.
+spec fn is_supported(view: [Weight], edge: Edge, sender: Int, far: Int, states: Int) -> Bool {
+  any near in 0..min(states, view.size) {
+    at = if sender == edge.first {
+      near * (edge.weights.size / view.size) + far
+    } else {
+      far * view.size + near
+    }
+
+    not view[near].is_zero() and edge.weights.get(at) is some(entry) and not entry.is_zero()
+  }
 }

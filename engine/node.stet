@@ -63,17 +63,35 @@ pub fn Node.forget(edit self, slot: Size) {
 // neighbors said. Dividing one message out of the whole product would fail on zeros, and would echo
 // a neighbor's rounding back to it, so that even a tree might never come to rest.
 pub fn Node.leave_each_out(self, edit views: List<Weight>) {
+  claim @has_true_zeros(views, states: @evidence.size)
+
   views.clear()
   views.grow_to(@heard.size, weight.zero)
   for state, own in @evidence {
+    invariant @has_true_zeros(views, states: state)
+
     var before = own, after = weight.one
     for slot in 0..@neighbor_count {
+      invariant @has_true_zeros(views, states: state)
+      invariant before.is_zero() == @is_ruled_out(state, slot)
+      invariant every other in 0..slot {
+        @is_zero_in(views, other, state) == @is_ruled_out(state, other)
+      }
+
       at = slot * @state_count() + state
       views[at] = before
       before = before.times(@heard[at])
     }
 
     for slot in reverse 0..@neighbor_count {
+      invariant @has_true_zeros(views, states: state)
+      invariant after.is_zero() == @is_ruled_out_from(state, slot)
+      invariant every other in 0..@neighbor_count {
+        @is_zero_in(views, other, state)
+          == (@is_ruled_out(state, other)
+            or (other >= slot and @is_ruled_out_from(state, other + 1)))
+      }
+
       at = slot * @state_count() + state
       views[at] = views[at].times(after)
       after = after.times(@heard[at])
@@ -81,10 +99,29 @@ pub fn Node.leave_each_out(self, edit views: List<Weight>) {
   }
 }
 
+// Whether each neighbor's view has a zero for just those of the first few states that the evidence
+// or another neighbor has ruled out.
+spec fn Node.has_true_zeros(self, views: [Weight], states: Int) -> Bool {
+  every state in 0..states {
+    every slot in 0..@neighbor_count {
+      @is_zero_in(views, slot, state)
+        == (@is_ruled_out(state, slot) or @is_ruled_out_from(state, slot + 1))
+    }
+  }
+}
+
 // Whether a state has a zero in the evidence, or in the message from one of the first few slots.
 spec fn Node.is_ruled_out(self, state: Int, slots: Int) -> Bool {
-  is_zero_at(@evidence, state)
-    or any slot in 0..slots { is_zero_at(@heard, slot * @evidence.size + state) }
+  is_zero_at(@evidence, state) or any slot in 0..slots { @is_zero_in(@heard, slot, state) }
+}
+
+// Whether a state has a zero in the message from one slot, or from a later one.
+spec fn Node.is_ruled_out_from(self, state: Int, first: Int) -> Bool {
+  any slot in first..@neighbor_count { @is_zero_in(@heard, slot, state) }
+}
+
+spec fn Node.is_zero_in(self, rows: [Weight], slot: Int, state: Int) -> Bool {
+  is_zero_at(rows, slot * @evidence.size + state)
 }
 
 spec fn is_zero_at(weights: [Weight], at: Int) -> Bool {
