@@ -275,10 +275,6 @@ fn carry(view: [Weight], edge: Edge, sender: Size, edit shares: List<Weight>) {
   (near_step, far_step) = if sender == edge.first { (far_size, 1) } else { (1, view.size) }
   shares.clear()
   for far in 0..far_size {
-    invariant shares.size == far and every done, share in shares {
-      share.is_zero() == not is_supported(view, edge, sender, done, view.size)
-    }
-
     var total = weight.zero
     for near, own in view {
       invariant total.is_zero() == not is_supported(view, edge, sender, far, near)

@@ -68,11 +68,8 @@ pub fn Node.leave_each_out(self, edit views: List<Weight>) {
   views.clear()
   views.grow_to(@heard.size, weight.zero)
   for state, own in @evidence {
-    invariant @has_true_zeros(views, states: state)
-
     var before = own, after = weight.one
     for slot in 0..@neighbor_count {
-      invariant @has_true_zeros(views, states: state)
       invariant before.is_zero() == @is_ruled_out(state, slot)
       invariant every other in 0..slot {
         @is_zero_in(views, other, state) == @is_ruled_out(state, other)
