@@ -64,3 +64,17 @@ test "a graph needs no edges, or even nodes" {
   expect network.run().accuracy == :exact
   expect network.belief("alone").probabilities == [0.25, 0.75]
 }
+
+test "the likeliest state is the first with the highest probability" {
+  probabilities = List.filled_by(4, _ => each(0.1, 0.2, 0.3))
+  belief = Belief { states: ["a", "b", "c", "d"], probabilities, accuracy: :exact }
+  first = probabilities.find_where(mine => probabilities.all(other => other <= mine))
+  expect belief.states.find(belief.likeliest()) == first
+}
+
+test "an accuracy and a contradiction are shown in plain words" {
+  expect "{Accuracy.exact}" == "exact"
+  expect "{Accuracy.approximate(:converged)}" == "approximate, converged"
+  expect "{Accuracy.approximate(:not_converged)}" == "approximate, not converged"
+  expect "{Contradiction { node: "north" }}" == "contradiction: north has no possible state"
+}

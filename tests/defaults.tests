@@ -68,6 +68,16 @@ test "with loops, a change is passed on if it's over one part in a billion" {
   expect report.accuracy == :approximate(:converged) and report.updates == updates
 }
 
+test "a tolerance of 0 passes on the smallest change" {
+  var plain = two_state_nodes(5)
+  plain.link(0, 1, 1.0, 0.0)
+  for node in 0..3 { plain.link(2 + node, 2 + (node + 1) % 3, 2.0, 1.0) }
+  var network = plain.network()
+  _ = network.run()
+  network.set_evidence("n0", [1.0 + 2.0 * F64.epsilon(), 1.0])
+  expect network.run(tolerance: 0.0).updates == 1
+}
+
 test "leaving out the tolerance is the same as giving 1e-9" (seed: u32) {
   var rng = random.new(seed)
   plain = random_graph(edit rng, :mild, 6, extra_edges: 3)

@@ -60,6 +60,26 @@ test "withdrawn evidence doesn't live on around a loop" {
   expect network.belief("n2").probabilities == [0.5, 0.5]
 }
 
+test "nor does a contradiction, around a loop that's far from its cause" {
+  // A chain of 2,000 nodes ends in a triangle, and all of them have to agree.
+  var plain = Plain { evidence: List<List<F64>>.filled(2003, [1.0, 1.0]), edges: [] }
+  rows: List<List<F64>> = [[1.0, 0.0], [0.0, 1.0]]
+  for first in 0..2002 {
+    plain.edges.push(PlainEdge { first, second: first + 1, rows })
+  }
+
+  plain.edges.push(PlainEdge { first: 2002, second: 2000, rows })
+  var network = plain.network()
+  network.observe("n0", "a")
+  network.observe("n1", "b")
+  expect network.run().contradictions.size == 2003
+  for node in 2000..2003 {}
+
+  network.clear_evidence("n1")
+  expect network.run().contradictions == []
+  expect network.belief("n2002").probabilities == [1.0, 0.0]
+}
+
 test "restarting forgets a lean that loops have kept up" {
   var network = clique(4, 9.0, 1.0)
   network.observe("n0", "a")

@@ -115,6 +115,18 @@ test "thousands of neighbors that cancel out don't underflow into a contradictio
   expect are_close(network.belief("hub").probabilities, [0.9, 0.1])
 }
 
+// If the hub worked out all of its messages each time that a leaf spoke, this would run out of
+// time.
+test "a first run around a hub with 30,000 neighbors takes linear time" {
+  var plain = Plain { evidence: List<List<F64>>.filled(30_001, [1.0, 1.0]), edges: [] }
+  for leaf in 1..=30_000 {
+    plain.edges.push(PlainEdge { first: 0, second: leaf, rows: [[2.0, 1.0], [1.0, 2.0]] })
+  }
+
+  var network = plain.network()
+  expect network.run().updates == 60_000
+}
+
 test "a tolerance can't hide a small change that strong evidence magnifies" {
   var model = Model.new()
   for node in 0..3 { model.add_node(name(node), ["a", "b"]) }
