@@ -106,6 +106,7 @@ pub fn Network.set_evidence(edit self, node: Str, weights: [F64]) fails Problem 
     every state, given in weights { @gives_zero_weight(node, state) == (given == 0.0) }
   }
 
+  claim @accuracy is :approximate(:not_converged) or identical(self, old self)
   claim @keeps_evidence_of(old self, changed: @names.find(node))
   claim if fails { identical(self, old self) }
 
@@ -129,6 +130,7 @@ pub fn Network.observe(edit self, node: Str, state: Str) fails Problem {
     every at, each in @names.states(number) { @gives_zero_weight(node, at) == (each != state) }
   }
 
+  claim @accuracy is :approximate(:not_converged) or identical(self, old self)
   claim @keeps_evidence_of(old self, changed: @names.find(node))
   claim if fails { identical(self, old self) }
 
@@ -144,6 +146,7 @@ pub fn Network.clear_evidence(edit self, node: Str) fails Problem {
     every own in @exchange.nodes[number].evidence { own == weight.one }
   }
 
+  claim @accuracy is :approximate(:not_converged) or identical(self, old self)
   claim @keeps_evidence_of(old self, changed: @names.find(node))
   claim if fails { identical(self, old self) }
 

@@ -32,11 +32,14 @@ pub type Exchange {
   claim every node in 0..@nodes.size {
     if @is_stale[node] { @stale_nodes.has(node) }
   }
+
+  // `contradicted` is right about every node that isn't stale.
   claim every node in @contradicted { node < @nodes.size }
   claim every node in 0..@nodes.size {
     @is_stale[node] or @contradicted.has(node) == @nodes[node].is_contradicted()
   }
 
+  // The unsent messages, and only those, have the top rank.
   claim every number, change in @agenda.changes() {
     (change == unsent_rank) == (number < @messages.size and not @messages[number].is_sent)
   }
@@ -204,7 +207,7 @@ fn Exchange.largest_change(self) -> Change {
 }
 
 fn Exchange.send(edit self, number: Size) {
-  // Either it's unsent, or the agenda is up to date and has no larger change.
+  // The agenda has no larger change, and it's up to date unless this message is unsent.
   proved require number < @agenda.changes().size
   proved require every change in @agenda.changes() { change <= @agenda.changes()[number] }
   proved require @agenda.changes()[number] == unsent_rank or @is_up_to_date()
