@@ -9,6 +9,11 @@
   piece is answered by itself, although enumerating the whole graph would give a total of zero.
 - **What do two edges between the same nodes mean?** They could be two tendencies, or one that was
   listed from both ends. The second edge is refused, so that nothing is silently counted twice.
+- **How low may loops drive a share?** Loops that force agreement can square it without end. Here it
+  stops at 2^-(2^32), which is an exception to rule 2. A much lower floor would break rule 6, since
+  such shares' logarithms would be too coarse to add up, and their products would be cut off.
+- **Must every contradiction be found on a graph with loops?** Here, "left with no possible state"
+  in rule 4 means by the node's evidence and messages. Finding the rest would take a search.
 
 ## Rules that must always hold
 1. On a graph without loops, a finished run gives me what full enumeration would, up to rounding,
@@ -31,9 +36,11 @@
 - Evidence that makes a state possible again withdraws the messages with zeros that lead away from
   its node. They count as unsent.
 - Giving a node the very weights that it already has changes nothing, not even the accuracy.
-- Once a run finishes, a contradiction has spread to every node of its piece. Following the pushes
-  that rule out every state leads back to its source.
+- Once a run finishes, a contradiction has spread to every node of its piece. Without loops,
+  following the pushes that rule out every state leads back to its source. Around a loop, they all
+  come to rule out every state.
 - A possible state whose probability is too small for a float is shown as 0, but isn't ruled out.
+  So is a push's share, whose size is still in `log_support`.
 - On a graph with loops, a message's share that would fall below 2^-(2^32) stays there, and so stops
   counting as a change. A graph without loops has no such floor.
 - Shares within one part in 10^12 count as tied in a push's `toward`.

@@ -53,7 +53,7 @@ demo/main.stet is a longer example, with a loop.
 | `observe(node, state)`, `clear_evidence(node)` | Replace it with certainty, or with equal weights. |
 | `run(tolerance:, max_updates:)` | Passes messages, always the one that would change most. Its `Report` has the `accuracy`, the number of `updates`, the `largest_change` that's left, and the nodes that are `contradictions`. |
 | `belief(node)` | Returns the node's `states`, `probabilities` and `accuracy`, with `probability(state)` and `likeliest()`. It fails with `Contradiction` if no state is possible. |
-| `explain(node)` | Returns the node's own `evidence`, and its neighbors' `pushes`, strongest first. Each has its `support` for every state, the states that it pushes `toward` or has `ruled_out`, and its `strength`. It works on a contradiction too. |
+| `explain(node)` | Returns the node's own `evidence` and `log_evidence`, and its neighbors' `pushes`, strongest first. Each has its `support` and `log_support` for every state, the states that it pushes `toward` or has `ruled_out`, and its `strength`. It works on a contradiction too. |
 | `restart()` | Forgets the messages and keeps the evidence. |
 
 A node's belief is its `evidence` times every push's `support`, scaled to add up to 1. But a strong
@@ -93,23 +93,46 @@ proportion to the number of neighbors that its receiver has, so resuming after m
 evidence has changed can take quadratic time. Call `restart()` first in that case.
 
 ## What's proved
-- A state that a node's evidence gives zero weight has a probability of exactly 0. Running,
-  restarting and giving evidence to another node all leave that evidence as it is.
-- Adding, multiplying or dividing positive weights never underflows to zero.
-- `belief` reports a contradiction exactly when each of the node's states has a zero in its
-  evidence or in a neighbor's message.
-- No answer is marked exact if a loop was found. A run reports exact only if its `largest_change`
-  is 0, and converged only if that's within the tolerance. Finding loops, and working out each
-  message's change, are only tested.
-- Of the changes that it has been given, the queue of messages picks the largest.
-- A call that refuses its input leaves the model or the network as it was.
+Each of these is about calls that return.
+- **Input.** `add_node`, `connect`, `set_evidence`, `observe`, `clear_evidence` and `run` refuse
+  exactly the input that's bad, and a refusal leaves the model or the network as it was. A node keeps
+  the states and the evidence that it's given, and an edge its two ends. Storing a table, and keeping
+  a weight's value beyond whether it's zero, are only tested.
+- **Zero evidence.** A state that a node's evidence gives zero weight has a probability of exactly 0.
+  Running, restarting and giving evidence to another node all leave that evidence as it is.
+- **No zeros from underflow.** Adding, multiplying or dividing positive weights never gives zero. When
+  a message is worked out, a state gets a zero exactly when the table forbids it with each of the
+  sender's states that its evidence and its other neighbors leave open. That's proved of each step.
+  Passing the right table and messages to those steps is only tested.
+- **Contradictions.** `belief` fails with one, and a run's report lists one, exactly when each of the
+  node's states has a zero in its evidence or in a neighbor's message. Taking those messages back
+  when evidence is withdrawn is only tested, and so is the whole rule that contradictions are real.
+- **Ruling out.** A push's `ruled_out` lists exactly the states that have a true zero in its message,
+  however small the other shares are. Finding each neighbor's message is only tested.
+- **Accuracy.** Nothing is marked exact if a loop was found. An answer is exact or converged only if
+  every message has been sent, no node is waiting to have its messages worked out again, and each
+  message's recorded change is 0 or within the tolerance. New evidence or a restart takes that mark
+  away. Finding loops, and recording the right change for each message, are only tested.
+- **Limits.** A run never goes past a `max_updates` that it's given, and stops unfinished only at its
+  limit. If no loop was found and no limit is given, it ends exact. With loops, the default limit is
+  400 for each edge or 100,000. That a run ends at all, and the default tolerance, are only tested.
+- **Order.** Each message that's sent is an unsent one, or if there are none, has the largest recorded
+  change, with no node waiting to be worked out again. The order of ties is only tested.
 
 ## What's only tested
-- Trees match full enumeration, on random graphs with zeros, with weights from 1e-322 to 1e307, and
-  with evidence that changes after runs that finished or were cut short.
-- Each update is the largest, against working out every message again with plain floats.
-- Contradictions are real, go away with the evidence that caused them, and are listed in the report.
-- The logarithms of a node's pushes and evidence add up to its belief.
-- Loops are found, on every graph of five nodes.
+- Graphs without loops match full enumeration, piece by piece. They're drawn with up to four pieces
+  and six states, with zeros, with weights from 1e-322 to 1e307, and with evidence that changes after
+  runs that finished or were cut short. So do their pushes, with `toward` and `strength`.
+- Each update is the largest, and a converged run has no change left above its tolerance, against
+  working out every message again in logarithms, on all those kinds of weight.
+- New evidence keeps every message, apart from the zeros that may have depended on the old.
+- With or without loops, a state that's ruled out is really impossible, and contradictions go away
+  with the evidence that caused them.
+- The logarithms of a node's pushes and evidence add up to its belief, on all those kinds of weight.
+  The error is their own rounding, so about five digits are left where loops have driven shares as
+  low as they go.
+- Loops are found, on every graph of five nodes, on drawn graphs of several pieces, and on long rings.
 
-Indexes and sizes inside the package are checked at run time.
+## What's checked at run time
+Indexes, sizes and integer overflow inside the package, that a change is never NaN, and that a float
+splits into the fraction that's expected. Each would panic if it failed.
