@@ -96,8 +96,8 @@ evidence has changed can take quadratic time. Call `restart()` first in that cas
 Each of these is about calls that return.
 - **Input.** `add_node`, `connect`, `set_evidence`, `observe`, `clear_evidence` and `run` refuse
   exactly the input that's bad, and a refusal leaves the model or the network as it was. A node keeps
-  the states and the evidence that it's given, and an edge its two ends. Storing a table, and keeping
-  a weight's value beyond whether it's zero, are only tested.
+  the states and the evidence that it's given, and an edge its two ends. Storing a table, making a
+  network from the model, and keeping a weight's value beyond whether it's zero, are only tested.
 - **Zero evidence.** A state that a node's evidence gives zero weight has a probability of exactly 0.
   Running, restarting and giving evidence to another node all leave that evidence as it is.
 - **No zeros from underflow.** Adding, multiplying or dividing positive weights never gives zero. When
