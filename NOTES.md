@@ -43,5 +43,6 @@
   So is a push's share, whose size is still in `log_support`.
 - On a graph with loops, a message's share that would fall below 2^-(2^32) stays there, and so stops
   counting as a change. A graph without loops has no such floor.
+- States that the evidence and the tables treat alike get exactly the same probability.
 - Shares within one part in 10^12 count as tied in a push's `toward`.
 - An edge from a node to itself is refused, as is a node with no states, or a repeated name.

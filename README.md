@@ -131,6 +131,7 @@ Each of these is about calls that return.
 - The logarithms of a node's pushes and evidence add up to its belief, on all those kinds of weight.
   The error is their own rounding, so about five digits are left where loops have driven shares as
   low as they go.
+- States that the model treats alike are exactly tied, so loops have no rounding to magnify there.
 - Loops are found, on every graph of five nodes, on drawn graphs of several pieces, and on long rings.
 
 ## What's checked at run time

@@ -26,6 +26,7 @@ pub type Exchange {
   is_stale: List<Bool>,
   stale_nodes: List<Size>,   // This may also have some that are no longer stale.
   views: List<Weight> = [],  // Scratch space for `refresh`.
+  terms: List<Weight> = [],  // The same.
   draft: List<Weight> = [],  // The same.
 }
   claim @is_stale.size == @nodes.size and @messages.size <= @agenda.changes().size
@@ -259,7 +260,8 @@ fn Exchange.refresh(edit self, node: Size) {
   size = @nodes[node].state_count()
   for slot, number in @outgoing[node] {
     message = @messages[number]
-    carry(@views[slot * size..(slot + 1) * size], @edges[message.edge], node, edit @draft)
+    view = @views[slot * size..(slot + 1) * size]
+    carry(view, @edges[message.edge], node, edit @terms, edit @draft)
     if @has_loops { raise_to_floor(edit @draft) }
     change = @nodes[message.receiver].offer(message.slot, @draft)
     if message.is_sent { @agenda.set(number, min(change, new_zero_rank)) }
@@ -267,7 +269,14 @@ fn Exchange.refresh(edit self, node: Size) {
 }
 
 // Turns weights for the sender's states into shares for the states at the edge's other end.
-fn carry(view: [Weight], edge: Edge, sender: Size, edit shares: List<Weight>) {
+// `terms` is scratch space.
+fn carry(
+  view: [Weight],
+  edge: Edge,
+  sender: Size,
+  edit terms: List<Weight>,
+  edit shares: List<Weight>,
+) {
   // A state gets a zero exactly when no state that's open to the sender goes with it.
   claim shares.size == edge.weights.size / view.size
   claim every far, share in shares {
@@ -278,14 +287,16 @@ fn carry(view: [Weight], edge: Edge, sender: Size, edit shares: List<Weight>) {
   (near_step, far_step) = if sender == edge.first { (far_size, 1) } else { (1, view.size) }
   shares.clear()
   for far in 0..far_size {
-    var total = weight.zero
+    terms.clear()
     for near, own in view {
-      invariant total.is_zero() == not is_supported(view, edge, sender, far, near)
+      invariant terms.all(term => term.is_zero()) == not is_supported(view, edge, sender, far, near)
 
-      total = total.plus(own.times(edge.weights[near * near_step + far * far_step]))
+      terms.push(own.times(edge.weights[near * near_step + far * far_step]))
     }
 
-    shares.push(total)
+    // States that the model treats alike have the same terms in different orders. If rounding told
+    // them apart, loops could magnify that into a confident answer.
+    shares.push(weight.sum(terms))
   }
 
   normalize(edit shares)

@@ -109,6 +109,36 @@ pub fn Weight.to_float(self) -> F64 {
   if @is_zero() { 0.0 } else { @fraction.ldexp(@exponent) }
 }
 
+// Returns a sum whose rounding doesn't depend on the order of its terms. All but the largest are
+// added as whole numbers, of a unit that's 2^-61 of its leading bit.
+pub fn sum(terms: [Weight]) -> Weight {
+  require not terms.is_empty()
+  claim result.is_zero() == every term in terms { term.is_zero() }
+
+  if terms is [a, b] { return a.plus(b) }  // This is faster, and order can't matter for two.
+  var top = 0
+  for at, term in terms {
+    invariant top < terms.size
+    invariant if terms[top].is_zero() {
+      every earlier in terms[..at] { earlier.is_zero() }
+    }
+
+    if terms[top].is_below(term) { top = at }
+  }
+
+  largest = terms[top]
+  if largest.is_zero() { return zero }
+  var units: i128 = 0
+  for at, term in terms {
+    gap = largest.exponent - term.exponent
+    if at == top or term.is_zero() or gap > 61 { continue }
+    units += ((term.fraction * F64(1 << 61)).to_int() else panic("a fraction is below 2")) >> gap
+  }
+
+  rest = Weight.of(F64(units)) else panic("a count of units is a weight")
+  largest.plus(rest.times(Weight { fraction: 1.0, exponent: largest.exponent - 61 }))
+}
+
 // Scales weights so that they add up to 1, unless they're all zero.
 pub fn normalize(edit weights: [Weight]) {
   claim every at in 0..weights.size { weights[at].is_zero() == (old weights)[at].is_zero() }

@@ -1,3 +1,5 @@
+import random
+
 fn weight(number: F64) -> Weight {
   Weight.of(number) else panic("the test's number is a weight")
 }
@@ -25,6 +27,23 @@ test "arithmetic rounds exactly as a float's does" (m: u32, n: u32, shift: i8) {
   expect weight(x).plus(weight(y)) == weight(x + y)
   expect weight(x).is_below(weight(y)) == (x < y)
   if y > 0.0 { expect weight(x).divided_by(weight(y)) == weight(x / y) }
+}
+
+test "a sum is right up to rounding, and the same in any order" (
+  parts: List<(u32, i8)>,
+  seed: u32,
+) {
+  numbers = [1.0] + parts.map(((m, shift)) => (F64(m) / 7.0).ldexp(shift))
+  var terms = numbers.map(number => weight(number)), rng = random.new(seed)
+  total = sum(terms)
+  expect total.distance(weight(numbers.sum())) <= F64(numbers.size) * F64.epsilon()
+  rng.shuffle(edit terms)
+  expect sum(terms) == total
+}
+
+test "terms that a float would drop one by one still add up" {
+  terms = [one] + List.filled(1 << 9, weight(1.0.ldexp(-61)))
+  expect sum(terms) == weight(1.0 + F64.epsilon())
 }
 
 test "a product far below a float's range keeps its precision" {

@@ -80,8 +80,13 @@ pub fn random_pieces(edit rng: Rng, mix: Mix, extra_edges: Size = 0) -> Plain {
 pub fn grid(width: Size, rows: [List<F64>]) -> Plain {
   var plain = Plain { evidence: List.filled(width * width, List.filled(rows.size, 1.0)), edges: [] }
   for second in 0..width * width {
-    if second % width > 0 { plain.edges.push(PlainEdge { first: second - 1, second, rows }) }
-    if second >= width { plain.edges.push(PlainEdge { first: second - width, second, rows }) }
+    if second % width > 0 {
+      plain.edges.push(PlainEdge { first: second - 1, second, rows })
+    }
+
+    if second >= width {
+      plain.edges.push(PlainEdge { first: second - width, second, rows })
+    }
   }
 
   plain
@@ -89,10 +94,11 @@ pub fn grid(width: Size, rows: [List<F64>]) -> Plain {
 
 // Returns a table with one weight for two nodes' being in the same state, and another for the rest.
 pub fn agreement(state_count: Size, same: F64, different: F64) -> List<List<F64>> {
-  List.filled_by(
-    state_count,
-    row => List.filled_by(state_count, column => if row == column { same } else { different }),
-  )
+  List.filled_by(state_count, row => List.filled_by(state_count, column => if row == column {
+    same
+  } else {
+    different
+  }))
 }
 
 fn Plain.join(edit self, edit rng: Rng, mix: Mix, a: Size, b: Size) {
