@@ -4,7 +4,8 @@
 import beliefs { Network }
 import random
 import ./plain {
-  Mix, Plain, log_of_sum, log_shares, name, random_graph, random_pieces, random_weights,
+  Mix, Plain, agreement, grid, log_of_sum, log_shares, name, random_graph, random_pieces,
+  random_weights,
 }
 
 // `sent` is a message as it was last sent, and `due` is what it would be now. `error` is how far
@@ -150,6 +151,15 @@ test "each update is the largest, and new evidence resumes from the last" (seed:
 
     expect_largest_is_sent(plain, edit network)
   }
+}
+
+test "an observation spreads before a faint hint, whichever node was added first" {
+  (observed, hinted) = each(("n0", "n899"), ("n899", "n0"))
+  var network = grid(30, agreement(2, same: 4.0, different: 1.0)).network()
+  network.observe(observed, "b")
+  network.set_evidence(hinted, [1.1, 1.0])
+  expect network.run().accuracy == :approximate(:converged)
+  expect network.belief("n465").likeliest() == "b"
 }
 
 fn expect_same_when_stepped(seed: u32, mix: Mix) {
