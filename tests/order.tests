@@ -90,6 +90,45 @@ fn expect_largest_is_sent(plain: Plain, edit network: Network) {
   expect changed == 1 or (changed == 0 and largest < error)
 }
 
+// Whether cutting the edge between two nodes leaves the first in a tree of its own.
+fn is_cut_off_as_a_tree(plain: Plain, node: Size, other: Size) -> Bool {
+  var cut = copy plain
+  cut.edges.retain(edge => [edge.first, edge.second].sorted() != [node, other].sorted())
+  labels = cut.piece_labels()
+  side = labels[node]
+  labels[other] != side
+    and cut.edges.count(edge => labels[edge.first] == side) < labels.count(label => label == side)
+}
+
+fn is_on_a_branch(plain: Plain, seen: Seen) -> Bool {
+  is_cut_off_as_a_tree(plain, seen.sender, seen.receiver)
+    or is_cut_off_as_a_tree(plain, seen.receiver, seen.sender)
+}
+
+// Takes the positions of the messages that are unsent. Only those on branches may go ahead of a
+// larger change, and they have to be the next to go.
+fn expect_branches_go_first(plain: Plain, edit network: Network, unsent: [Int]) {
+  before = all_messages(plain, network)
+  expect unsent.all(at => before[at].sent.all(log => log.is_finite() and log == before[at].sent[0]))
+  first = unsent.filter(at => is_on_a_branch(plain, before[at]))
+  for _ in first {
+    expect network.run(max_updates: 0).largest_change == F64.infinity()
+    expect network.run(max_updates: 1).updates == 1
+  }
+
+  for at, seen in all_messages(plain, network) {
+    expect first.has(at) or seen.sent == before[at].sent
+  }
+}
+
+// Checks a new or restarted network. One update each has to settle the messages on its branches.
+fn expect_starts(plain: Plain, edit network: Network) {
+  expect_branches_go_first(plain, edit network, List.filled_by(2 * plain.edges.size, at => at))
+  for seen in all_messages(plain, network) {
+    if is_on_a_branch(plain, seen) { expect seen.change() <= seen.error }
+  }
+}
+
 // Returns the positions of the messages with zeros that lead away from a node.
 fn zeros_leading_from(origin: Size, messages: [Seen]) -> Set<Size> {
   var reached = Set.of([origin]), found = Set<Size>()
@@ -106,7 +145,7 @@ fn zeros_leading_from(origin: Size, messages: [Seen]) -> Set<Size> {
 }
 
 // Gives a node new evidence, which has to keep every message but those that it withdraws. Those
-// count as unsent, so they have to be the next to go.
+// count as unsent.
 fn expect_resumes(edit plain: Plain, edit network: Network, node: Size, weights: [F64]) {
   before = all_messages(plain, network)
   revives = any state, weight in weights { weight > 0.0 and plain.evidence[node][state] == 0.0 }
@@ -114,22 +153,10 @@ fn expect_resumes(edit plain: Plain, edit network: Network, node: Size, weights:
   plain.evidence[node] = weights
   network.set_evidence(name(node), weights)
   for at, seen in before {
-    now = heard(network, seen.sender, seen.receiver)
-    expect if withdrawn.has(at) {
-      now.all(log => log.is_finite() and log == now[0])
-    } else {
-      now == seen.sent
-    }
-  }
-
-  for _ in withdrawn {
-    expect network.run(max_updates: 0).largest_change == F64.infinity()
-    expect network.run(max_updates: 1).updates == 1
-  }
-
-  for at, seen in before {
     expect withdrawn.has(at) or heard(network, seen.sender, seen.receiver) == seen.sent
   }
+
+  expect_branches_go_first(plain, edit network, withdrawn.keys().map(at => Int(at)))
 }
 
 test "each update is the largest, and new evidence resumes from the last" (seed: u32, mix: Mix) {
@@ -141,8 +168,9 @@ test "each update is the largest, and new evidence resumes from the last" (seed:
   }
 
   var network = plain.network()
-  _ = network.run(max_updates: 2 * plain.edges.size)  // Every message has now been sent once.
-  for _ in 0..12 {
+  expect_starts(plain, edit network)
+  for step in 0..16 {
+    if step == 4 { _ = network.run(max_updates: 2 * plain.edges.size) }
     if rng.chance(0.3) {
       node = rng.below(plain.evidence.size)
       weights = random_weights(edit rng, mix, plain.evidence[node].size)
@@ -151,6 +179,10 @@ test "each update is the largest, and new evidence resumes from the last" (seed:
 
     expect_largest_is_sent(plain, edit network)
   }
+
+  network.restart()
+  expect_starts(plain, edit network)
+  expect_largest_is_sent(plain, edit network)
 }
 
 test "an observation spreads before a faint hint, whichever node was added first" {
