@@ -3,8 +3,13 @@
 ## Open questions
 - **How is "would change most" measured?** Here it's the largest factor by which one state's share
   of the message would grow or shrink. A difference would miss a move from 1e-30 to 1e-20, which
-  strong evidence further on can turn into the whole answer. A message that hasn't been sent yet has
-  no value to compare with, so it counts as an infinite change.
+  strong evidence further on can turn into the whole answer. A message that hasn't been sent yet is
+  compared with even shares.
+- **Must the largest change go first on a tree's first run too?** Here, unsent messages on branches
+  go first, which is an exception to rule 5. A branch is an edge whose cutting would leave a tree on
+  either side, so that's every edge of a graph without loops. It settles a tree with one update for
+  each message, where the strict order can take quadratic time. The finished answer is the same, but
+  a run that's cut short may not have reached the inspected nodes.
 - **Does a contradiction spoil nodes that aren't connected to it?** Here it doesn't. Each connected
   piece is answered by itself, although enumerating the whole graph would give a total of zero.
 - **What do two edges between the same nodes mean?** They could be two tendencies, or one that was
@@ -30,9 +35,10 @@
 
 ## Other rules
 - One loop anywhere makes every node's answer approximate, even in a piece that has none.
-- Unsent messages go first, in toward one node of each piece and then out again. Messages that
-  would gain a zero go next, and ties follow that same order. Splitting a run into shorter ones
-  doesn't change the order.
+- Unsent messages on branches go first, in from the leaves and then out again, and count as an
+  infinite change. Messages that would gain a zero go next. Ties follow that same order, and then
+  the order that the other edges were added in. Splitting a run into shorter ones doesn't change the
+  order.
 - Evidence that makes a state possible again withdraws the messages with zeros that lead away from
   its node. They count as unsent.
 - Giving a node the very weights that it already has changes nothing, not even the accuracy.

@@ -51,7 +51,7 @@ demo/main.stet is a longer example, with a loop.
 | `Network.new(model)` | Fixes the graph. Every node starts with no evidence. |
 | `set_evidence(node, weights)` | Replaces a node's evidence. A zero rules a state out. |
 | `observe(node, state)`, `clear_evidence(node)` | Replace it with certainty, or with equal weights. |
-| `run(tolerance:, max_updates:)` | Passes messages, always the one that would change most. Its `Report` has the `accuracy`, the number of `updates`, the `largest_change` that's left, and the nodes that are `contradictions`. |
+| `run(tolerance:, max_updates:)` | Passes messages, always the one that would change most, once each branch has been swept. Its `Report` has the `accuracy`, the number of `updates`, the `largest_change` that's left, and the nodes that are `contradictions`. |
 | `belief(node)` | Returns the node's `states`, `probabilities` and `accuracy`, with `probability(state)` and `likeliest()`. It fails with `Contradiction` if no state is possible. |
 | `explain(node)` | Returns the node's own `evidence` and `log_evidence`, and its neighbors' `pushes`, strongest first. Each has its `support` and `log_support` for every state, the states that it pushes `toward` or has `ruled_out`, and its `strength`. It works on a contradiction too. |
 | `restart()` | Forgets the messages and keeps the evidence. |
@@ -88,9 +88,10 @@ bench/main.stet measured these on one core, with two states and some evidence on
 | A star of 100,000 nodes | 0.07 s | 0.3 s |
 | A grid of 250,000 nodes | 26 s | 0.03 s |
 
-A first run without loops sends each message just once. After that, an update takes time in
-proportion to the number of neighbors that its receiver has, so resuming after most of a tree's
-evidence has changed can take quadratic time. Call `restart()` first in that case.
+A branch is an edge whose cutting would leave a tree on either side. A first run begins by sending
+each message on a branch once, which is all that a graph without loops needs. After that, an update
+takes time in proportion to the number of neighbors that its receiver has, so resuming after most of
+a tree's evidence has changed can take quadratic time. Call `restart()` first in that case.
 
 ## What's proved
 Each of these is about calls that return.
@@ -110,14 +111,16 @@ Each of these is about calls that return.
 - **Ruling out.** A push's `ruled_out` lists exactly the states that have a true zero in its message,
   however small the other shares are. Finding each neighbor's message is only tested.
 - **Accuracy.** Nothing is marked exact if a loop was found. An answer is exact or converged only if
-  every message has been sent, no node is waiting to have its messages worked out again, and each
-  message's recorded change is 0 or within the tolerance. New evidence or a restart takes that mark
-  away. Finding loops, and recording the right change for each message, are only tested.
+  every message on a branch has been sent, no node is waiting to have its messages worked out again,
+  and each message's recorded change is 0 or within the tolerance. New evidence or a restart takes
+  that mark away. Finding loops and branches, and recording the right change for each message, are
+  only tested.
 - **Limits.** A run never goes past a `max_updates` that it's given, and stops unfinished only at its
   limit. If no loop was found and no limit is given, it ends exact. With loops, the default limit is
   400 for each edge or 100,000. That a run ends at all, and the default tolerance, are only tested.
-- **Order.** Each message that's sent is an unsent one, or if there are none, has the largest recorded
-  change, with no node waiting to be worked out again. The order of ties is only tested.
+- **Order.** Each message that's sent is an unsent one on a branch, or if there are none, has the
+  largest recorded change, with no node waiting to be worked out again. The order of ties is only
+  tested.
 
 ## What's only tested
 - Graphs without loops match full enumeration, piece by piece. They're drawn with up to four pieces
@@ -132,7 +135,8 @@ Each of these is about calls that return.
   The error is their own rounding, so about five digits are left where loops have driven shares as
   low as they go.
 - States that the model treats alike are exactly tied, so loops have no rounding to magnify there.
-- Loops are found, on every graph of five nodes, on drawn graphs of several pieces, and on long rings.
+- Loops and branches are found, on every graph of five nodes, on drawn graphs of several pieces, and
+  on long rings.
 
 ## What's checked at run time
 Indexes, sizes and integer overflow inside the package, that a change is never NaN, and that a float

@@ -17,7 +17,7 @@ test "the demo prints each pipe's chances, and the reasons" {
       market  81% rusty, anode says rusty, bridge says rusty, school says sound
       school  56% rusty, market says rusty
       anode    0% rusty, market says sound
-    If the school's pipe ran back to the mill (approximate, converged, 14 updates)
+    If the school's pipe ran back to the mill (approximate, converged, 11 updates)
       mill   100% rusty, bridge says rusty, school says rusty
       bridge  86% rusty, mill says rusty, market says rusty
       market  82% rusty, bridge says rusty, school says rusty

@@ -5,13 +5,24 @@ import ./graph { Edge, survey }
 import ./node { Node }
 import ./weight { Weight, normalize, raise_to_floor }
 
-// A message's change is infinite if it's unsent, or would gain a zero. The agenda keeps the two
+// A message's change is infinite if it's owed, or would gain a zero. The agenda keeps the two
 // apart, so that the order of updates doesn't depend on when stale nodes are refreshed.
-const unsent_rank = F64.infinity()
+const owed_rank = F64.infinity()
 const new_zero_rank = F64.max_value()
 
 // One direction of an edge. `slot` is the sender's position among the receiver's neighbors.
-type Message { edge: Size, sender: Size, receiver: Size, slot: Size, is_sent: Bool = false }
+type Message {
+  edge: Size,
+  sender: Size,
+  receiver: Size,
+  slot: Size,
+  is_on_branch: Bool,
+  is_sent: Bool = false,
+}
+
+// Unsent messages on branches go first, in the survey's order, which settles a tree with one update
+// each. Around loops, whatever goes first is magnified, so there it has to be the largest change.
+fn Message.is_owed(self) -> Bool { @is_on_branch and not @is_sent }
 
 // A node is stale if its evidence or what it has heard has changed since it last offered its
 // neighbors their messages. The agenda is right about every message whose sender isn't stale.
@@ -40,9 +51,9 @@ pub type Exchange {
     @is_stale[node] or @contradicted.has(node) == @nodes[node].is_contradicted()
   }
 
-  // The unsent messages, and only those, have the top rank.
+  // The owed messages, and only those, have the top rank.
   claim every number, change in @agenda.changes() {
-    (change == unsent_rank) == (number < @messages.size and not @messages[number].is_sent)
+    (change == owed_rank) == (number < @messages.size and @messages[number].is_owed())
   }
 
 // Whether every node's messages have been worked out from its latest evidence and what it has
@@ -51,10 +62,10 @@ pub spec fn Exchange.is_up_to_date(self) -> Bool {
   every is_stale in @is_stale { not is_stale }
 }
 
-// Whether every message has been sent, and none would now change by more than `tolerance`.
+// Whether no message is owed, and none would now change by more than `tolerance`.
 pub spec fn Exchange.is_at_rest(self, tolerance: F64) -> Bool {
   @is_up_to_date()
-    and (every message in @messages { message.is_sent })
+    and (every message in @messages { not message.is_owed() })
     and every change in @agenda.changes() { change <= tolerance and change < new_zero_rank }
 }
 
@@ -87,11 +98,14 @@ pub fn Exchange.new(state_counts: [Size], take edges: List<Edge>) -> Exchange {
       sender: route.sender,
       receiver: route.receiver,
       slot: far,
+      is_on_branch: route.is_on_branch,
     })
   }
 
   var agenda = Agenda.new(messages.size)
-  for number in 0..messages.size { agenda.set(number, unsent_rank) }
+  for number, message in messages {
+    if message.is_owed() { agenda.set(number, owed_rank) }
+  }
 
   Exchange {
     nodes: List.filled_by(
@@ -165,10 +179,11 @@ fn Exchange.withdraw(edit self, number: Size) {
   claim @keeps_evidence_of(old self)
 
   message = @messages[number]
+  @mark_stale(message.sender)
   @mark_stale(message.receiver)
   @nodes[message.receiver].forget(message.slot)
   @messages[number].is_sent = false
-  @agenda.set(number, unsent_rank)
+  if message.is_on_branch { @agenda.set(number, owed_rank) }
 }
 
 pub spec fn Exchange.keeps_evidence_of(self, before: Exchange) -> Bool {
@@ -190,9 +205,9 @@ pub fn Exchange.run(edit self, tolerance: F64, max_updates: Int) -> Progress {
   @refresh_all()
   var updates = 0
   while updates < max_updates {
-    // Nothing can outrank an unsent message. So stale nodes can wait, and a node with many
+    // Nothing can outrank an owed message. So stale nodes can wait, and a node with many
     // neighbors isn't refreshed as each of them first speaks.
-    if @agenda.largest_change() < unsent_rank { @refresh_all() }
+    if @agenda.largest_change() < owed_rank { @refresh_all() }
     if @largest_change() <= tolerance { break }
     @send(@agenda.most_changed())
     updates += 1
@@ -208,10 +223,10 @@ fn Exchange.largest_change(self) -> Change {
 }
 
 fn Exchange.send(edit self, number: Size) {
-  // The agenda has no larger change, and it's up to date unless this message is unsent.
+  // The agenda has no larger change, and it's up to date unless this message is owed.
   proved require number < @agenda.changes().size
   proved require every change in @agenda.changes() { change <= @agenda.changes()[number] }
-  proved require @agenda.changes()[number] == unsent_rank or @is_up_to_date()
+  proved require @agenda.changes()[number] == owed_rank or @is_up_to_date()
   claim @keeps_evidence_of(old self)
 
   message = @messages[number]
@@ -264,7 +279,7 @@ fn Exchange.refresh(edit self, node: Size) {
     carry(view, @edges[message.edge], node, edit @terms, edit @draft)
     if @has_loops { raise_to_floor(edit @draft) }
     change = @nodes[message.receiver].offer(message.slot, @draft)
-    if message.is_sent { @agenda.set(number, min(change, new_zero_rank)) }
+    if not message.is_owed() { @agenda.set(number, min(change, new_zero_rank)) }
   }
 }
 

@@ -1,5 +1,5 @@
-// The shape of a graph whose nodes are numbered from 0: whether it has loops, and the order in
-// which to send its first messages.
+// The shape of a graph whose nodes are numbered from 0: whether it has loops, and which edges are
+// on branches. An edge is on a branch if cutting it would leave a tree on either side.
 
 import ./weight { Weight }
 
@@ -7,58 +7,49 @@ import ./weight { Weight }
 pub data Edge { first: Size, second: Size, weights: List<Weight> }
 
 // One direction of an edge.
-pub data Route { edge: Size, sender: Size, receiver: Size }
+pub data Route { edge: Size, sender: Size, receiver: Size, is_on_branch: Bool }
 
-// `routes` has both directions of every edge. They go in toward one node of each connected piece,
-// and then out again. Without loops, each comes after all the routes that it depends on.
+// `routes` has both directions of every edge. Those on branches come first. They go in from the
+// leaves and then out again, so each comes after all the others on branches that it depends on.
 pub data Survey { routes: List<Route>, has_loops: Bool }
 
 pub fn survey(node_count: Size, edges: [Edge]) -> Survey {
-  var leaving = List.filled(node_count, List<Route>())
+  (inward, is_cut) = cut_branches(node_count, edges)
+  var routes = inward + inward.reversed().map(route => route.turned())
   for edge, ends in edges {
-    leaving[ends.first].push(Route { edge, sender: ends.first, receiver: ends.second })
-    leaving[ends.second].push(Route { edge, sender: ends.second, receiver: ends.first })
+    if is_cut[edge] { continue }
+    route = Route { edge, sender: ends.first, receiver: ends.second, is_on_branch: false }
+    routes.extend([route, route.turned()])
   }
 
-  (order, piece_count) = breadth_first(leaving)
-  var rank = List.filled(node_count, 0)
-  for position, node in order { rank[node] = position }
-
-  var routes = List<Route>()
-  for node in reverse order {
-    for route in leaving[node] {
-      if rank[route.receiver] < rank[node] { routes.push(route) }
-    }
-  }
-
-  for node in order {
-    for route in leaving[node] {
-      if rank[route.receiver] > rank[node] { routes.push(route) }
-    }
-  }
-
-  // A piece without loops has one edge fewer than it has nodes, and any more edges close a loop.
-  Survey { routes, has_loops: edges.size > node_count - piece_count }
+  Survey { routes, has_loops: inward.size < edges.size }
 }
 
-// Returns every node in breadth-first order, and the number of connected pieces.
-fn breadth_first(leaving: [List<Route>]) -> (List<Size>, Size) {
-  var order = List<Size>(), is_seen = List.filled(leaving.size, false)
-  var piece_count = 0, next_root = 0
-  for position in 0..leaving.size {
-    if position == order.size {
-      while is_seen[next_root] { next_root += 1 }
-      is_seen[next_root] = true
-      order.push(next_root)
-      piece_count += 1
-    }
+fn Route.turned(self) -> Route { Route { ..self, sender: @receiver, receiver: @sender } }
 
-    for route in leaving[order[position]] {
-      if is_seen[route.receiver] { continue }
-      is_seen[route.receiver] = true
-      order.push(route.receiver)
+// Cuts off leaves until only loops and the paths between them are left. Returns the route by
+// which each leaf hung on, and whether each edge was cut.
+fn cut_branches(node_count: Size, edges: [Edge]) -> (List<Route>, List<Bool>) {
+  var touching = List.filled(node_count, List<Size>())
+  for edge, ends in edges {
+    touching[ends.first].push(edge)
+    touching[ends.second].push(edge)
+  }
+
+  var edges_left = touching.map(own => own.size), is_cut = List.filled(edges.size, false)
+  var inward = List<Route>()
+  for start in reverse 0..node_count {
+    var leaf = start
+    while edges_left[leaf] == 1 {
+      edge = touching[leaf].first_where(own => not is_cut[own]) else panic("it has an edge left")
+      stem = if edges[edge].first == leaf { edges[edge].second } else { edges[edge].first }
+      inward.push(Route { edge, sender: leaf, receiver: stem, is_on_branch: true })
+      is_cut[edge] = true
+      edges_left[leaf] = 0
+      edges_left[stem] -= 1
+      leaf = stem
     }
   }
 
-  (order, piece_count)
+  (inward, is_cut)
 }

@@ -32,19 +32,44 @@ test "loops are found in exactly the graphs that have them" {
 test "each edge has one route in each direction" {
   for chosen in 0..1024 {
     edges = edges_of(chosen)
-    routes = survey(5, edges).routes
+    routes = survey(5, edges).routes.map(route => (route.edge, route.sender, route.receiver))
     expect routes.size == 2 * edges.size
     for edge, ends in edges {
-      expect routes.has(Route { edge, sender: ends.first, receiver: ends.second })
-      expect routes.has(Route { edge, sender: ends.second, receiver: ends.first })
+      expect routes.has((edge, ends.first, ends.second))
+      expect routes.has((edge, ends.second, ends.first))
     }
   }
 }
 
-test "without loops, no route comes before one that it depends on" {
+// Whether a node's piece is a tree that doesn't reach `other`, once the edge `cut` is gone.
+fn is_cut_off_as_a_tree(edges: [Edge], cut: Size, node: Size, other: Size) -> Bool {
+  var rest = copy edges, reached = Set.of([node])
+  rest.remove(cut)
+  for _ in 0..5 {
+    for edge in rest {
+      if reached.has(edge.first) or reached.has(edge.second) {
+        reached.extend([edge.first, edge.second])
+      }
+    }
+  }
+
+  not reached.has(other) and not closes_a_loop(rest.filter(edge => reached.has(edge.first)))
+}
+
+test "a route is on a branch exactly if its edge would cut off a tree" {
   for chosen in 0..1024 {
-    if closes_a_loop(edges_of(chosen)) { continue }
-    routes = survey(5, edges_of(chosen)).routes
+    edges = edges_of(chosen)
+    for route in survey(5, edges).routes {
+      expect route.is_on_branch
+        == (is_cut_off_as_a_tree(edges, route.edge, route.sender, route.receiver)
+          or is_cut_off_as_a_tree(edges, route.edge, route.receiver, route.sender))
+    }
+  }
+}
+
+test "on branches, no route comes before one that it depends on" {
+  for chosen in 0..1024 {
+    routes = survey(5, edges_of(chosen)).routes.filter(route => route.is_on_branch)
     for at, route in routes {
       expect not routes[at..].any(
         later => later.receiver == route.sender and later.edge != route.edge

@@ -1,6 +1,6 @@
 // What one node knows: its own evidence, and the latest message from each neighbor.
 
-import ./weight { Weight, multiply, to_shares }
+import ./weight { Weight, even_share, multiply, to_shares }
 
 // `evidence` has a weight for each state. `heard` and `waiting` have a row of that size for each
 // neighbor: the message that it last sent, and the one that it would send now.
@@ -13,7 +13,7 @@ pub type Node {
 
 // A new node has no evidence, and has heard nothing that favors any state.
 pub fn Node.new(state_count: Size, neighbor_count: Size) -> Node {
-  even = List.filled(state_count * neighbor_count, weight.one)
+  even = List.filled(state_count * neighbor_count, even_share(state_count))
   Node {
     evidence: List.filled(state_count, weight.one),
     neighbor_count,
@@ -56,7 +56,7 @@ pub fn Node.accept(edit self, slot: Size) {
 
 // Goes back to having heard nothing from a neighbor.
 pub fn Node.forget(edit self, slot: Size) {
-  @heard[slot * @state_count()..(slot + 1) * @state_count()].fill(weight.one)
+  @heard[slot * @state_count()..(slot + 1) * @state_count()].fill(even_share(@state_count()))
 }
 
 // Fills `views` with a row for each neighbor: the product of the evidence and what all the other

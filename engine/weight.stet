@@ -139,6 +139,11 @@ pub fn sum(terms: [Weight]) -> Weight {
   largest.plus(rest.times(Weight { fraction: 1.0, exponent: largest.exponent - 61 }))
 }
 
+// Returns each one's share when some states are equally likely.
+pub fn even_share(state_count: Size) -> Weight {
+  Weight.of(1.0 / F64(state_count)) else panic("a node has at least one state")
+}
+
 // Scales weights so that they add up to 1, unless they're all zero.
 pub fn normalize(edit weights: [Weight]) {
   claim every at in 0..weights.size { weights[at].is_zero() == (old weights)[at].is_zero() }
