@@ -31,8 +31,9 @@ pub type Exchange {
   pub readonly has_loops: Bool,
   pub readonly contradicted: Set<Size> = Set(),  // This is up to date after each run.
   edges: List<Edge>,
-  messages: List<Message>,     // In the survey's order, which is how the agenda breaks ties.
-  outgoing: List<List<Size>>,  // For each node, its message to the neighbor in each slot.
+  messages: List<Message>,       // In the survey's order, which is how the agenda breaks ties.
+  outgoing: List<List<Size>>,    // For each node, its message to the neighbor in each slot.
+  sent_zeros: List<List<Size>>,  // For each node, those of them that were last sent with a zero.
   agenda: Agenda,
   is_stale: List<Bool>,
   stale_nodes: List<Size>,   // This may also have some that are no longer stale.
@@ -116,6 +117,7 @@ pub fn Exchange.new(state_counts: [Size], take edges: List<Edge>) -> Exchange {
     edges,
     messages,
     outgoing,
+    sent_zeros: List.filled(state_counts.size, List<Size>()),
     agenda,
     is_stale: List.filled(state_counts.size, true),
     stale_nodes: List.filled_by(state_counts.size, node => node),
@@ -150,19 +152,11 @@ pub fn Exchange.set_evidence(edit self, node: Size, take evidence: List<Weight>)
 fn Exchange.withdraw_zeros(edit self, origin: Size) {
   claim @keeps_evidence_of(old self)
 
-  var reached = Set.of([origin]), to_visit: List<Size> = [origin]
+  var to_visit: List<Size> = [origin]
   while to_visit.pop() is some(node) {
-    for number in copy @outgoing[node] {
-      message = @messages[number]
-      if not @nodes[message.receiver].heard_from(message.slot).any(share => share.is_zero()) {
-        continue
-      }
-
+    for number in replace(edit @sent_zeros[node], []) {
       @withdraw(number)
-      if not reached.has(message.receiver) {
-        reached.add(message.receiver)
-        to_visit.push(message.receiver)
-      }
+      to_visit.push(@messages[number].receiver)
     }
   }
 }
@@ -171,6 +165,7 @@ pub fn Exchange.withdraw_all(edit self) {
   claim @has_sent_nothing()
   claim @keeps_evidence_of(old self)
 
+  for edit numbers in @sent_zeros { numbers.clear() }
   for number in 0..@messages.size { @withdraw(number) }
 }
 
@@ -232,9 +227,16 @@ fn Exchange.send(edit self, number: Size) {
   message = @messages[number]
   @refresh(message.sender)
   @mark_stale(message.receiver)
+  had_zero = @has_zero(message)
   @nodes[message.receiver].accept(message.slot)
+  if not had_zero and @has_zero(message) { @sent_zeros[message.sender].push(number) }
   @messages[number].is_sent = true
   @agenda.set(number, 0.0)
+}
+
+// Whether a message had a zero when it was last sent. It can only lose one by being withdrawn.
+fn Exchange.has_zero(self, message: Message) -> Bool {
+  @nodes[message.receiver].heard_from(message.slot).any(share => share.is_zero())
 }
 
 fn Exchange.mark_stale(edit self, node: Size) {
