@@ -98,6 +98,21 @@ test "a resumed tree gives the very same numbers as a new one" (seed: u32, mix: 
   }
 }
 
+test "clearing one end of a chain keeps what the other end has said" {
+  var plain = Plain { evidence: List<List<F64>>.filled(100, [1.0, 1.0]), edges: [] }
+  for first in 0..99 {
+    plain.edges.push(PlainEdge { first, second: first + 1, rows: [[1.0, 0.0], [0.0, 1.0]] })
+  }
+
+  var network = plain.network()
+  network.observe("n0", "a")
+  network.observe("n99", "a")
+  _ = network.run()
+  network.clear_evidence("n0")
+  expect network.belief("n98").probabilities == [1.0, 0.0]
+  expect network.run().updates == 99
+}
+
 test "thousands of neighbors that cancel out don't underflow into a contradiction" {
   var model = Model.new()
   model.add_node("hub", ["a", "b"])
