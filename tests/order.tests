@@ -129,15 +129,18 @@ fn expect_starts(plain: Plain, edit network: Network) {
   }
 }
 
-// Returns the positions of the messages with zeros that lead away from a node.
+// Returns the positions of the messages with zeros that lead away from a node. A message is worked
+// out from what its sender's other neighbors said, so it doesn't depend on the one that it answers.
 fn zeros_leading_from(origin: Size, messages: [Seen]) -> Set<Size> {
-  var reached = Set.of([origin]), found = Set<Size>()
+  var found = Set<Size>()
   for _ in messages {
     for at, seen in messages {
-      if reached.has(seen.sender) and seen.sent.has(-F64.infinity()) {
-        reached.add(seen.receiver)
-        found.add(at)
-      }
+      depends = seen.sender == origin
+        or found.any(
+          earlier => messages[earlier].receiver == seen.sender
+            and messages[earlier].sender != seen.receiver
+        )
+      if depends and seen.sent.has(-F64.infinity()) { found.add(at) }
     }
   }
 

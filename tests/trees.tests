@@ -98,6 +98,24 @@ test "a resumed tree gives the very same numbers as a new one" (seed: u32, mix: 
   }
 }
 
+test "new evidence leaves alone the messages that come toward its node" (seed: u32, mix: Mix) {
+  var rng = random.new(seed)
+  var plain = random_graph(edit rng, mix, 8)
+  var network = plain.network()
+  for _ in 0..8 {
+    _ = network.run()
+    node = rng.below(8)
+    heard = network.explain(name(node)).pushes
+    plain.evidence[node] = random_weights(edit rng, mix, plain.evidence[node].size)
+    network.set_evidence(name(node), plain.evidence[node])
+    expect network.explain(name(node)).pushes == heard
+
+    // Just one of each edge's two messages leads away.
+    report = network.run(max_updates: plain.edges.size)
+    expect report.accuracy == :exact and network.explain(name(node)).pushes == heard
+  }
+}
+
 test "clearing one end of a chain keeps what the other end has said" {
   var plain = Plain { evidence: List<List<F64>>.filled(100, [1.0, 1.0]), edges: [] }
   for first in 0..99 {
