@@ -152,11 +152,18 @@ pub fn Exchange.set_evidence(edit self, node: Size, take evidence: List<Weight>)
 fn Exchange.withdraw_zeros(edit self, origin: Size) {
   claim @keeps_evidence_of(old self)
 
-  var to_visit: List<Size> = [origin]
-  while to_visit.pop() is some(node) {
+  // Each node comes with the neighbor whose message it has lost. Its answer to that neighbor never
+  // depended on the message, so that's kept.
+  var to_visit: List<(Size, Size?)> = [(origin, none)]
+  while to_visit.pop() is some((node, lost)) {
     for number in replace(edit @sent_zeros[node], []) {
-      @withdraw(number)
-      to_visit.push(@messages[number].receiver)
+      receiver = @messages[number].receiver
+      if lost == receiver {
+        @sent_zeros[node].push(number)
+      } else {
+        @withdraw(number)
+        to_visit.push((receiver, node))
+      }
     }
   }
 }
