@@ -115,9 +115,10 @@ Each of these is about calls that return.
   and each message's recorded change is 0 or within the tolerance. New evidence or a restart takes
   that mark away. Finding loops and branches, and recording the right change for each message, are
   only tested.
-- **Limits.** A run never goes past a `max_updates` that it's given, and stops unfinished only at its
-  limit. If no loop was found and no limit is given, it ends exact. With loops, the default limit is
-  400 for each edge or 100,000. That a run ends at all, and the default tolerance, are only tested.
+- **Limits.** A run's `updates` is the number of messages that it sent. It never goes past a
+  `max_updates` that it's given, and stops unfinished only at its limit. If no loop was found and no
+  limit is given, it ends exact. With loops, the default limit is 400 for each edge or 100,000. That
+  a run ends at all, and the default tolerance, are only tested.
 - **Order.** Each message that's sent is an unsent one on a branch, or if there are none, has the
   largest recorded change, with no node waiting to be worked out again. The order of ties is only
   tested.

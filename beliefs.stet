@@ -174,6 +174,12 @@ pub fn Network.run(edit self, tolerance: F64 = 1e-9, max_updates: Size? = none) 
     @exchange.is_at_rest(tolerance)
   }
 
+  claim if succeeds {
+    Exchange.run.calls.size == 1
+      and last Exchange.run returned done
+      and result.updates == done.updates
+  }
+
   // A run gives up only at its limit, and a graph without loops has none unless it's given one.
   claim if succeeds and max_updates is some(limit) { result.updates <= limit }
   claim if succeeds and result.accuracy is :approximate(:not_converged) {
@@ -239,7 +245,14 @@ pub fn Network.restart(edit self) {
 // Returns a node's probabilities. If any evidence has changed since the last run, they're marked as
 // not converged.
 pub fn Network.belief(self, node: Str) -> Belief fails Problem | Contradiction {
-  claim if @names.find(node) is some(number) { fails == @exchange.nodes[number].is_contradicted() }
+  claim match @names.find(node) {
+    none => fails Problem
+    some(number) => if @exchange.nodes[number].is_contradicted() {
+      fails Contradiction
+    } else {
+      succeeds
+    }
+  }
 
   claim if succeeds {
     every state, probability in result.probabilities {

@@ -200,13 +200,15 @@ pub data Progress { updates: Size, largest_change: Change }
 pub fn Exchange.run(edit self, tolerance: F64, max_updates: Int) -> Progress {
   claim @is_up_to_date()
   claim if tolerance.is_finite() and result.largest_change <= tolerance { @is_at_rest(tolerance) }
-  claim result.updates <= max(max_updates, 0)
+  claim result.updates == Exchange.send.calls.size and result.updates <= max(max_updates, 0)
   claim result.largest_change <= tolerance or result.updates >= max_updates
   claim @keeps_evidence_of(old self)
 
   @refresh_all()
   var updates = 0
   while updates < max_updates {
+    invariant updates == Exchange.send.calls.size
+
     // Nothing can outrank an owed message. So stale nodes can wait, and a node with many
     // neighbors isn't refreshed as each of them first speaks.
     if @agenda.largest_change() < owed_rank { @refresh_all() }
