@@ -140,5 +140,6 @@ Each of these is about calls that return.
   on long rings.
 
 ## What's checked at run time
-Indexes, sizes and integer overflow inside the package, that a change is never NaN, and that a float
-splits into the fraction that's expected. Each would panic if it failed.
+Indexes, sizes, integer overflow and the range of a weight's exponent inside the package, that a
+change is never NaN, and that a float splits into the fraction that's expected. Each would panic if
+it failed.

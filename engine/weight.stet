@@ -5,6 +5,7 @@
 
 const exponent_limit = 1 << 60
 
+// No model that fits in memory has a product outside this range, since loops stop at `floor`.
 type Exponent = Int where -exponent_limit <= it <= exponent_limit
 
 // The value is fraction * 2^exponent.
@@ -15,8 +16,8 @@ pub const zero = Weight { fraction: 0.0, exponent: 0 }
 pub const one = Weight { fraction: 1.0, exponent: 0 }
 
 // Messages that feed on each other around loops can be squared again and again, so their shares
-// stop here. It has to be far above the smallest Weight, or a product of such shares would be cut
-// off, and lose its other factors. It also leaves a share's logarithm about six decimal places.
+// stop here. It has to be far above the smallest Weight, so that there's room for a product of such
+// shares. It also leaves a share's logarithm about six decimal places.
 const floor = Weight { fraction: 1.0, exponent: -(1 << 32) }
 
 pub spec fn are_weights(numbers: [F64]) -> Bool {
@@ -73,10 +74,6 @@ fn scaled(fraction: F64, exponent: Int) -> Weight {
 
   is_large = fraction >= 2.0
   carried = exponent + Int(is_large)
-
-  // No model that fits in memory has a product this far from 1, since loops stop at `floor`.
-  if carried < -exponent_limit { return Weight { fraction: 1.0, exponent: -exponent_limit } }
-  if carried > exponent_limit { return Weight { fraction: 1.0, exponent: exponent_limit } }
   Weight { fraction: if is_large { fraction * 0.5 } else { fraction }, exponent: carried }
 }
 

@@ -52,11 +52,16 @@ test "a product far below a float's range keeps its precision" {
   expect tiny.times(weight(3.0)).divided_by(tiny).to_float().is_near(3.0, 1e-15)
 }
 
-test "endless squaring neither overflows nor reaches zero" {
-  tiny = squared(weight(0.3), 200)
-  huge = squared(weight(3.0), 200)
+test "squaring to the ends of a weight's range neither overflows nor reaches zero" {
+  tiny = squared(weight(0.3), 58)
+  huge = squared(weight(3.0), 58)
   expect not tiny.is_zero() and tiny.is_below(one) and one.is_below(huge)
   expect tiny.to_float() == 0.0 and tiny.distance(huge).is_finite()
+}
+
+test "there's room for a node with a hundred million neighbors' shares at the floor" {
+  product = squared(floor, 27)
+  expect product.times(weight(9.0)).divided_by(product) == weight(9.0)
 }
 
 test "distance is the logarithm of the ratio, whichever is larger" {
