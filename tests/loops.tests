@@ -73,9 +73,9 @@ test "nor does a contradiction, around a loop that's far from its cause" {
   network.observe("n0", "a")
   network.observe("n1", "b")
   expect network.run().contradictions.size == 2003
-  for node in 2000..2003 {}
 
   network.clear_evidence("n1")
+  for node in 2000..2003 { expect network.belief(name(node)) succeeds }
   expect network.run().contradictions == []
   expect network.belief("n2002").probabilities == [1.0, 0.0]
 }
