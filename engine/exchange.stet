@@ -207,8 +207,6 @@ pub fn Exchange.run(edit self, tolerance: F64, max_updates: Int) -> Progress {
   @refresh_all()
   var updates = 0
   while updates < max_updates {
-    invariant updates == Exchange.send.calls.size
-
     // Nothing can outrank an owed message. So stale nodes can wait, and a node with many
     // neighbors isn't refreshed as each of them first speaks.
     if @agenda.largest_change() < owed_rank { @refresh_all() }

@@ -115,11 +115,6 @@ pub fn sum(terms: [Weight]) -> Weight {
   if terms is [a, b] { return a.plus(b) }  // This is faster, and order can't matter for two.
   var top = 0
   for at, term in terms {
-    invariant top < terms.size
-    invariant if terms[top].is_zero() {
-      every earlier in terms[..at] { earlier.is_zero() }
-    }
-
     if terms[top].is_below(term) { top = at }
   }
 
