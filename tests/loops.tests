@@ -1,6 +1,8 @@
 import beliefs { Contradiction, Network }
 import random
-import ./plain { Mix, Plain, PlainEdge, are_close, name, random_graph, random_pieces }
+import ./plain {
+  Mix, Plain, PlainEdge, are_close, name, random_graph, random_pieces, random_weights,
+}
 
 // Connects every pair of some two-state nodes by the same table.
 fn clique(node_count: Size, same: F64, different: F64) -> Network {
@@ -104,6 +106,23 @@ test "a restarted network keeps its evidence, and runs like a new one" (seed: u3
   expect restarted.run() == fresh.run()
   for node in 0..6 {
     expect restarted.belief(name(node)) == fresh.belief(name(node))
+  }
+}
+
+test "a restarted network also withdraws zeros as a new one would" (seed: u32) {
+  var rng = random.new(seed)
+  var plain = random_graph(edit rng, :with_zeros, 6, extra_edges: 3)
+  var restarted = plain.network(), fresh = plain.network()
+  _ = restarted.run(max_updates: 100)
+  restarted.restart()
+  for _ in 0..20 {
+    limit = rng.below(6)
+    expect restarted.run(max_updates: limit) == fresh.run(max_updates: limit)
+    node = rng.below(6)
+    weights = random_weights(edit rng, :with_zeros, plain.evidence[node].size)
+    restarted.set_evidence(name(node), weights)
+    fresh.set_evidence(name(node), weights)
+    expect every other in 0..6 { restarted.explain(name(other)) == fresh.explain(name(other)) }
   }
 }
 

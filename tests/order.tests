@@ -172,8 +172,13 @@ test "each update is the largest, and new evidence resumes from the last" (seed:
 
   var network = plain.network()
   expect_starts(plain, edit network)
-  for step in 0..16 {
+  for step in 0..24 {
     if step == 4 { _ = network.run(max_updates: 2 * plain.edges.size) }
+    if step == 16 {
+      network.restart()
+      expect_starts(plain, edit network)
+    }
+
     if rng.chance(0.3) {
       node = rng.below(plain.evidence.size)
       weights = random_weights(edit rng, mix, plain.evidence[node].size)
@@ -182,10 +187,6 @@ test "each update is the largest, and new evidence resumes from the last" (seed:
 
     expect_largest_is_sent(plain, edit network)
   }
-
-  network.restart()
-  expect_starts(plain, edit network)
-  expect_largest_is_sent(plain, edit network)
 }
 
 test "an observation spreads before a faint hint, whichever node was added first" {
