@@ -10,13 +10,24 @@
   either side, so that's every edge of a graph without loops. It settles a tree with one update for
   each message, where the strict order can take quadratic time. The finished answer is the same, but
   a run that's cut short may not have reached the inspected nodes.
+- **May a tree resume in a faster order?** Here it sends the largest change, as the spec says. With
+  new evidence on all 4,000 leaves of a star, that takes about 650,000 updates. Another sweep would
+  give the same answer in 8,000.
+- **Should a run with loops resume after evidence is changed or taken back?** Here it does, as the
+  spec says, and strong loops keep the old answer. Correct the one observation on a strong grid from
+  a to b, and its middle is still 99% a, and converged. Restarting by itself would give b, at the
+  cost of a whole run. On weak loops, a lean about the size of the tolerance is left, and shows in
+  `toward`.
+- **May a loop that never settles hold up the rest of the graph?** Here it does, since its change
+  stays the largest. Smaller changes are then never sent, even in another piece, and the run says
+  that it hasn't converged. Taking turns would break rule 5.
 - **Does a contradiction spoil nodes that aren't connected to it?** Here it doesn't. Each connected
   piece is answered by itself, although enumerating the whole graph would give a total of zero.
 - **What do two edges between the same nodes mean?** They could be two tendencies, or one that was
   listed from both ends. The second edge is refused, so that nothing is silently counted twice.
 - **How low may loops drive a share?** Loops that force agreement can square it without end. Here it
   stops at 2^-(2^32), which is an exception to rule 2. A much lower floor would break rule 6, since
-  such shares' logarithms would be too coarse to add up, and their products would be cut off.
+  such shares' logarithms would be too coarse to add up, and their products wouldn't fit.
 - **Must every contradiction be found on a graph with loops?** Here, "left with no possible state"
   in rule 4 means by the node's evidence and messages. Finding the rest would take a search.
 
@@ -39,8 +50,8 @@
   infinite change. Messages that would gain a zero go next. Ties follow that same order, and then
   the order that the other edges were added in. Splitting a run into shorter ones doesn't change the
   order.
-- Evidence that makes a state possible again withdraws the messages with zeros that lead away from
-  its node. They count as unsent.
+- Evidence that makes a state possible again withdraws its node's messages with zeros, and those with
+  zeros that were worked out from them, and so on. They count as unsent.
 - Giving a node the very weights that it already has changes nothing, not even the accuracy.
 - Once a run finishes, a contradiction has spread to every node of its piece. Without loops,
   following the pushes that rule out every state leads back to its source. Around a loop, they all

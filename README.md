@@ -51,7 +51,7 @@ demo/main.stet is a longer example, with a loop.
 | `Network.new(model)` | Fixes the graph. Every node starts with no evidence. |
 | `set_evidence(node, weights)` | Replaces a node's evidence. A zero rules a state out. |
 | `observe(node, state)`, `clear_evidence(node)` | Replace it with certainty, or with equal weights. |
-| `run(tolerance:, max_updates:)` | Passes messages, always the one that would change most, once each branch has been swept. Its `Report` has the `accuracy`, the number of `updates`, the `largest_change` that's left, and the nodes that are `contradictions`. |
+| `run(tolerance:, max_updates:)` | Passes messages, always the one that would change most, after a first sweep of the branches (see Speed). Its `Report` has the `accuracy`, the number of `updates`, the `largest_change` that's left, and the nodes that are `contradictions`. |
 | `belief(node)` | Returns the node's `states`, `probabilities` and `accuracy`, with `probability(state)` and `likeliest()`. It fails with `Contradiction` if no state is possible. |
 | `explain(node)` | Returns the node's own `evidence` and `log_evidence`, and its neighbors' `pushes`, strongest first. Each has its `support` and `log_support` for every state, the states that it pushes `toward` or has `ruled_out`, and its `strength`. It works on a contradiction too. |
 | `restart()` | Forgets the messages and keeps the evidence. |
@@ -75,6 +75,7 @@ A graph without loops ignores `tolerance`, and by default runs to the end. With 
 `max_updates` is 400 for each edge, and at least 100,000. Loops also bring the method's usual limits:
 - Converged doesn't mean right. Strong loops count evidence twice, and make answers overconfident.
 - Strong loops can keep up a lean after its evidence has changed. `restart()` gets rid of it.
+- A loop that never settles can take every update, so that smaller changes elsewhere are never sent.
 - A contradiction that's reported is real, but one can be missed, as in three two-state nodes that
   must all differ and have no evidence.
 
@@ -84,14 +85,15 @@ bench/main.stet measured these on one core, with two states and some evidence on
 | Graph | First run | After 10 observations |
 |-|-|-|
 | A chain of 1,000,000 nodes | 1 s | under 1 ms |
-| A random tree of 1,000,000 nodes | 7 s | 3 s |
+| A random tree of 1,000,000 nodes | 7 s | 4 s |
 | A star of 100,000 nodes | 0.07 s | 0.3 s |
-| A grid of 250,000 nodes | 26 s | 0.03 s |
+| A grid of 250,000 nodes | 36 s | 0.03 s |
 
 A branch is an edge whose cutting would leave a tree on either side. A first run begins by sending
 each message on a branch once, which is all that a graph without loops needs. After that, an update
 takes time in proportion to the number of neighbors that its receiver has, so resuming after most of
-a tree's evidence has changed can take quadratic time. Call `restart()` first in that case.
+a tree's evidence has changed can take quadratic time. Call `restart()` before the run in that case.
+A node that's on thousands of loops can make any run slow, and a restart doesn't help there.
 
 ## What's proved
 Each of these is about calls that return.
@@ -127,9 +129,11 @@ Each of these is about calls that return.
 - Graphs without loops match full enumeration, piece by piece. They're drawn with up to four pieces
   and six states, with zeros, with weights from 1e-322 to 1e307, and with evidence that changes after
   runs that finished or were cut short. So do their pushes, with `toward` and `strength`.
-- Each update is the largest, and a converged run has no change left above its tolerance, against
-  working out every message again in logarithms, on all those kinds of weight.
-- New evidence keeps every message, apart from the zeros that may have depended on the old.
+- Each update after the branches' sweep is the largest, and a converged run has no change left above
+  its tolerance, against working out every message again in logarithms, on all those kinds of
+  weight.
+- New evidence keeps every message, apart from the zeros that may have depended on the old. Giving
+  it takes linear time in all, around a hub of 100,000 nodes.
 - With or without loops, a state that's ruled out is really impossible, and contradictions go away
   with the evidence that caused them.
 - The logarithms of a node's pushes and evidence add up to its belief, on all those kinds of weight.

@@ -181,7 +181,7 @@ fn Exchange.withdraw(edit self, number: Size) {
   claim @keeps_evidence_of(old self)
 
   message = @messages[number]
-  @mark_stale(message.sender)
+  @mark_stale(message.sender)  // So that its change is worked out again.
   @mark_stale(message.receiver)
   @nodes[message.receiver].forget(message.slot)
   @messages[number].is_sent = false
