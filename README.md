@@ -113,10 +113,10 @@ Each of these is about calls that return.
 - **Ruling out.** A push's `ruled_out` lists exactly the states that have a true zero in its message,
   however small the other shares are. Finding each neighbor's message is only tested.
 - **Accuracy.** Nothing is marked exact if a loop was found. An answer is exact or converged only if
-  every message on a branch has been sent, no node is waiting to have its messages worked out again,
-  and each message's recorded change is 0 or within the tolerance. New evidence or a restart takes
-  that mark away. Finding loops and branches, and recording the right change for each message, are
-  only tested.
+  every message has been sent (with loops, every one on a branch), no node is waiting to have its
+  messages worked out again, and each message's recorded change is 0 or within the tolerance. New
+  evidence or a restart takes that mark away. Finding loops and branches, and recording the right
+  change for each message, are only tested.
 - **Limits.** A run's `updates` is the number of messages that it sent. It never goes past a
   `max_updates` that it's given, and stops unfinished only at its limit. If no loop was found and no
   limit is given, it ends exact. With loops, the default limit is 400 for each edge or 100,000. That

@@ -52,9 +52,14 @@ pub type Exchange {
     @is_stale[node] or @contradicted.has(node) == @nodes[node].is_contradicted()
   }
 
-  // The owed messages, and only those, have the top rank.
+  claim @has_loops or every message in @messages { message.is_on_branch }
+
+  // The unsent messages on branches, and only those, have the top rank.
   claim every number, change in @agenda.changes() {
-    (change == owed_rank) == (number < @messages.size and @messages[number].is_owed())
+    (change == owed_rank)
+      == (number < @messages.size
+        and @messages[number].is_on_branch
+        and not @messages[number].is_sent)
   }
 
 // Whether every node's messages have been worked out from its latest evidence and what it has
@@ -63,10 +68,13 @@ pub spec fn Exchange.is_up_to_date(self) -> Bool {
   every is_stale in @is_stale { not is_stale }
 }
 
-// Whether no message is owed, and none would now change by more than `tolerance`.
+// Whether every message that has to be sent has been, and none would now change by more than
+// `tolerance`.
 pub spec fn Exchange.is_at_rest(self, tolerance: F64) -> Bool {
   @is_up_to_date()
-    and (every message in @messages { not message.is_owed() })
+    and (every message in @messages {
+      message.is_sent or (@has_loops and not message.is_on_branch)
+    })
     and every change in @agenda.changes() { change <= tolerance and change < new_zero_rank }
 }
 

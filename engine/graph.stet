@@ -14,6 +14,8 @@ pub data Route { edge: Size, sender: Size, receiver: Size, is_on_branch: Bool }
 pub data Survey { routes: List<Route>, has_loops: Bool }
 
 pub fn survey(node_count: Size, edges: [Edge]) -> Survey {
+  claim result.has_loops == result.routes.any(route => not route.is_on_branch)
+
   (inward, is_cut) = cut_branches(node_count, edges)
   var routes = inward + inward.reversed().map(route => route.turned())
   for edge, ends in edges {
@@ -22,7 +24,7 @@ pub fn survey(node_count: Size, edges: [Edge]) -> Survey {
     routes.extend([route, route.turned()])
   }
 
-  Survey { routes, has_loops: inward.size < edges.size }
+  Survey { routes, has_loops: routes.any(route => not route.is_on_branch) }
 }
 
 fn Route.turned(self) -> Route { Route { ..self, sender: @receiver, receiver: @sender } }
