@@ -1,6 +1,8 @@
-// The shape of a graph whose nodes are numbered from 0: whether it has loops, and which edges are
-// on branches. An edge is on a branch if cutting it would leave a tree on either side.
+// The shape of a graph whose nodes are numbered from 0: its connected pieces, whether it has loops,
+// and which edges are on branches. An edge is on a branch if cutting it would leave a tree on
+// either side.
 
+import graph { UnionFind }
 import ./weight { Weight }
 
 // `weights` is the edge's table, with a row for each state of `first`, one row after another.
@@ -11,7 +13,10 @@ pub data Route { edge: Size, sender: Size, receiver: Size, is_on_branch: Bool }
 
 // `routes` has both directions of every edge. Those on branches come first. They go in from the
 // leaves and then out again, so each comes after all the others on branches that it depends on.
-pub data Survey { routes: List<Route>, has_loops: Bool }
+pub data Survey { routes: List<Route>, has_loops: Bool, pieces: Pieces }
+
+// The connected pieces are numbered from 0, in the order of their first nodes.
+pub data Pieces { count: Size, of_node: List<Size> }
 
 pub fn survey(node_count: Size, edges: [Edge]) -> Survey {
   claim result.has_loops == result.routes.any(route => not route.is_on_branch)
@@ -24,7 +29,29 @@ pub fn survey(node_count: Size, edges: [Edge]) -> Survey {
     routes.extend([route, route.turned()])
   }
 
-  Survey { routes, has_loops: routes.any(route => not route.is_on_branch) }
+  Survey {
+    routes,
+    has_loops: routes.any(route => not route.is_on_branch),
+    pieces: find_pieces(node_count, edges),
+  }
+}
+
+fn find_pieces(node_count: Size, edges: [Edge]) -> Pieces {
+  var joined = UnionFind.new()
+  for edge in edges { _ = joined.union(edge.first, edge.second) }
+
+  // A set's label is its lowest node.
+  var pieces = Pieces { count: 0, of_node: [] }
+  for node, first in joined.labels(node_count) {
+    if first == node {
+      pieces.of_node.push(pieces.count)
+      pieces.count += 1
+    } else {
+      pieces.of_node.push(pieces.of_node[first])
+    }
+  }
+
+  pieces
 }
 
 fn Route.turned(self) -> Route { Route { ..self, sender: @receiver, receiver: @sender } }

@@ -41,18 +41,35 @@ test "each edge has one route in each direction" {
   }
 }
 
-// Whether a node's piece is a tree that doesn't reach `other`, once the edge `cut` is gone.
-fn is_cut_off_as_a_tree(edges: [Edge], cut: Size, node: Size, other: Size) -> Bool {
-  var rest = copy edges, reached = Set.of([node])
-  rest.remove(cut)
+fn reached_from(node: Size, edges: [Edge]) -> Set<Size> {
+  var reached = Set.of([node])
   for _ in 0..5 {
-    for edge in rest {
+    for edge in edges {
       if reached.has(edge.first) or reached.has(edge.second) {
         reached.extend([edge.first, edge.second])
       }
     }
   }
 
+  reached
+}
+
+test "connected nodes share a piece, and pieces are in the order of their first nodes" {
+  for chosen in 0..1024 {
+    edges = edges_of(chosen)
+    pieces = survey(5, edges).pieces
+    firsts = List.filled_by(5, node => reached_from(node, edges).keys().sorted()[0])
+    in_order = Set.of(firsts).keys().sorted()
+    expect pieces.count == in_order.size
+    expect pieces.of_node.map(piece => in_order[piece]) == firsts
+  }
+}
+
+// Whether a node's piece is a tree that doesn't reach `other`, once the edge `cut` is gone.
+fn is_cut_off_as_a_tree(edges: [Edge], cut: Size, node: Size, other: Size) -> Bool {
+  var rest = copy edges
+  rest.remove(cut)
+  reached = reached_from(node, rest)
   not reached.has(other) and not closes_a_loop(rest.filter(edge => reached.has(edge.first)))
 }
 
@@ -78,4 +95,5 @@ test "on branches, no route comes before one that it depends on" {
   }
 }
 
-expect survey(0, []) == Survey { routes: [], has_loops: false }
+expect survey(0, [])
+  == Survey { routes: [], has_loops: false, pieces: Pieces { count: 0, of_node: [] } }
