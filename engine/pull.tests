@@ -1,0 +1,64 @@
+import ./graph { survey }
+
+fn edge_of(first: Size, second: Size, numbers: [F64]) -> Edge {
+  weights = numbers.map(number => Weight.of(number) else panic("the test's number is a weight"))
+  Edge { first, second, weights }
+}
+
+fn pull_of_table(numbers: [F64]) -> F64 { pull_of(edge_of(0, 1, numbers)) }
+
+test "a pull comes from a table's largest and smallest weights, whatever their size" {
+  expect pull_of_table([4.0, 1.0, 1.0, 4.0]).is_near(0.6, 1e-15)
+  expect pull_of_table([2.0, 3.0, 1.0, 4.0, 2.5, 2.0]).is_near(0.6, 1e-15)
+  expect pull_of_table([1.6e308, 0.4e308]).is_near(0.6, 1e-15)
+  expect pull_of_table([1.0.ldexp(-1074), 1.0.ldexp(-1072)]).is_near(0.6, 1e-15)
+  expect pull_of_table([1e308, 1e-322]) == 1.0
+  expect pull_of_table([7.0, 7.0]) == 0.0 and pull_of_table([7.0]) == 0.0
+}
+
+test "a table with a zero pulls 1" {
+  expect pull_of_table([1.0, 0.0, 1.0, 1.0]) == 1.0 and pull_of_table([0.0, 0.0]) == 1.0
+}
+
+// Takes each edge's two nodes, and its pull in hundredths.
+fn strong_pieces(node_count: Size, links: [(Size, Size, Int)]) -> List<Bool> {
+  edges =
+    links.map(((first, second, pull)) => edge_of(first, second, [F64(100 + pull), F64(100 - pull)]))
+  find_strong_pieces(survey(node_count, edges), edges)
+}
+
+test "a piece is strong from 0.99 up, however the pulls at a node add up to that" {
+  for a in 1..=97 {
+    for b in 1..=98 - a {
+      for total in [98, 99] {
+        // Two triangles meet at node 0.
+        links: List<(Size, Size, Int)> = [
+          (0, 1, a),
+          (0, 2, b),
+          (3, 0, total - a - b),
+          (0, 4, 0),
+          (1, 2, 0),
+          (3, 4, 0),
+        ]
+        expect strong_pieces(5, links) == [total == 99]
+      }
+    }
+  }
+}
+
+test "just one of a node's smallest pulls is left out" {
+  expect strong_pieces(3, [(0, 1, 98), (1, 2, 98), (2, 0, 98)]) == [false]
+  expect strong_pieces(3, [(0, 1, 99), (1, 2, 0), (2, 0, 0)]) == [true]
+  expect strong_pieces(4, [(0, 1, 50), (0, 2, 50), (0, 3, 50), (1, 2, 0), (2, 3, 0)]) == [true]
+}
+
+test "branches don't count, and an edge between two loops does" {
+  triangle: List<(Size, Size, Int)> = [(0, 1, 50), (1, 2, 50), (2, 0, 50)]
+  expect strong_pieces(5, triangle + [(0, 3, 100), (3, 4, 100)]) == [false]
+  expect strong_pieces(6, triangle + [(0, 3, 50), (3, 4, 0), (4, 5, 0), (5, 3, 0)]) == [true]
+}
+
+test "each piece is judged by itself, and one without loops is never strong" {
+  star: List<(Size, Size, Int)> = [(0, 1, 100), (0, 2, 100), (0, 3, 100)]
+  expect strong_pieces(8, star + [(5, 6, 100), (6, 7, 0), (7, 5, 0)]) == [false, false, true]
+}
