@@ -52,16 +52,14 @@ pub fn random_graph(
 // Returns a graph of up to four pieces, whose nodes have up to six states. The pieces' nodes and
 // edges are shuffled together. Each piece gets up to `extra_edges` more edges than a tree has.
 pub fn random_pieces(edit rng: Rng, mix: Mix, extra_edges: Size = 0) -> Plain {
-  var evidence = List<List<F64>>(), edges = List<PlainEdge>()
+  var all = Plain { evidence: [], edges: [] }
   for _ in 0..1 + rng.below(4) {
-    piece = random_graph(edit rng, mix, 1 + rng.below(4), rng.below(extra_edges + 1), max_states: 6)
-    start = evidence.size
-    evidence.extend(piece.evidence)
-    for edge in piece.edges {
-      edges.push(PlainEdge { ..edge, first: start + edge.first, second: start + edge.second })
-    }
+    all.add(
+      random_graph(edit rng, mix, 1 + rng.below(4), rng.below(extra_edges + 1), max_states: 6)
+    )
   }
 
+  var evidence = all.evidence, edges = all.edges
   var number = List.filled_by(evidence.size, node => node), shuffled = copy evidence
   rng.shuffle(edit number)
   rng.shuffle(edit edges)
@@ -99,6 +97,23 @@ pub fn agreement(state_count: Size, same: F64, different: F64) -> List<List<F64>
   } else {
     different
   }))
+}
+
+// Returns three nodes with no evidence, whose edges all have the same table.
+pub fn triangle(rows: [List<F64>]) -> Plain {
+  Plain {
+    evidence: List.filled(3, List.filled(rows.size, 1.0)),
+    edges: List.filled_by(3, first => PlainEdge { first, second: (first + 1) % 3, rows }),
+  }
+}
+
+// Adds another graph, unconnected, whose nodes are numbered after this one's.
+pub fn Plain.add(edit self, other: Plain) {
+  start = @evidence.size
+  @evidence.extend(other.evidence)
+  for edge in other.edges {
+    @edges.push(PlainEdge { ..edge, first: start + edge.first, second: start + edge.second })
+  }
 }
 
 fn Plain.join(edit self, edit rng: Rng, mix: Mix, a: Size, b: Size) {
