@@ -4,8 +4,8 @@
 import beliefs { Network }
 import random
 import ./plain {
-  Mix, Plain, agreement, grid, log_of_sum, log_shares, name, random_graph, random_pieces,
-  random_weights,
+  Mix, Plain, agreement, grid, log_of_sum, log_shares, name, random_evidence, random_graph,
+  random_pieces,
 }
 
 // `sent` is a message as it was last sent, and `due` is what it would be now. `error` is how far
@@ -100,9 +100,8 @@ fn is_cut_off_as_a_tree(plain: Plain, node: Size, other: Size) -> Bool {
     and cut.edges.count(edge => labels[edge.first] == side) < labels.count(label => label == side)
 }
 
-fn is_on_a_branch(plain: Plain, seen: Seen) -> Bool {
-  is_cut_off_as_a_tree(plain, seen.sender, seen.receiver)
-    or is_cut_off_as_a_tree(plain, seen.receiver, seen.sender)
+fn is_on_a_branch(plain: Plain, a: Size, b: Size) -> Bool {
+  is_cut_off_as_a_tree(plain, a, b) or is_cut_off_as_a_tree(plain, b, a)
 }
 
 // Takes the positions of the messages that are unsent. Only those on branches may go ahead of a
@@ -110,7 +109,7 @@ fn is_on_a_branch(plain: Plain, seen: Seen) -> Bool {
 fn expect_branches_go_first(plain: Plain, edit network: Network, unsent: [Int]) {
   before = all_messages(plain, network)
   expect unsent.all(at => before[at].sent.all(log => log.is_finite() and log == before[at].sent[0]))
-  first = unsent.filter(at => is_on_a_branch(plain, before[at]))
+  first = unsent.filter(at => is_on_a_branch(plain, before[at].sender, before[at].receiver))
   for _ in first {
     expect network.run(max_updates: 0).largest_change == F64.infinity()
     expect network.run(max_updates: 1).updates == 1
@@ -125,7 +124,7 @@ fn expect_branches_go_first(plain: Plain, edit network: Network, unsent: [Int]) 
 fn expect_starts(plain: Plain, edit network: Network) {
   expect_branches_go_first(plain, edit network, List.filled_by(2 * plain.edges.size, at => at))
   for seen in all_messages(plain, network) {
-    if is_on_a_branch(plain, seen) { expect seen.change() <= seen.error }
+    if is_on_a_branch(plain, seen.sender, seen.receiver) { expect seen.change() <= seen.error }
   }
 }
 
@@ -147,12 +146,45 @@ fn zeros_leading_from(origin: Size, messages: [Seen]) -> Set<Size> {
   found
 }
 
+fn pull(rows: [List<F64>]) -> F64 {
+  weights = rows.flat_map(row => row).sorted_by(weight => weight)
+  (smallest, largest) = (weights[0], weights[weights.size - 1])
+  if smallest == 0.0 { 1.0 } else { (largest - smallest) / (largest + smallest) }
+}
+
+fn is_in_a_strong_piece(plain: Plain, node: Size) -> Bool {
+  labels = plain.piece_labels()
+  inner = plain.edges.filter(edge => not is_on_a_branch(plain, edge.first, edge.second))
+  any other, label in labels {
+    own = inner.filter(edge => edge.first == other or edge.second == other)
+    pulls = own.map(edge => pull(edge.rows)).sorted_by(size => -size)
+    label == labels[node] and pulls.size > 0 and pulls[..pulls.size - 1].sum() >= 0.99
+  }
+}
+
+// Returns the positions of the messages that new evidence has to withdraw.
+fn to_withdraw(plain: Plain, messages: [Seen], node: Size, weights: [F64]) -> Set<Size> {
+  before = plain.evidence[node]
+  revives = any state, weight in weights { weight > 0.0 and before[state] == 0.0 }
+  evens_out = before.min() != before.max() and weights.min() == weights.max() and weights[0] > 0.0
+  if (revives or evens_out) and is_in_a_strong_piece(plain, node) {
+    labels = plain.piece_labels()
+    var whole_piece = Set<Size>()
+    for at, seen in messages {
+      if labels[seen.sender] == labels[node] { whole_piece.add(at) }
+    }
+
+    return whole_piece
+  }
+
+  if revives { zeros_leading_from(node, messages) } else { Set<Size>() }
+}
+
 // Gives a node new evidence, which has to keep every message but those that it withdraws. Those
 // count as unsent.
 fn expect_resumes(edit plain: Plain, edit network: Network, node: Size, weights: [F64]) {
   before = all_messages(plain, network)
-  revives = any state, weight in weights { weight > 0.0 and plain.evidence[node][state] == 0.0 }
-  withdrawn = if revives { zeros_leading_from(node, before) } else { Set<Size>() }
+  withdrawn = to_withdraw(plain, before, node, weights)
   plain.evidence[node] = weights
   network.set_evidence(name(node), weights)
   for at, seen in before {
@@ -181,7 +213,7 @@ test "each update is the largest, and new evidence resumes from the last" (seed:
 
     if rng.chance(0.3) {
       node = rng.below(plain.evidence.size)
-      weights = random_weights(edit rng, mix, plain.evidence[node].size)
+      weights = random_evidence(edit rng, mix, plain.evidence[node].size)
       expect_resumes(edit plain, edit network, node, weights)
     }
 

@@ -26,6 +26,15 @@ pub fn random_weights(edit rng: Rng, mix: Mix, count: Size) -> List<F64> {
   })
 }
 
+// Returns weights that are often equal, or have zeros whatever the mix.
+pub fn random_evidence(edit rng: Rng, mix: Mix, count: Size) -> List<F64> {
+  match rng.below(4) {
+    0 => List.filled(count, random_weights(edit rng, mix, 1)[0])
+    1 => random_weights(edit rng, :with_zeros, count)
+    else => random_weights(edit rng, mix, count)
+  }
+}
+
 // Returns a connected graph, which has loops if `extra_edges` is above 0 and there's room for them.
 pub fn random_graph(
   edit rng: Rng,

@@ -1,7 +1,10 @@
 // Evidence that's taken back mustn't go on deciding the answer, and other changes have to resume.
 
-import beliefs { Network, Push }
-import ./plain { agreement, grid, name, triangle }
+import beliefs { Contradiction, Network, Push }
+import random { Rng }
+import ./plain {
+  Mix, Plain, agreement, are_close, grid, name, random_evidence, random_graph, triangle,
+}
 
 fn alike_at(ratio: F64) -> List<List<F64>> { agreement(2, same: ratio, different: 1.0) }
 
@@ -72,4 +75,67 @@ test "only the piece whose evidence is taken back forgets, and it does so at onc
   expect pushes_at(network, first: 100, count: 100) == second
   network.observe("n199", "a")
   expect pushes_at(network, first: 100, count: 100) == second
+}
+
+// Returns a connected graph with no evidence, whose neighbors are alike. Its loops may be far too
+// weak to keep up a lean, or far stronger than they need to be.
+fn random_alike(edit rng: Rng) -> Plain {
+  var plain = random_graph(edit rng, :mild, 3 + rng.below(5), extra_edges: rng.below(10))
+  state_count = 2 + rng.below(2)
+  scale = 0.5 + 3.0 * rng.float()
+  for edit weights in plain.evidence { weights = List.filled(state_count, 1.0) }
+  for edit edge in plain.edges {
+    edge.rows =
+      agreement(state_count, same: (scale * (0.5 + 0.5 * rng.float())).exp(), different: 1.0)
+  }
+
+  plain
+}
+
+// This knows nothing of pulls. A network that was never given the evidence says what's right.
+test "evidence that's taken back leaves no lean, on any graph" (seed: u32, mix: Mix) {
+  var rng = random.new(seed)
+  var plain = if rng.chance(0.7) {
+    random_alike(edit rng)
+  } else {
+    random_graph(edit rng, mix, 5, extra_edges: rng.below(6))
+  }
+
+  var network = plain.network()
+  for _ in 0..3 {
+    node = rng.below(plain.evidence.size)
+    state_count = plain.evidence[node].size
+    if state_count == 1 { continue }
+
+    // The mistake either rules out a state that's then made possible, or gives way to equal
+    // weights.
+    var mistake = random_evidence(edit rng, mix, state_count)
+    var correction = List.filled(state_count, 2.0)
+    state = rng.below(state_count)
+    if rng.chance(0.5) {
+      mistake[state] = 0.0
+      correction = random_evidence(edit rng, mix, state_count)
+      correction[state] = 1.0
+    } else {
+      mistake[state] = 1.0
+      mistake[(state + 1) % state_count] = 9.0
+    }
+
+    network.set_evidence(name(node), mistake)
+    _ = network.run(max_updates: rng.below(300))
+    network.set_evidence(name(node), correction)
+    plain.evidence[node] = correction
+    expect_answer_of_a_new_network(plain, edit network)
+  }
+}
+
+fn expect_answer_of_a_new_network(plain: Plain, edit network: Network) {
+  var fresh = plain.network()
+  report = network.run(tolerance: 1e-13, max_updates: 2000)
+  if report.accuracy == :approximate(:not_converged) { return }
+  expect fresh.run(tolerance: 1e-13).contradictions == report.contradictions
+  for node in 0..plain.evidence.size {
+    belief = network.belief(name(node)) catch Contradiction(_) { continue }
+    expect are_close(belief.probabilities, fresh.belief(name(node)).probabilities)
+  }
 }
