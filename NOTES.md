@@ -1,11 +1,6 @@
 # Notes
 
 ## Open questions
-- **Should a run with loops resume after evidence is changed or taken back?** Here it does, as the
-  spec says, and strong loops keep the old answer. Correct the one observation on a strong grid from
-  a to b, and its middle is still 99% a, and converged. Restarting by itself would give b, at the
-  cost of a whole run. On weak loops, a lean about the size of the tolerance is left, and shows in
-  `toward`.
 - **May a loop that never settles hold up the rest of the graph?** Here it does, since its change
   stays the largest. Smaller changes are then never sent, even in another piece, and the run says
   that it hasn't converged. Taking turns would break rule 5.
@@ -21,9 +16,12 @@
    contradiction, and never given probabilities. I'm never told of a contradiction that isn't real,
    or that came from evidence I've withdrawn.
 5. Once the branches are swept, the next message is always one that would change most. After a
-   change of evidence, the work resumes from the messages that have already been passed.
+   change of evidence, the work resumes from the messages that have already been passed, unless I
+   took evidence back in a strong piece. README.md says what those are.
 6. The pushes that I'm shown, with the node's own evidence, account for its whole answer.
 7. Input that's refused changes nothing.
+8. Evidence that I've taken back leaves no lean in a converged answer, beyond what the tolerance
+   leaves.
 
 ## Other rules
 - One loop anywhere makes every node's answer approximate, even in a piece that has none.
@@ -36,8 +34,11 @@
 - A tree resumes by the largest change too, even where another sweep would take fewer updates.
 - A converged run may leave a message unsent, if it isn't on a branch and its change is within the
   tolerance.
-- Evidence that makes a state possible again withdraws its node's messages with zeros, and those with
-  zeros that were worked out from them, and so on. They count as unsent.
+- In a piece that isn't strong, evidence that makes a state possible again withdraws its node's
+  messages with zeros, and those with zeros that were worked out from them, and so on. They count as
+  unsent. A lean about the size of the tolerance can be left there, and shows in `toward`.
+- Pulls that add up to within 10^-12 of 0.99 count as 0.99, so that rounding can't make a strong
+  piece weak.
 - Giving a node the very weights that it already has changes nothing, not even the accuracy.
 - Each connected piece is answered by itself, so a contradiction doesn't spoil the others.
 - Once a run finishes, a contradiction has spread to every node of its piece. Without loops,

@@ -74,10 +74,26 @@ A weight can be any finite number from 0 up, and only ratios matter. Bad input f
 A graph without loops ignores `tolerance`, and by default runs to the end. With loops, the default
 `max_updates` is 400 for each edge, and at least 100,000. Loops also bring the method's usual limits:
 - Converged doesn't mean right. Strong loops count evidence twice, and make answers overconfident.
-- Strong loops can keep up a lean after its evidence has changed. `restart()` gets rid of it.
+- A strong piece can keep an earlier lean after a change that takes nothing back (see below).
 - A loop that never settles can take every update, so that smaller changes elsewhere are never sent.
 - A contradiction that's reported is real, but one can be missed, as in three two-state nodes that
   must all differ and have no evidence.
+
+## Changing evidence
+A run resumes from the messages that have already been passed. But strong loops can keep up a lean
+by themselves, so taking back evidence anywhere in a strong piece makes that piece forget its
+messages at once, as a restart would. Other pieces keep theirs.
+- Evidence is **taken back** when new weights make a state possible that the node's old ones ruled
+  out, or when unequal weights are replaced by equal, positive ones. Any call can do it.
+- An edge's **pull** is (largest − smallest) / (largest + smallest) of its table's weights, or 1 if
+  the table has a zero. So 4 to 1 pulls 0.6.
+- A connected piece is **strong** if, at some node, the pulls of its edges that aren't branches (see
+  Speed), leaving out one that is smallest, add up to 0.99 or more. One without loops never is.
+
+The package can't tell a corrected reading from a newer one. So a strong piece can still keep an
+earlier lean after other changes, such as from [9, 1] to [1, 9]. To get rid of that, clear the node's
+evidence before replacing it, or call `restart()`. If the node's weights were equal anyway, clearing
+them takes nothing back, so restart.
 
 ## Speed
 bench/main.stet measured these on one core, with two states and some evidence on every node.

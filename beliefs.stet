@@ -91,6 +91,10 @@ pub fn Network.new(take model: Model) -> Network {
 
 // Replaces a node's evidence with a weight for each of its states. Only their ratios matter, and a
 // zero rules a state out.
+//
+// The next run resumes from the messages that have been passed, unless this takes evidence back in
+// a piece with strong loops, which then forgets its messages. Evidence is taken back when a state
+// that it ruled out is made possible, or when unequal weights give way to equal, positive ones.
 pub fn Network.set_evidence(edit self, node: Str, weights: [F64]) fails Problem {
   claim succeeds
     == (@names.find(node) is some(number)
@@ -233,7 +237,7 @@ table accuracy_of(has_loops: Bool, has_converged: Bool) -> Accuracy {
 }
 
 // Forgets every message and keeps the evidence, so that the next run starts afresh. Strong loops
-// can keep up a lean after the evidence that caused it has changed, and this gets rid of it.
+// can keep up a lean after its evidence was replaced but not taken back, and this gets rid of it.
 pub fn Network.restart(edit self) {
   claim @exchange.has_sent_nothing() and @accuracy is :approximate(:not_converged)
   claim @keeps_evidence_of(old self, changed: none)

@@ -3,6 +3,7 @@
 import ./agenda { Agenda, Change }
 import ./graph { Edge, survey }
 import ./node { Node }
+import ./pull { find_strong_pieces }
 import ./weight { Weight, normalize, raise_to_floor }
 
 // A message's change is infinite if it's owed, or would gain a zero. The agenda keeps the two
@@ -24,6 +25,10 @@ type Message {
 // each. Around loops, whatever goes first is magnified, so there it has to be the largest change.
 fn Message.is_owed(self) -> Bool { @is_on_branch and not @is_sent }
 
+// A connected piece of the graph. A strong one lists the messages that it has sent, so that
+// forgetting them again and again takes no longer than sending them did.
+type Piece { is_strong: Bool, sent: List<Size> = [] }
+
 // A node is stale if its evidence or what it has heard has changed since it last offered its
 // neighbors their messages. The agenda is right about every message whose sender isn't stale.
 pub type Exchange {
@@ -34,6 +39,8 @@ pub type Exchange {
   messages: List<Message>,       // In the survey's order, which is how the agenda breaks ties.
   outgoing: List<List<Size>>,    // For each node, its message to the neighbor in each slot.
   sent_zeros: List<List<Size>>,  // For each node, those of them that were last sent with a zero.
+  pieces: List<Piece>,
+  piece_of: List<Size>,  // For each node.
   agenda: Agenda,
   is_stale: List<Bool>,
   stale_nodes: List<Size>,   // This may also have some that are no longer stale.
@@ -116,6 +123,7 @@ pub fn Exchange.new(state_counts: [Size], take edges: List<Edge>) -> Exchange {
     if message.is_owed() { agenda.set(number, owed_rank) }
   }
 
+  pieces = find_strong_pieces(shape, edges).map(is_strong => Piece { is_strong })
   Exchange {
     nodes: List.filled_by(
       state_counts.size,
@@ -126,6 +134,8 @@ pub fn Exchange.new(state_counts: [Size], take edges: List<Edge>) -> Exchange {
     messages,
     outgoing,
     sent_zeros: List.filled(state_counts.size, List<Size>()),
+    pieces,
+    piece_of: shape.pieces.of_node,
     agenda,
     is_stale: List.filled(state_counts.size, true),
     stale_nodes: List.filled_by(state_counts.size, node => node),
@@ -145,14 +155,38 @@ pub fn Exchange.set_evidence(edit self, node: Size, take evidence: List<Weight>)
     identical(now.evidence, if other == node { old evidence } else { (old @nodes)[other].evidence })
   }
 
-  var revives_a_state = false
-  for state, before in @nodes[node].evidence {
-    if before.is_zero() and not evidence[state].is_zero() { revives_a_state = true }
-  }
-
+  may_leave_zeros = revives_a_state(@nodes[node].evidence, evidence)
+  may_leave_a_lean =
+    @pieces[@piece_of[node]].is_strong and takes_back(@nodes[node].evidence, evidence)
   @mark_stale(node)
   @nodes[node].set_evidence(evidence)
-  if revives_a_state { @withdraw_zeros(node) }
+  if may_leave_a_lean {
+    @withdraw_piece(@piece_of[node])
+  } else if may_leave_zeros {
+    @withdraw_zeros(node)
+  }
+}
+
+// Whether a node's new evidence takes back what it had before, and doesn't just replace it.
+fn takes_back(before: [Weight], after: [Weight]) -> Bool {
+  revives_a_state(before, after)
+    or (not are_equal(before) and are_equal(after) and not after[0].is_zero())
+}
+
+fn revives_a_state(before: [Weight], after: [Weight]) -> Bool {
+  any state, own in before { own.is_zero() and not after[state].is_zero() }
+}
+
+fn are_equal(weights: [Weight]) -> Bool { weights.all(each => each == weights[0]) }
+
+// Withdraws every message of a strong piece.
+fn Exchange.withdraw_piece(edit self, piece: Size) {
+  claim @keeps_evidence_of(old self)
+
+  for number in replace(edit @pieces[piece].sent, []) {
+    @sent_zeros[@messages[number].sender].clear()
+    @withdraw(number)
+  }
 }
 
 // Withdraws every message whose zeros may have come from this node's evidence. Around a loop, zeros
@@ -181,6 +215,7 @@ pub fn Exchange.withdraw_all(edit self) {
   claim @keeps_evidence_of(old self)
 
   for edit numbers in @sent_zeros { numbers.clear() }
+  for edit piece in @pieces { piece.sent.clear() }
   for number in 0..@messages.size { @withdraw(number) }
 }
 
@@ -245,6 +280,11 @@ fn Exchange.send(edit self, number: Size) {
   had_zero = @has_zero(message)
   @nodes[message.receiver].accept(message.slot)
   if not had_zero and @has_zero(message) { @sent_zeros[message.sender].push(number) }
+  if not message.is_sent {
+    edit piece = @pieces[@piece_of[message.sender]]
+    if piece.is_strong { piece.sent.push(number) }
+  }
+
   @messages[number].is_sent = true
   @agenda.set(number, 0.0)
 }

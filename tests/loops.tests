@@ -1,7 +1,8 @@
 import beliefs { Contradiction, Network }
 import random
 import ./plain {
-  Mix, Plain, PlainEdge, are_close, name, random_graph, random_pieces, random_weights,
+  Mix, Plain, PlainEdge, agreement, are_close, name, random_graph, random_pieces, random_weights,
+  triangle,
 }
 
 // Connects every pair of some two-state nodes by the same table.
@@ -82,17 +83,40 @@ test "nor does a contradiction, around a loop that's far from its cause" {
   expect network.belief("n2002").probabilities == [1.0, 0.0]
 }
 
-test "restarting forgets a lean that loops have kept up" {
-  var network = clique(4, 9.0, 1.0)
+test "nor around a loop that isn't strong" {
+  // n3 hangs off a weak triangle, and has to agree with n0.
+  var plain = triangle(agreement(2, same: 2.0, different: 1.0))
+  plain.evidence.push([1.0, 1.0])
+  plain.edges.push(PlainEdge { first: 0, second: 3, rows: agreement(2, same: 1.0, different: 0.0) })
+  var network = plain.network()
   network.observe("n0", "a")
+  network.observe("n3", "b")
+  expect network.run().contradictions.size == 4
+
+  network.clear_evidence("n3")
+  for node in 0..3 { expect network.belief(name(node)) succeeds }
+  expect network.run().contradictions == []
+  expect are_close(network.belief("n2").probabilities, [5.0 / 7.0, 2.0 / 7.0])
+}
+
+test "restarting, or clearing before replacing, forgets a lean that loops have kept up" {
+  var network = clique(4, 9.0, 1.0), fresh = clique(4, 9.0, 1.0)
+  network.set_evidence("n0", [9.0, 1.0])
   _ = network.run()
-  network.clear_evidence("n0")
+  network.set_evidence("n0", [1.0, 9.0])
   _ = network.run()
   expect network.belief("n2").probabilities[0] > 0.99
-  network.restart()
+  if each(true, false) {
+    network.restart()
+  } else {
+    network.clear_evidence("n0")
+    network.set_evidence("n0", [1.0, 9.0])
+  }
+
   expect network.belief("n2").accuracy == :approximate(:not_converged)
-  _ = network.run()
-  expect network.belief("n2").probabilities == [0.5, 0.5]
+  fresh.set_evidence("n0", [1.0, 9.0])
+  expect network.run() == fresh.run() and network.belief("n2") == fresh.belief("n2")
+  expect network.belief("n2").probabilities[1] > 0.99
 }
 
 test "a restarted network keeps its evidence, and runs like a new one" (seed: u32) {

@@ -1,7 +1,7 @@
 // Work that shouldn't grow with the square of a graph's size. If it did, these tests would go past
 // the limit on a test's steps.
 
-import ./plain { Plain, PlainEdge, name }
+import ./plain { Plain, PlainEdge, agreement, name, triangle }
 
 const leaves = 100_000
 
@@ -44,4 +44,24 @@ test "changing evidence takes linear time in all, wherever the zeros are" {
   }
 
   expect network.run(max_updates: 0).contradictions == []
+}
+
+test "taking back every node's evidence in strong pieces takes linear time in all" {
+  // It's one large piece, or many small ones.
+  rows = agreement(2, same: 1.0, different: 0.0)
+  var plain = Plain { evidence: [], edges: [] }
+  is_joined = each(true, false)
+  for count in 0..leaves / 3 {
+    plain.add(triangle(rows))
+    if is_joined and count > 0 {
+      plain.edges.push(PlainEdge { first: 3 * count - 1, second: 3 * count, rows })
+    }
+  }
+
+  var network = plain.network()
+  for node in 0..plain.evidence.size { network.observe(name(node), "a") }
+  expect network.run().updates == 2 * plain.edges.size
+  for node in 0..plain.evidence.size { network.clear_evidence(name(node)) }
+  expect network.run().updates == 0
+  expect network.belief("n1").probabilities == [0.5, 0.5]
 }

@@ -3,7 +3,7 @@
 import beliefs { Contradiction, Network, Push }
 import random { Rng }
 import ./plain {
-  Mix, Plain, agreement, are_close, grid, name, random_evidence, random_graph, triangle,
+  Mix, Plain, PlainEdge, agreement, are_close, grid, name, random_evidence, random_graph, triangle,
 }
 
 fn alike_at(ratio: F64) -> List<List<F64>> { agreement(2, same: ratio, different: 1.0) }
@@ -75,6 +75,34 @@ test "only the piece whose evidence is taken back forgets, and it does so at onc
   expect pushes_at(network, first: 100, count: 100) == second
   network.observe("n199", "a")
   expect pushes_at(network, first: 100, count: 100) == second
+}
+
+test "a strong piece forgets after just those changes that take evidence back" {
+  (before, after, forgets): (List<F64>, List<F64>, Bool) = each(
+    ([1.0, 0.0, 0.0], [1.0, 1e-300, 0.0], true),
+    ([1.0, 2.0, 0.0], [0.0, 0.0, 1.0], true),
+    ([0.0, 0.0, 0.0], [1.0, 2.0, 0.0], true),
+    ([2.0, 2.0, 1.0], [3.0, 3.0, 3.0], true),
+    ([1.0, 2.0, 3.0], [3.0, 2.0, 1.0], false),
+    ([1.0, 2.0, 3.0], [1.0, 0.0, 0.0], false),
+    ([1.0, 2.0, 0.0], [1.0, 1.0, 0.0], false),
+    ([1.0, 2.0, 3.0], [0.0, 0.0, 0.0], false),
+    ([2.0, 2.0, 2.0], [1.0, 1.0, 1.0], false),
+  )
+
+  // The node that changes, n3, is on a branch.
+  rows = agreement(3, same: 199.0, different: 1.0)
+  var plain = triangle(rows)
+  plain.evidence[1] = [2.0, 1.0, 1.0]
+  plain.evidence.push(before)
+  plain.edges.push(PlainEdge { first: 0, second: 3, rows })
+  var network = plain.network()
+  unsent = pushes_at(network, first: 0, count: 4)
+  _ = network.run()
+  sent = pushes_at(network, first: 0, count: 4)
+  network.set_evidence("n3", after)
+  expect sent != unsent
+  expect pushes_at(network, first: 0, count: 4) == if forgets { unsent } else { sent }
 }
 
 // Returns a connected graph with no evidence, whose neighbors are alike. Its loops may be far too
