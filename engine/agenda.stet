@@ -68,6 +68,27 @@ pub fn Agenda.most_changed(self) -> Size {
   at - @width()
 }
 
+// Returns the first message from `start` on that would change by more than `tolerance`.
+pub fn Agenda.first_above(self, tolerance: F64, start: Size) -> Size? {
+  @first_under_peak(1, first: 0, span: @width(), tolerance, start)
+}
+
+// Searches under the peak at position `at`, which covers `span` messages from `first` on.
+fn Agenda.first_under_peak(
+  self,
+  at: Size,
+  first: Size,
+  span: Size,
+  tolerance: F64,
+  start: Size,
+) -> Size? {
+  if first + span <= start or @peaks[at] <= tolerance { return none }
+  if span == 1 { return first }
+  half = span / 2
+  @first_under_peak(2 * at, first, half, tolerance, start)
+    else @first_under_peak(2 * at + 1, first + half, half, tolerance, start)
+}
+
 fn larger(a: Change, b: Change) -> Change {
   if a >= b { a } else { b }
 }

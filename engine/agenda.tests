@@ -18,4 +18,16 @@ test "agrees with searching a plain list" (count: Count, steps: List<(u8, Level)
   }
 }
 
+test "finds the first change above a tolerance, from any start" (
+  levels: List<Level>,
+  limit: Level,
+) {
+  var agenda = Agenda.new(levels.size)
+  for message, level in levels { agenda.set(message, level.change) }
+  for start in 0..=levels.size {
+    found = levels[start..].find_where(level => level.change > limit.change)
+    expect agenda.first_above(limit.change, start) == found.map(at => start + at)
+  }
+}
+
 expect Agenda.new(0).largest_change() == 0.0
