@@ -71,23 +71,63 @@ fn largest_gap(a: [F64], b: [F64]) -> F64 {
 
 fn Seen.change(self) -> F64 { largest_gap(@sent, @due) }
 
-fn expect_largest_is_sent(plain: Plain, edit network: Network) {
+fn largest_change(messages: [Seen]) -> F64 { messages.map(seen => seen.change()).max() else 0.0 }
+
+fn has_loops(plain: Plain) -> Bool {
+  plain.edges.size > plain.evidence.size - Set.of(plain.piece_labels()).size
+}
+
+// Names each node's piece by its first node. A graph without loops has one order for all of them.
+fn turn_takers(plain: Plain) -> List<Int> {
+  labels = plain.piece_labels()
+  labels.map(label => if has_loops(plain) {
+    labels.find(label) else panic("it's there")
+  } else {
+    0
+  })
+}
+
+// Runs one update. The next turn belongs to the first piece from the node `turn` on that has a
+// change to send. It's none if the test has lost track, and is known again once an update is seen.
+fn expect_largest_is_sent(plain: Plain, edit network: Network, tolerance: F64, edit turn: Int?) {
   before = all_messages(plain, network)
-  largest = before.map(seen => seen.change()).max() else 0.0
+  largest = largest_change(before)
   error = before.map(seen => seen.error).max() else 1e-12
   reported = network.run(max_updates: 0).largest_change
   expect reported == largest or reported.is_near(largest, error)
-  _ = network.run(tolerance: 0.0, max_updates: 1)
+  report = network.run(tolerance, max_updates: 1)
 
-  var changed = 0
-  for seen in before {
-    now = heard(network, seen.sender, seen.receiver)
-    if now == seen.sent { continue }
-    changed += 1
-    expect seen.change() >= largest - error and largest_gap(now, seen.due) <= seen.error
+  changed = before.filter(seen => heard(network, seen.sender, seen.receiver) != seen.sent)
+  if report.updates == 0 {
+    expect changed.is_empty() and largest < tolerance + error
+    return
   }
 
-  expect changed == 1 or (changed == 0 and largest < error)
+  pieces = turn_takers(plain)
+  start = turn else 0
+  place_in_line = pieces.map(piece => (piece - start).floor_mod(pieces.size))
+  [sent] = changed else {
+    // The update was too small to see, so it can only have come from a piece with nothing larger.
+    expect changed.is_empty() and before.any(seen => {
+      piece = before.filter(other => pieces[other.sender] == pieces[seen.sender])
+      ahead = before.filter(other => place_in_line[other.sender] < place_in_line[seen.sender])
+      largest_change(piece) < error and (turn is none or largest_change(ahead) < tolerance + error)
+    })
+
+    turn = none
+    return
+  }
+
+  piece = before.filter(seen => pieces[seen.sender] == pieces[sent.sender])
+  expect sent.change() >= largest_change(piece) - error
+  expect largest_gap(heard(network, sent.sender, sent.receiver), sent.due) <= sent.error
+  expect sent.change() > tolerance - error
+  if turn is not none {
+    ahead = before.filter(seen => place_in_line[seen.sender] < place_in_line[sent.sender])
+    expect largest_change(ahead) < tolerance + error
+  }
+
+  turn = pieces[sent.sender] + 1
 }
 
 // Whether cutting the edge between two nodes leaves the first in a tree of its own.
@@ -194,7 +234,10 @@ fn expect_resumes(edit plain: Plain, edit network: Network, node: Size, weights:
   expect_branches_go_first(plain, edit network, withdrawn.keys().map(at => Int(at)))
 }
 
-test "each update is the largest, and new evidence resumes from the last" (seed: u32, mix: Mix) {
+test "each update is the largest of the piece whose turn it is, and new evidence resumes" (
+  seed: u32,
+  mix: Mix,
+) {
   var rng = random.new(seed)
   var plain = if rng.chance(0.5) {
     random_graph(edit rng, mix, 5, extra_edges: rng.below(4))
@@ -203,11 +246,17 @@ test "each update is the largest, and new evidence resumes from the last" (seed:
   }
 
   var network = plain.network()
+  var turn: Int? = 0
   expect_starts(plain, edit network)
   for step in 0..24 {
-    if step == 4 { _ = network.run(max_updates: 2 * plain.edges.size) }
+    if step == 4 {
+      _ = network.run(max_updates: 2 * plain.edges.size)
+      turn = none
+    }
+
     if step == 16 {
       network.restart()
+      turn = 0
       expect_starts(plain, edit network)
     }
 
@@ -217,7 +266,8 @@ test "each update is the largest, and new evidence resumes from the last" (seed:
       expect_resumes(edit plain, edit network, node, weights)
     }
 
-    expect_largest_is_sent(plain, edit network)
+    tolerance = if has_loops(plain) and rng.chance(0.3) { 0.1 * rng.float() } else { 0.0 }
+    expect_largest_is_sent(plain, edit network, tolerance, edit turn)
   }
 }
 
@@ -230,16 +280,17 @@ test "an observation spreads before a faint hint, whichever node was added first
   expect network.belief("n465").likeliest() == "b"
 }
 
-fn expect_same_when_stepped(seed: u32, mix: Mix) {
+fn expect_same_when_stepped(seed: u32, mix: Mix, has_pieces: Bool = false) {
   var rng = random.new(seed)
   var plain = random_graph(edit rng, :mild, 6, extra_edges: 3)
+  if has_pieces { plain.add(random_pieces(edit rng, mix, extra_edges: 2)) }
   var whole = plain.network()
   for _ in 0..3 {
     var stepped = copy whole
     count = 1 + rng.below(40)
     _ = whole.run(max_updates: count)
     for _ in 0..count { _ = stepped.run(max_updates: 1) }
-    for node in 0..6 {
+    for node in 0..plain.evidence.size {
       expect whole.explain(name(node)) == stepped.explain(name(node))
     }
 
@@ -249,6 +300,7 @@ fn expect_same_when_stepped(seed: u32, mix: Mix) {
 
 test "one long run sends the same messages as many runs of one" (seed: u32, mix: Mix) {
   expect_same_when_stepped(seed, mix)
+  expect_same_when_stepped(seed, mix, has_pieces: true)
 }
 
 test "messages that gain zeros go in the same order, however a run is split" {

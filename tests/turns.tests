@@ -1,6 +1,9 @@
 // On a graph with loops, the pieces take turns, so that one can't keep the others from settling.
 
-import ./plain { Plain, PlainEdge, agreement, are_close, triangle }
+import random
+import ./plain {
+  Mix, Plain, PlainEdge, agreement, are_close, name, random_evidence, random_pieces, triangle,
+}
 
 // Three nodes that must all differ. With this evidence, their messages circle forever.
 fn restless_triangle() -> Plain {
@@ -36,4 +39,37 @@ test "a loop settles beside one that never does, and the report is about them bo
   }
 
   expect report.updates == 100_000 and report.accuracy == :approximate(:not_converged)
+}
+
+// This knows nothing of turns. The same pieces beside loops that are at rest say what's right.
+test "pieces that never settle don't change where the others do" (seed: u32, mix: Mix) {
+  var rng = random.new(seed)
+  var plain = Plain { evidence: [], edges: [] }, triggers = List<Size>(), others = List<Size>()
+  for part in 0..3 {
+    start = plain.evidence.size
+    if rng.chance(0.5) or (part == 2 and triggers.is_empty()) {
+      plain.add(triangle(agreement(2, same: 0.0, different: 1.0)))
+      triggers.push(start)
+    } else {
+      plain.add(random_pieces(edit rng, mix, extra_edges: 2))
+      for node in start..plain.evidence.size { others.push(node) }
+    }
+  }
+
+  var calm = plain.network(), restless = plain.network()
+  for node in triggers { restless.set_evidence(name(node), [9.0, 1.0]) }
+  for _ in 0..3 {
+    alone = calm.run(max_updates: 1000)
+    if alone.accuracy == :approximate(:not_converged) { return }
+    report = restless.run(max_updates: (1 + triggers.size) * alone.updates)
+    expect report.accuracy == :approximate(:not_converged)
+    for node in others {
+      expect restless.explain(name(node)).pushes == calm.explain(name(node)).pushes
+    }
+
+    node = rng.choice(others) else return
+    weights = random_evidence(edit rng, mix, plain.evidence[node].size)
+    calm.set_evidence(name(node), weights)
+    restless.set_evidence(name(node), weights)
+  }
 }
