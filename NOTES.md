@@ -1,9 +1,7 @@
 # Notes
 
 ## Open questions
-- **May a loop that never settles hold up the rest of the graph?** Here it does, since its change
-  stays the largest. Smaller changes are then never sent, even in another piece, and the run says
-  that it hasn't converged. Taking turns would break rule 5.
+None.
 
 ## Rules that must always hold
 1. On a graph without loops, a finished run gives me what full enumeration would, up to rounding,
@@ -15,13 +13,14 @@
 4. A node that its evidence and messages leave with no possible state is reported as a
    contradiction, and never given probabilities. I'm never told of a contradiction that isn't real,
    or that came from evidence I've withdrawn.
-5. Once the branches are swept, the next message is always one that would change most. After a
-   change of evidence, the work resumes from the messages that have already been passed, unless I
-   took evidence back in a strong piece. README.md says what those are.
+5. Within a piece, once its branches are swept, the next message is always one that would change
+   most. After a change of evidence, the work resumes from the messages that have already been
+   passed, unless I took evidence back in a strong piece. README.md says what those are.
 6. The pushes that I'm shown, with the node's own evidence, account for its whole answer.
 7. Input that's refused changes nothing.
 8. Evidence that I've taken back leaves no lean in a converged answer, beyond what the tolerance
    leaves.
+9. A piece that never settles can't keep another piece from settling.
 
 ## Other rules
 - One loop anywhere makes every node's answer approximate, even in a piece that has none.
@@ -29,8 +28,12 @@
   message that hasn't been sent yet is compared with even shares.
 - Unsent messages on branches go first, in from the leaves and then out again, and count as an
   infinite change. So a first run that's cut short may not have reached the inspected nodes.
-- Messages that would gain a zero go next. Ties follow the sweep's order, and then the order that
-  the other edges were added in. Splitting a run into shorter ones doesn't change the order.
+- A message that would gain a zero has an infinite change too. Ties follow the sweep's order, and
+  then the order that the other edges were added in. Splitting a run into shorter ones doesn't change
+  the order.
+- A graph without loops takes no turns, and sends the largest change in any of its pieces.
+- Only `restart()` gives the turn back to the first piece. Sweeping a branch uses up no turn, and
+  new evidence doesn't move it, even if that makes a piece forget its messages.
 - A tree resumes by the largest change too, even where another sweep would take fewer updates.
 - A converged run may leave a message unsent, if it isn't on a branch and its change is within the
   tolerance.

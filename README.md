@@ -51,10 +51,10 @@ demo/main.stet is a longer example, with a loop.
 | `Network.new(model)` | Fixes the graph. Every node starts with no evidence. |
 | `set_evidence(node, weights)` | Replaces a node's evidence. A zero rules a state out. |
 | `observe(node, state)`, `clear_evidence(node)` | Replace it with certainty, or with equal weights. |
-| `run(tolerance:, max_updates:)` | Passes messages, always the one that would change most, after a first sweep of the branches (see Speed). Its `Report` has the `accuracy`, the number of `updates`, the `largest_change` that's left, and the nodes that are `contradictions`. |
+| `run(tolerance:, max_updates:)` | Passes messages, always the one that would change most in its piece, after a first sweep of the branches (see Speed). Its `Report` has the `accuracy`, the number of `updates`, the `largest_change` that's left, and the nodes that are `contradictions`. |
 | `belief(node)` | Returns the node's `states`, `probabilities` and `accuracy`, with `probability(state)` and `likeliest()`. It fails with `Contradiction` if no state is possible. |
 | `explain(node)` | Returns the node's own `evidence` and `log_evidence`, and its neighbors' `pushes`, strongest first. Each has its `support` and `log_support` for every state, the states that it pushes `toward` or has `ruled_out`, and its `strength`. It works on a contradiction too. |
-| `restart()` | Forgets the messages and keeps the evidence. |
+| `restart()` | Forgets the messages and keeps the evidence. The first piece has the next turn. |
 
 A node's belief is its `evidence` times every push's `support`, scaled to add up to 1. But a strong
 push can have a share that's too small for a float, which shows as 0. So to work a belief out, add
@@ -72,10 +72,17 @@ A weight can be any finite number from 0 up, and only ratios matter. Bad input f
 | `:approximate(:not_converged)` | The run stopped at `max_updates`, or the evidence has changed since. Run again to carry on. |
 
 A graph without loops ignores `tolerance`, and by default runs to the end. With loops, the default
-`max_updates` is 400 for each edge, and at least 100,000. Loops also bring the method's usual limits:
+`max_updates` is 400 for each edge, and at least 100,000. There, once the branches are swept, the
+connected pieces that have a change above the tolerance take turns, one update each, in the order of
+their first-added nodes. The turn carries over between runs. The limit, the accuracy and the largest
+change are those of the whole network, so a piece that has settled is still marked as not converged
+if another hasn't.
+
+Loops also bring the method's usual limits:
 - Converged doesn't mean right. Strong loops count evidence twice, and make answers overconfident.
 - A strong piece can keep an earlier lean after a change that takes nothing back (see below).
-- A loop that never settles can take every update, so that smaller changes elsewhere are never sent.
+- A loop that never settles can take all of its piece's updates, so that smaller changes in that
+  piece are never sent.
 - A contradiction that's reported is real, but one can be missed, as in three two-state nodes that
   must all differ and have no evidence.
 

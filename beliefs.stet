@@ -157,7 +157,9 @@ pub fn Network.clear_evidence(edit self, node: Str) fails Problem {
   @set_evidence(node, List.filled(@names.states(@names.number_of(node)).size, 1.0))
 }
 
-// Passes messages, carrying on from where the last run stopped.
+// Passes messages, carrying on from where the last run stopped. On a graph with loops, the
+// connected pieces that haven't settled take turns, but the limit and the report are those of the
+// whole graph.
 //
 // A graph with loops has converged once no state's share of any message would change by more than
 // a factor of e^tolerance. A graph without loops ignores `tolerance`, and runs until nothing would
@@ -242,7 +244,7 @@ pub fn Network.restart(edit self) {
   claim @exchange.has_sent_nothing() and @accuracy is :approximate(:not_converged)
   claim @keeps_evidence_of(old self, changed: none)
 
-  @exchange.withdraw_all()
+  @exchange.restart()
   @accuracy = :approximate(:not_converged)
 }
 

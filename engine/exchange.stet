@@ -1,15 +1,12 @@
-// Passes messages between numbered nodes, always sending the one that would change most.
+// Passes messages between numbered nodes. The pieces take turns, and each sends its message that
+// would change most.
 
 import ./agenda { Agenda, Change }
 import ./graph { Edge, survey }
 import ./node { Node }
 import ./pull { find_strong_pieces }
+import ./turns { Turns }
 import ./weight { Weight, normalize, raise_to_floor }
-
-// A message's change is infinite if it's owed, or would gain a zero. The agenda keeps the two
-// apart, so that the order of updates doesn't depend on when stale nodes are refreshed.
-const owed_rank = F64.infinity()
-const new_zero_rank = F64.max_value()
 
 // One direction of an edge. `slot` is the sender's position among the receiver's neighbors.
 type Message {
@@ -30,25 +27,28 @@ fn Message.is_owed(self) -> Bool { @is_on_branch and not @is_sent }
 type Piece { is_strong: Bool, sent: List<Size> = [] }
 
 // A node is stale if its evidence or what it has heard has changed since it last offered its
-// neighbors their messages. The agenda is right about every message whose sender isn't stale.
+// neighbors their messages. `turns` is right about every message whose sender isn't stale, unless
+// it's owed.
 pub type Exchange {
   pub readonly nodes: List<Node>,
   pub readonly has_loops: Bool,
   pub readonly contradicted: Set<Size> = Set(),  // This is up to date after each run.
   edges: List<Edge>,
-  messages: List<Message>,       // In the survey's order, which is how the agenda breaks ties.
+  messages: List<Message>,       // In the survey's order, which is how ties are broken.
   outgoing: List<List<Size>>,    // For each node, its message to the neighbor in each slot.
   sent_zeros: List<List<Size>>,  // For each node, those of them that were last sent with a zero.
   pieces: List<Piece>,
   piece_of: List<Size>,  // For each node.
-  agenda: Agenda,
+  owed: Agenda,          // A message's change here is infinite if it's owed, and otherwise 0.
+  turns: Turns,
   is_stale: List<Bool>,
   stale_nodes: List<Size>,   // This may also have some that are no longer stale.
   views: List<Weight> = [],  // Scratch space for `refresh`.
   terms: List<Weight> = [],  // The same.
   draft: List<Weight> = [],  // The same.
 }
-  claim @is_stale.size == @nodes.size and @messages.size <= @agenda.changes().size
+  claim @is_stale.size == @nodes.size and @messages.size <= @owed.changes().size
+  claim @turns.message_count() == @messages.size
   claim every node in 0..@nodes.size {
     if @is_stale[node] { @stale_nodes.has(node) }
   }
@@ -61,9 +61,9 @@ pub type Exchange {
 
   claim @has_loops or every message in @messages { message.is_on_branch }
 
-  // The unsent messages on branches, and only those, have the top rank.
-  claim every number, change in @agenda.changes() {
-    (change == owed_rank)
+  // The unsent messages on branches, and only those, are owed.
+  claim every number, change in @owed.changes() {
+    (change > 0.0)
       == (number < @messages.size
         and @messages[number].is_on_branch
         and not @messages[number].is_sent)
@@ -82,7 +82,7 @@ pub spec fn Exchange.is_at_rest(self, tolerance: F64) -> Bool {
     and (every message in @messages {
       message.is_sent or (@has_loops and not message.is_on_branch)
     })
-    and every change in @agenda.changes() { change <= tolerance and change < new_zero_rank }
+    and every number in 0..@messages.size { @turns.change_of(number) <= tolerance }
 }
 
 pub spec fn Exchange.has_sent_nothing(self) -> Bool {
@@ -118,9 +118,16 @@ pub fn Exchange.new(state_counts: [Size], take edges: List<Edge>) -> Exchange {
     })
   }
 
-  var agenda = Agenda.new(messages.size)
+  var owed = Agenda.new(messages.size)
   for number, message in messages {
-    if message.is_owed() { agenda.set(number, owed_rank) }
+    if message.is_owed() { owed.set(number, F64.infinity()) }
+  }
+
+  // Without loops every piece settles, so there they all share one order.
+  turns = if shape.has_loops {
+    Turns.new(shape.pieces.count, messages.map(message => shape.pieces.of_node[message.sender]))
+  } else {
+    Turns.new(1, List<Size>.filled(messages.size, 0))
   }
 
   pieces = find_strong_pieces(shape, edges).map(is_strong => Piece { is_strong })
@@ -136,7 +143,8 @@ pub fn Exchange.new(state_counts: [Size], take edges: List<Edge>) -> Exchange {
     sent_zeros: List.filled(state_counts.size, List<Size>()),
     pieces,
     piece_of: shape.pieces.of_node,
-    agenda,
+    owed,
+    turns,
     is_stale: List.filled(state_counts.size, true),
     stale_nodes: List.filled_by(state_counts.size, node => node),
   }
@@ -210,12 +218,14 @@ fn Exchange.withdraw_zeros(edit self, origin: Size) {
   }
 }
 
-pub fn Exchange.withdraw_all(edit self) {
+// Withdraws every message, and gives the turn back to the first piece.
+pub fn Exchange.restart(edit self) {
   claim @has_sent_nothing()
   claim @keeps_evidence_of(old self)
 
   for edit numbers in @sent_zeros { numbers.clear() }
   for edit piece in @pieces { piece.sent.clear() }
+  @turns.rewind()
   for number in 0..@messages.size { @withdraw(number) }
 }
 
@@ -228,7 +238,7 @@ fn Exchange.withdraw(edit self, number: Size) {
   @mark_stale(message.receiver)
   @nodes[message.receiver].forget(message.slot)
   @messages[number].is_sent = false
-  if message.is_on_branch { @agenda.set(number, owed_rank) }
+  if message.is_on_branch { @owed.set(number, F64.infinity()) }
 }
 
 pub spec fn Exchange.keeps_evidence_of(self, before: Exchange) -> Bool {
@@ -252,9 +262,14 @@ pub fn Exchange.run(edit self, tolerance: F64, max_updates: Int) -> Progress {
   while updates < max_updates {
     // Nothing can outrank an owed message. So stale nodes can wait, and a node with many
     // neighbors isn't refreshed as each of them first speaks.
-    if @agenda.largest_change() < owed_rank { @refresh_all() }
-    if @largest_change() <= tolerance { break }
-    @send(@agenda.most_changed())
+    if @owed.largest_change() > 0.0 {
+      @send(@owed.most_changed())
+    } else {
+      @refresh_all()
+      number = @turns.take_turn(tolerance) else break
+      @send(number)
+    }
+
     updates += 1
   }
 
@@ -263,15 +278,25 @@ pub fn Exchange.run(edit self, tolerance: F64, max_updates: Int) -> Progress {
 }
 
 fn Exchange.largest_change(self) -> Change {
-  rank = @agenda.largest_change()
-  if rank >= new_zero_rank { F64.infinity() } else { rank }
+  if @owed.largest_change() > 0.0 { F64.infinity() } else { @turns.largest_change() }
+}
+
+// Whether a message is owed, or else none is and it would change most of those in its piece.
+spec fn Exchange.may_go_next(self, number: Int) -> Bool {
+  0 <= number < @messages.size
+    and (@messages[number].is_owed()
+      or (@is_up_to_date() and every other, message in @messages {
+        not message.is_owed()
+          and if @turns.piece_of(other) == @turns.piece_of(number) {
+            @turns.change_of(other) <= @turns.change_of(number)
+          } else {
+            true
+          }
+      }))
 }
 
 fn Exchange.send(edit self, number: Size) {
-  // The agenda has no larger change, and it's up to date unless this message is owed.
-  proved require number < @agenda.changes().size
-  proved require every change in @agenda.changes() { change <= @agenda.changes()[number] }
-  proved require @agenda.changes()[number] == owed_rank or @is_up_to_date()
+  proved require @may_go_next(number)
   claim @keeps_evidence_of(old self)
 
   message = @messages[number]
@@ -286,7 +311,8 @@ fn Exchange.send(edit self, number: Size) {
   }
 
   @messages[number].is_sent = true
-  @agenda.set(number, 0.0)
+  if message.is_on_branch { @owed.set(number, 0.0) }
+  @turns.set(number, 0.0)
 }
 
 // Whether a message had a zero when it was last sent. It can only lose one by being withdrawn.
@@ -302,11 +328,11 @@ fn Exchange.mark_stale(edit self, node: Size) {
 
 fn Exchange.refresh_all(edit self) {
   claim @is_up_to_date()
-  claim if (old self).is_up_to_date() { identical(@agenda, old @agenda) }
+  claim if (old self).is_up_to_date() { identical(@turns, old @turns) }
   claim @keeps_evidence_of(old self)
 
   while @stale_nodes.last() is some(node) {
-    invariant if (old self).is_up_to_date() { @is_up_to_date() and identical(@agenda, old @agenda) }
+    invariant if (old self).is_up_to_date() { @is_up_to_date() and identical(@turns, old @turns) }
 
     @refresh(node)
     _ = @stale_nodes.pop()
@@ -336,7 +362,7 @@ fn Exchange.refresh(edit self, node: Size) {
     carry(view, @edges[message.edge], node, edit @terms, edit @draft)
     if @has_loops { raise_to_floor(edit @draft) }
     change = @nodes[message.receiver].offer(message.slot, @draft)
-    if not message.is_owed() { @agenda.set(number, min(change, new_zero_rank)) }
+    if not message.is_owed() { @turns.set(number, change) }
   }
 }
 

@@ -65,3 +65,12 @@ test "taking back every node's evidence in strong pieces takes linear time in al
   expect network.run().updates == 0
   expect network.belief("n1").probabilities == [0.5, 0.5]
 }
+
+test "a turn takes no longer for all the pieces that have settled, however a run is split" {
+  var plain = Plain { evidence: [], edges: [] }
+  for _ in 0..leaves / 3 { plain.add(triangle(agreement(2, same: 0.0, different: 1.0))) }
+  var network = plain.network()
+  network.set_evidence(name(leaves / 2), [9.0, 1.0])
+  expect network.run(max_updates: leaves).updates == leaves
+  for _ in 0..leaves { expect network.run(max_updates: 1).updates == 1 }
+}

@@ -1,5 +1,6 @@
 // On a graph with loops, the pieces take turns, so that one can't keep the others from settling.
 
+import beliefs { Network }
 import random
 import ./plain {
   Mix, Plain, PlainEdge, agreement, are_close, name, random_evidence, random_pieces, triangle,
@@ -39,6 +40,39 @@ test "a loop settles beside one that never does, and the report is about them bo
   }
 
   expect report.updates == 100_000 and report.accuracy == :approximate(:not_converged)
+}
+
+// Runs one update, and returns the nodes whose pushes it changed.
+fn step(edit network: Network, node_count: Size) -> List<Int> {
+  before = copy network
+  _ = network.run(max_updates: 1)
+  List
+    .filled_by(node_count, node => node)
+    .filter(node => network.explain(name(node)).pushes != before.explain(name(node)).pushes)
+}
+
+test "only a restart gives the turn back to the first piece" {
+  var plain = restless_triangle()
+  for _ in 0..2 { plain.add(restless_triangle()) }
+  var network = plain.network()
+  expect step(edit network, 9) == [1]
+
+  network.clear_evidence("n0")
+  network.set_evidence("n0", [9.0, 1.0])
+  _ = network.run(tolerance: 100.0)
+  expect step(edit network, 9) == [4]
+
+  network.restart()
+  expect List.filled_by(3, _ => step(edit network, 9)) == [[1], [4], [7]]
+}
+
+test "branches are swept in one order for the whole graph, and use up no turn" {
+  var plain = restless_triangle()
+  for _ in 0..2 { plain.add(pair()) }
+  plain.add(restless_triangle())
+  var network = plain.network()
+  for node in 3..7 { network.observe(name(node), "b") }
+  expect List.filled_by(6, _ => step(edit network, 10)) == [[5], [3], [4], [6], [1], [8]]
 }
 
 // This knows nothing of turns. The same pieces beside loops that are at rest say what's right.
