@@ -48,7 +48,6 @@ pub type Exchange {
   draft: List<Weight> = [],  // The same.
 }
   claim @is_stale.size == @nodes.size and @messages.size <= @owed.changes().size
-  claim @turns.message_count() == @messages.size
   claim every node in 0..@nodes.size {
     if @is_stale[node] { @stale_nodes.has(node) }
   }
@@ -61,6 +60,16 @@ pub type Exchange {
 
   claim @has_loops or every message in @messages { message.is_on_branch }
 
+  // With loops, a message waits for its own piece's turn. Without, they all share one order.
+  claim @turns.message_count() == @messages.size
+  claim every number in 0..@messages.size {
+    if @has_loops {
+      @is_in_piece(number, @turns.piece_of(number))
+    } else {
+      @turns.piece_of(number) == 0
+    }
+  }
+
   // The unsent messages on branches, and only those, are owed.
   claim every number, change in @owed.changes() {
     (change > 0.0)
@@ -68,6 +77,12 @@ pub type Exchange {
         and @messages[number].is_on_branch
         and not @messages[number].is_sent)
   }
+
+spec fn Exchange.is_in_piece(self, number: Int, piece: Int) -> Bool {
+  @messages.get(number) is some(message)
+    and @piece_of.get(message.sender) is some(own)
+    and own == piece
+}
 
 // Whether every node's messages have been worked out from its latest evidence and what it has
 // heard.
@@ -82,7 +97,7 @@ pub spec fn Exchange.is_at_rest(self, tolerance: F64) -> Bool {
     and (every message in @messages {
       message.is_sent or (@has_loops and not message.is_on_branch)
     })
-    and every number in 0..@messages.size { @turns.change_of(number) <= tolerance }
+    and @turns.is_at_rest(tolerance)
 }
 
 pub spec fn Exchange.has_sent_nothing(self) -> Bool {
@@ -158,7 +173,7 @@ pub fn Exchange.neighbors(self, node: Size) -> List<Size> {
 }
 
 pub fn Exchange.set_evidence(edit self, node: Size, take evidence: List<Weight>) {
-  claim @nodes.size == old @nodes.size
+  claim @nodes.size == old @nodes.size and identical(@turns, old @turns)
   claim every other, now in @nodes {
     identical(now.evidence, if other == node { old evidence } else { (old @nodes)[other].evidence })
   }
@@ -220,7 +235,7 @@ fn Exchange.withdraw_zeros(edit self, origin: Size) {
 
 // Withdraws every message, and gives the turn back to the first piece.
 pub fn Exchange.restart(edit self) {
-  claim @has_sent_nothing()
+  claim @has_sent_nothing() and @turns.next == 0
   claim @keeps_evidence_of(old self)
 
   for edit numbers in @sent_zeros { numbers.clear() }
@@ -250,7 +265,7 @@ pub spec fn Exchange.keeps_evidence_of(self, before: Exchange) -> Bool {
 pub data Progress { updates: Size, largest_change: Change }
 
 // Sends messages until none would change by more than `tolerance`, or `max_updates` have been sent.
-pub fn Exchange.run(edit self, tolerance: F64, max_updates: Int) -> Progress {
+pub fn Exchange.run(edit self, tolerance: Change, max_updates: Int) -> Progress {
   claim @is_up_to_date()
   claim if tolerance.is_finite() and result.largest_change <= tolerance { @is_at_rest(tolerance) }
   claim result.updates == Exchange.send.calls.size and result.updates <= max(max_updates, 0)
@@ -281,22 +296,20 @@ fn Exchange.largest_change(self) -> Change {
   if @owed.largest_change() > 0.0 { F64.infinity() } else { @turns.largest_change() }
 }
 
-// Whether a message is owed, or else none is and it would change most of those in its piece.
-spec fn Exchange.may_go_next(self, number: Int) -> Bool {
-  0 <= number < @messages.size
-    and (@messages[number].is_owed()
-      or (@is_up_to_date() and every other, message in @messages {
-        not message.is_owed()
-          and if @turns.piece_of(other) == @turns.piece_of(number) {
-            @turns.change_of(other) <= @turns.change_of(number)
-          } else {
-            true
-          }
-      }))
+// Whether nothing is owed, a message's piece has just been given the turn, and it has no larger
+// change.
+spec fn Exchange.is_due(self, number: Int) -> Bool {
+  @is_up_to_date()
+    and (every message in @messages { message.is_sent or not message.is_on_branch })
+    and @turns.next == @turns.piece_of(number) + 1
+    and @turns.leads_its_piece(number)
 }
 
 fn Exchange.send(edit self, number: Size) {
-  proved require @may_go_next(number)
+  proved require number < @messages.size
+  proved require (@messages[number].is_on_branch and not @messages[number].is_sent)
+    or @is_due(number)
+  claim @turns.next == old @turns.next
   claim @keeps_evidence_of(old self)
 
   message = @messages[number]
