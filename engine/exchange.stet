@@ -60,6 +60,17 @@ pub type Exchange {
 
   claim @has_loops or every message in @messages { message.is_on_branch }
 
+  // A strong piece lists every message that it has sent, and no other piece's.
+  claim every number, message in @messages {
+    every at, piece in @pieces {
+      if message.is_sent and piece.is_strong and @is_in_piece(number, at) { piece.sent.has(number) }
+    }
+  }
+
+  claim every at, piece in @pieces {
+    every number in piece.sent { @is_in_piece(number, at) }
+  }
+
   // With loops, a message waits for its own piece's turn. Without, they all share one order.
   claim @turns.message_count() == @messages.size
   claim every number in 0..@messages.size {
@@ -178,6 +189,12 @@ pub fn Exchange.set_evidence(edit self, node: Size, take evidence: List<Weight>)
     identical(now.evidence, if other == node { old evidence } else { (old @nodes)[other].evidence })
   }
 
+  claim if not takes_back((old @nodes)[node].evidence, old evidence) {
+    identical(@messages, old @messages)
+  } else if @pieces[@piece_of[node]].is_strong {
+    @has_forgotten_just(@piece_of[node], before: old self)
+  }
+
   may_leave_zeros = revives_a_state(@nodes[node].evidence, evidence)
   may_leave_a_lean =
     @pieces[@piece_of[node]].is_strong and takes_back(@nodes[node].evidence, evidence)
@@ -202,13 +219,27 @@ fn revives_a_state(before: [Weight], after: [Weight]) -> Bool {
 
 fn are_equal(weights: [Weight]) -> Bool { weights.all(each => each == weights[0]) }
 
-// Withdraws every message of a strong piece.
+// Whether one piece's messages are all unsent, and the others are as they were before.
+spec fn Exchange.has_forgotten_just(self, piece: Int, before: Exchange) -> Bool {
+  @messages.size == before.messages.size and every number, message in @messages {
+    message.is_sent == (before.messages[number].is_sent and not @is_in_piece(number, piece))
+  }
+}
+
 fn Exchange.withdraw_piece(edit self, piece: Size) {
+  require @pieces[piece].is_strong
+  claim @has_forgotten_just(piece, before: old self)
   claim @keeps_evidence_of(old self)
 
-  for number in replace(edit @pieces[piece].sent, []) {
+  while @pieces[piece].sent.last() is some(number) {
+    invariant every other, message in @messages {
+      message.is_sent == (old @messages)[other].is_sent
+        or (not message.is_sent and @is_in_piece(other, piece))
+    }
+
     @sent_zeros[@messages[number].sender].clear()
     @withdraw(number)
+    _ = @pieces[piece].sent.pop()
   }
 }
 
@@ -239,9 +270,9 @@ pub fn Exchange.restart(edit self) {
   claim @keeps_evidence_of(old self)
 
   for edit numbers in @sent_zeros { numbers.clear() }
+  for number in 0..@messages.size { @withdraw(number) }
   for edit piece in @pieces { piece.sent.clear() }
   @turns.rewind()
-  for number in 0..@messages.size { @withdraw(number) }
 }
 
 // Makes it as if a message had never been sent.
