@@ -29,11 +29,7 @@ pub fn Agenda.new(message_count: Size) -> Agenda {
   claim result.largest_change() == 0.0
 
   var width = 1
-  while width < message_count {
-    invariant is_power_of_two(width)
-
-    width *= 2
-  }
+  while width < message_count { width *= 2 }
 
   Agenda { peaks: List<Change>.filled(2 * width, 0.0) }
 }

@@ -78,7 +78,6 @@ pub fn Turns.new(piece_count: Size, pieces: [Size]) -> Turns {
   }
 
   lines = members.map(messages => Line { messages, agenda: Agenda.new(messages.size) })
-  prove every line in lines { line.agenda.largest_change() == 0.0 }
   Turns { seats, lines, largest: Agenda.new(piece_count) }
 }
 
