@@ -136,6 +136,12 @@ test "a restarted network keeps its evidence, and runs like a new one" (seed: u3
 test "a restarted network also withdraws zeros as a new one would" (seed: u32) {
   var rng = random.new(seed)
   var plain = random_graph(edit rng, :with_zeros, 6, extra_edges: 3)
+  if each(false, true) {
+    // Loops with zeros are strong, and forget everything. This one is weak, with a contradiction.
+    plain = random_graph(edit rng, :mild, 6, extra_edges: 1)
+    plain.evidence[0].fill(0.0)
+  }
+
   var restarted = plain.network(), fresh = plain.network()
   _ = restarted.run(max_updates: 100)
   restarted.restart()
