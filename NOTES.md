@@ -29,8 +29,8 @@ None.
 - Unsent messages on branches go first, in from the leaves and then out again, and count as an
   infinite change. So a first run that's cut short may not have reached the inspected nodes.
 - A message that would gain a zero has an infinite change too. Ties follow the sweep's order, and
-  then the order that the other edges were added in. Splitting a run into shorter ones doesn't change
-  the order.
+  then the order that the other edges were added in. Splitting a run into shorter ones doesn't
+  change the order.
 - A graph without loops takes no turns, and sends the largest change in any of its pieces.
 - Only `restart()` gives the turn back to the first piece. Sweeping a branch uses up no turn, and
   new evidence doesn't move it, even if that makes a piece forget its messages.

@@ -98,9 +98,9 @@ messages at once, as a restart would. Other pieces keep theirs.
   Speed), leaving out one that is smallest, add up to 0.99 or more. One without loops never is.
 
 The package can't tell a corrected reading from a newer one. So a strong piece can still keep an
-earlier lean after other changes, such as from [9, 1] to [1, 9]. To get rid of that, clear the node's
-evidence before replacing it, or call `restart()`. If the node's weights were equal anyway, clearing
-them takes nothing back, so restart.
+earlier lean after other changes, such as from [9, 1] to [1, 9]. To get rid of that, clear the
+node's evidence before replacing it, or call `restart()`. If the node's weights were equal anyway,
+clearing them takes nothing back, so restart.
 
 ## Speed
 bench/main.stet measured these on one core, with two states and some evidence on every node.
@@ -145,26 +145,39 @@ Each of these is about calls that return.
   limit is given, it ends exact. With loops, the default limit is 400 for each edge or 100,000. That
   a run ends at all, and the default tolerance, are only tested.
 - **Order.** Each message that's sent is an unsent one on a branch, or if there are none, has the
-  largest recorded change, with no node waiting to be worked out again. The order of ties is only
-  tested.
+  largest recorded change in its piece (without loops, in the graph), with no node waiting to be
+  worked out again. The order of ties is only tested.
+- **Turns.** A turn goes to the next piece that has a recorded change above the tolerance, and every
+  other piece that has one gets nearer to its own. A restart gives the turn to the first piece, and
+  new evidence doesn't move it. Finding and ordering the pieces, and that a run takes one turn for
+  each update and carries on from the last run's, are only tested.
+- **Forgetting.** When evidence is found to be taken back in a strong piece, all of that piece's
+  messages count as unsent, and no other piece's are withdrawn. Evidence that takes nothing back
+  withdraws none. Telling what's taken back and which pieces are strong, and that a withdrawn
+  message is even again, are only tested.
 
 ## What's only tested
 - Graphs without loops match full enumeration, piece by piece. They're drawn with up to four pieces
   and six states, with zeros, with weights from 1e-322 to 1e307, and with evidence that changes after
   runs that finished or were cut short. So do their pushes, with `toward` and `strength`.
-- Each update after the branches' sweep is the largest, and a converged run has no change left above
-  its tolerance, against working out every message again in logarithms, on all those kinds of
-  weight.
-- New evidence keeps every message, apart from the zeros that may have depended on the old. Giving
-  it takes linear time in all, around a hub of 100,000 nodes.
+- Each update after the branches' sweep is the largest of the piece whose turn it is, and a
+  converged run has no change left above its tolerance, against working out every message again in
+  logarithms, on all those kinds of weight.
+- Pieces end just where they would have if the loops beside them that never settle were at rest.
+  Turns stay quick among 33,000 pieces.
+- After evidence is taken back, its piece converges on a new network's answer, with weak or strong
+  loops.
+- New evidence keeps every message, apart from the zeros that may have depended on the old, and
+  those of a strong piece that forgets. Giving it takes linear time in all, around a hub of 100,000
+  nodes and in strong pieces of that size.
 - With or without loops, a state that's ruled out is really impossible, and contradictions go away
   with the evidence that caused them.
 - The logarithms of a node's pushes and evidence add up to its belief, on all those kinds of weight.
   The error is their own rounding, so about five digits are left where loops have driven shares as
   low as they go.
 - States that the model treats alike are exactly tied, so loops have no rounding to magnify there.
-- Loops and branches are found, on every graph of five nodes, on drawn graphs of several pieces, and
-  on long rings.
+- Pieces, loops and branches are found, on every graph of five nodes, on drawn graphs of several
+  pieces, and on long rings.
 
 ## What's checked at run time
 Indexes, sizes, integer overflow and the range of a weight's exponent inside the package, that a
