@@ -6,9 +6,9 @@ None.
 ## Rules that must always hold
 1. On a graph without loops, a finished run gives me what full enumeration would, up to rounding,
    however large or small my weights are and whatever evidence I gave before.
-2. I'm never told that an answer is exact if the graph has a loop or the run isn't finished, nor
-   that it converged while a message would still change by more than my tolerance. A share that's
-   held at the floor (see below) doesn't count as changing.
+2. I'm never told that a run's answer is exact if the graph has a loop or the run isn't finished,
+   nor that it converged while a message would still change by more than my tolerance. A share
+   that's held at the floor (see below) doesn't count as changing.
 3. A state that I gave zero weight has exactly zero probability.
 4. A node that its evidence and messages leave with no possible state is reported as a
    contradiction, and never given probabilities. I'm never told of a contradiction that isn't real,
@@ -21,9 +21,16 @@ None.
 8. Evidence that I've taken back leaves no lean in a converged answer, beyond what the tolerance
    leaves.
 9. A piece that never settles can't keep another piece from settling.
+10. Whatever a solution tells me matches full enumeration, up to rounding, loops and all. It never
+    guesses, and never misses a contradiction in a piece that it has solved.
+11. A solution depends only on the model, the limit and the evidence when I solved, never on earlier
+    runs or on earlier or later evidence.
+12. Solving changes nothing in the network.
+13. A piece without loops is always solved. Whether another is too large never depends on weights,
+    evidence or other pieces.
 
 ## Other rules
-- One loop anywhere makes every node's answer approximate, even in a piece that has none.
+- One loop anywhere makes all of a run's answers approximate, even in a piece that has none.
 - A message's change is the largest factor by which one state's share of it would grow or shrink. A
   message that hasn't been sent yet is compared with even shares.
 - Unsent messages on branches go first, in from the leaves and then out again, and count as an
@@ -50,8 +57,15 @@ None.
 - A possible state whose probability is too small for a float is shown as 0, but isn't ruled out.
   So is a push's share, whose size is still in `log_support`.
 - On a graph with loops, a message's share that would fall below 2^-(2^32) stays there, and so stops
-  counting as a change. A graph without loops has no such floor.
+  counting as a change. A graph without loops has no such floor, and nor has a solution.
 - States that the evidence and the tables treat alike get exactly the same probability.
 - Shares within one part in 10^12 count as tied in a push's `toward`.
+- In a solution, a node's probabilities that are within one part in 10^12 are made equal. So states
+  are also exactly tied where only a mirror image of the graph treats them alike.
+- In a solution, pushes are equally strong if their strengths are within 10^-12, or above 1, within
+  one part in 10^12. They're shown with the same strength.
+- A piece whose cost is just the limit is solved. A higher limit never changes a solved piece's
+  answers, but adding its nodes or edges in another order can change its cost.
+- A piece that's too large is never listed as a contradiction, even if it plainly is one.
 - An edge from a node to itself is refused, as is a node with no states, or a repeated name. So is a
   second edge between the same two nodes, in either direction.
