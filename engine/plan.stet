@@ -1,0 +1,47 @@
+// Plans how to solve a block, and counts the cost without doing the work.
+//
+// Removing a node takes a table of every combination of its states and those of the nodes that it's
+// still tied to: its neighbors that are left, and the nodes in the results that it takes in. That's
+// worked through once for each of those results, and at least once.
+
+import ./order { Shape, sweep }
+
+// `order` ends with the block's top. For each node, `inputs` has the earlier ones whose results it
+// takes in.
+pub data Plan { order: List<Size>, inputs: List<List<Size>>, cost: Int }
+
+// Returns a plan, or none if it would cost more than `max_cost`.
+pub fn find_plan(shape: Shape, max_cost: Int) -> Plan? { follow(shape, sweep(shape), max_cost) }
+
+// Returns each node's place in an order.
+pub fn ranks_in(order: [Size]) -> List<Size> {
+  var ranks = List<Size>.filled(order.size, 0)
+  for rank, node in order { ranks[node] = rank }
+  ranks
+}
+
+// Returns the plan that has this order, or none as soon as it costs more than `max_cost`.
+fn follow(shape: Shape, take order: List<Size>, max_cost: Int) -> Plan? {
+  ranks = ranks_in(order)
+  var inputs = List.filled(order.size, List<Size>()), cost = 0
+  var ties = copy shape.neighbors
+  for rank, node in order {
+    var left = replace(edit ties[node], [])
+    left.retain(other => ranks[other] > rank)
+    left.sort()
+    left.dedup()
+
+    var work = try shape.state_counts[node].checked_mul(max(inputs[node].size, 1))
+    for other in left { work = try work.checked_mul(shape.state_counts[other]) }
+    if work > max_cost - cost { return none }
+    cost += work
+
+    // The result waits for the first of its nodes to be removed.
+    if node == 0 { continue }
+    receiver = left.min_by(other => ranks[other]) else 0
+    inputs[receiver].push(node)
+    ties[receiver].extend(left)
+  }
+
+  Plan { order, inputs, cost }
+}

@@ -1,0 +1,70 @@
+import random { Rng }
+
+const no_limit = Int.max_value()
+
+fn shape_of(take state_counts: List<Size>, pairs: [(Size, Size)]) -> Shape {
+  var neighbors = List.filled(state_counts.size, List<Size>())
+  for (first, second) in pairs {
+    neighbors[first].push(second)
+    neighbors[second].push(first)
+  }
+
+  Shape { state_counts, neighbors }
+}
+
+// Returns a grid of two-state nodes, with its nodes and its edges in a random order.
+fn shuffled_grid(edit rng: Rng, rows: Size, columns: Size) -> Shape {
+  var numbers = List<Size>.filled_by(rows * columns, node => node), pairs = List<(Size, Size)>()
+  rng.shuffle(edit numbers)
+  for at, node in numbers {
+    if at % columns > 0 { pairs.push((numbers[at - 1], node)) }
+    if at >= columns { pairs.push((numbers[at - columns], node)) }
+  }
+
+  rng.shuffle(edit pairs)
+  shape_of(List<Size>.filled(numbers.size, 2), pairs)
+}
+
+fn complete(node_count: Size) -> Shape {
+  var pairs = List<(Size, Size)>()
+  for first in 0..node_count {
+    for second in 0..first { pairs.push((first, second)) }
+  }
+
+  shape_of(List<Size>.filled(node_count, 2), pairs)
+}
+
+test "a plan costs the combinations of each node with those that it's still tied to" {
+  expect find_plan(complete(3), no_limit)?.cost == 8 + 4 + 2
+
+  // Removing 1 from this ring ties 0 to 2.
+  ring = shape_of([2, 3, 5, 7], [(0, 1), (1, 2), (2, 3), (3, 0)])
+  expect follow(ring, [1, 2, 3, 0], no_limit)
+    == Plan { order: [1, 2, 3, 0], inputs: [[3], [], [1], [2]], cost: 30 + 70 + 14 + 2 }
+
+  // Node 2 takes in two results.
+  expect follow(ring, [1, 3, 2, 0], no_limit)?.cost == 30 + 70 + 2 * 10 + 2
+}
+
+test "a cost that no Int can hold is over every limit" {
+  expect find_plan(complete(62), no_limit)?.cost == no_limit - 1
+  expect find_plan(complete(each(63, 64, 200)), no_limit) is none
+}
+
+test "the limit decides whether there's a plan, and not which" (seed: u32) {
+  var rng = random.new(seed)
+  shape = shuffled_grid(edit rng, 2 + rng.below(5), 2 + rng.below(5))
+  plan = find_plan(shape, no_limit) else panic("it's small")
+  expect plan.order.sorted() == List<Size>.filled_by(shape.neighbors.size, node => node)
+  expect plan.order.last() == 0
+  expect find_plan(shape, plan.cost) == plan and find_plan(shape, plan.cost - 1) is none
+}
+
+test "a sweep's front is narrow on a grid, in whatever order it was added" (seed: u32) {
+  var rng = random.new(seed)
+  (rows, columns) = each((12, 12), (6, 40))
+  shape = shuffled_grid(edit rng, rows, columns)
+
+  // A table has a node, the front and the top. So 12 by 12 and 6 by 1,000 fit in 10,000,000.
+  expect follow(shape, sweep(shape), (rows * columns) << (rows + 3)) is not none
+}
