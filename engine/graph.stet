@@ -54,6 +54,26 @@ fn find_pieces(node_count: Size, edges: [Edge]) -> Pieces {
   pieces
 }
 
+// One connected piece as a graph of its own, whose nodes are numbered by their places in `nodes`.
+// Its nodes and its edges keep their order.
+pub data Piece { nodes: List<Size>, edges: List<Edge> }
+
+pub fn split_into_pieces(node_count: Size, edges: [Edge]) -> List<Piece> {
+  found = find_pieces(node_count, edges)
+  var pieces = List.filled(found.count, Piece { nodes: [], edges: [] }), places = List<Size>()
+  for node, piece in found.of_node {
+    places.push(pieces[piece].nodes.size)
+    pieces[piece].nodes.push(node)
+  }
+
+  for edge in edges {
+    renumbered = Edge { ..edge, first: places[edge.first], second: places[edge.second] }
+    pieces[found.of_node[edge.first]].edges.push(renumbered)
+  }
+
+  pieces
+}
+
 fn Route.turned(self) -> Route { Route { ..self, sender: @receiver, receiver: @sender } }
 
 // Cuts off leaves until only loops and the paths between them are left. Returns the route by

@@ -65,6 +65,19 @@ test "connected nodes share a piece, and pieces are in the order of their first 
   }
 }
 
+test "a piece that's split off has its own nodes and edges, in their order" {
+  for chosen in 0..1024 {
+    edges = edges_of(chosen)
+    pieces = split_into_pieces(5, edges)
+    expect pieces.flat_map(piece => piece.nodes).sorted() == [0, 1, 2, 3, 4]
+    for piece in pieces {
+      expect piece.nodes == reached_from(piece.nodes[0], edges).keys().sorted()
+      expect piece.edges.map(edge => (piece.nodes[edge.first], piece.nodes[edge.second]))
+        == edges.filter(edge => piece.nodes.has(edge.first)).map(edge => (edge.first, edge.second))
+    }
+  }
+}
+
 // Whether a node's piece is a tree that doesn't reach `other`, once the edge `cut` is gone.
 fn is_cut_off_as_a_tree(edges: [Edge], cut: Size, node: Size, other: Size) -> Bool {
   var rest = copy edges
