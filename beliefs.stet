@@ -1,11 +1,15 @@
 // Estimates each node's likely state from local evidence and pairwise tendencies, by belief
 // propagation. Describe the graph as a Model, make a Network of it, give that evidence, run it, and
-// read each node's belief.
+// read each node's belief. For exact answers around loops, solve the network instead.
 
 pub module
 
+part solution
+
 import ./engine/exchange { Exchange }
-import ./engine/weight { Weight, are_weights, to_log_shares, to_shares }
+import ./engine/graph { Edge, split_into_pieces }
+import ./engine/solver { Answer }
+import ./engine/weight { Weight, are_weights, multiply, to_log_shares, to_shares }
 import ./model
 import ./names { Names }
 import ./problem

@@ -33,7 +33,7 @@ pub type Exchange {
   pub readonly nodes: List<Node>,
   pub readonly has_loops: Bool,
   pub readonly contradicted: Set<Size> = Set(),  // This is up to date after each run.
-  edges: List<Edge>,
+  pub readonly edges: List<Edge>,
   messages: List<Message>,       // In the survey's order, which is how ties are broken.
   outgoing: List<List<Size>>,    // For each node, its message to the neighbor in each slot.
   sent_zeros: List<List<Size>>,  // For each node, those of them that were last sent with a zero.

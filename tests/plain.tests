@@ -83,6 +83,32 @@ pub fn random_pieces(edit rng: Rng, mix: Mix, extra_edges: Size = 0) -> Plain {
   }
 }
 
+// Returns one piece with up to eight nodes and any number of loops, or several smaller pieces.
+pub fn random_loops(edit rng: Rng, mix: Mix) -> Plain {
+  match rng.below(4) {
+    0 => random_pieces(edit rng, mix, extra_edges: 3)
+    1 => random_graph(edit rng, mix, 1 + rng.below(6), extra_edges: rng.below(11))
+    2 => random_graph(edit rng, mix, 8, extra_edges: rng.below(6), max_states: 2)
+    else => {
+      // Two graphs are joined at a node, which few drawn graphs would be.
+      var plain = random_graph(edit rng, mix, 4, extra_edges: 1 + rng.below(2), max_states: 2)
+      plain.add(random_graph(edit rng, mix, 3, extra_edges: rng.below(2)))
+      joint = rng.below(4)
+      for _ in 0..3 { plain.join(edit rng, mix, joint, 4 + rng.below(3)) }
+      rng.shuffle(edit plain.edges)
+      plain
+    }
+  }
+}
+
+// Returns a chain with no evidence, whose edges all have the same table.
+pub fn chain(node_count: Size, rows: [List<F64>]) -> Plain {
+  Plain {
+    evidence: List.filled(node_count, List.filled(rows.size, 1.0)),
+    edges: List.filled_by(node_count - 1, first => PlainEdge { first, second: first + 1, rows }),
+  }
+}
+
 // Returns a square grid with no evidence, whose edges all have the same table.
 pub fn grid(width: Size, rows: [List<F64>]) -> Plain {
   var plain = Plain { evidence: List.filled(width * width, List.filled(rows.size, 1.0)), edges: [] }

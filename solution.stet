@@ -1,0 +1,83 @@
+// The exact answers for a network's evidence at one moment.
+
+part of beliefs
+
+// Solving this node's piece would have cost more than the limit.
+pub data TooLarge { node: Text }
+
+pub TooLarge is Shown {
+  fn text(self) -> Text {
+    "{@node} is in a piece that's too large to solve within max_cost"
+  }
+}
+
+// `answer` is none if the piece is too large. It numbers the nodes by their places in `nodes`.
+type Outcome { nodes: List<Size>, answer: Answer? }
+
+type Place { piece: Size, index: Size }
+
+pub type Solution {
+  names: Names,
+  evidence: List<List<Weight>>,
+  places: List<Place>,  // For each node.
+  outcomes: List<Outcome>,
+}
+
+// Works out the exact answers for the evidence as it stands, loops and all. It needs no run.
+//
+// Each connected piece is answered by itself. One with loops is left as too large if solving it
+// would work through more than `max_cost` combinations of states. README.md says how they're
+// counted.
+pub fn Network.solve(self, max_cost: Size = 10_000_000) -> Solution {
+  Solution.of(@names, @exchange.nodes.map(known => known.evidence), @exchange.edges, max_cost)
+}
+
+fn Solution.of(
+  take names: Names,
+  take evidence: List<List<Weight>>,
+  edges: [Edge],
+  max_cost: Size,
+) -> Solution {
+  var places = List.filled(evidence.size, Place { piece: 0, index: 0 }), outcomes = List<Outcome>()
+  for piece in take split_into_pieces(evidence.size, edges) {
+    for index, node in piece.nodes { places[node] = Place { piece: outcomes.size, index } }
+    answer = solver.solve(piece.nodes.map(node => evidence[node]), piece.edges, max_cost)
+    outcomes.push(Outcome { nodes: piece.nodes, answer })
+  }
+
+  Solution { names, evidence, places, outcomes }
+}
+
+fn Solution.outcome_of(self, node: Size) -> read Outcome { @outcomes[@places[node].piece] }
+
+fn Solution.is_too_large(self, node: Size) -> Bool { @outcome_of(node).answer is none }
+
+fn Solution.is_contradicted(self, node: Size) -> Bool {
+  @outcome_of(node).answer is some(answer) and answer.is_contradicted
+}
+
+// Returns the nodes of the pieces that are too large, in the order that they were added.
+pub fn Solution.too_large(self) -> List<Text> { @names_where(node => @is_too_large(node)) }
+
+// Returns the nodes of the solved pieces that have no possible combination of states, in the order
+// that they were added.
+pub fn Solution.contradictions(self) -> List<Text> { @names_where(node => @is_contradicted(node)) }
+
+fn Solution.names_where(self, is_wanted: fn(Size) -> Bool) -> List<Text> {
+  var found = List<Text>()
+  for node in 0..@places.size {
+    if is_wanted(node) { found.push(@names.name(node)) }
+  }
+
+  found
+}
+
+// Returns the probabilities that full enumeration of a node's piece would give it.
+pub fn Solution.belief(self, node: Str) -> Belief fails Problem | TooLarge | Contradiction {
+  number = @names.number_of(node)
+  answer = @outcome_of(number).answer else fail TooLarge { node }
+  if answer.is_contradicted { fail Contradiction { node } }
+  var weights = copy @evidence[number]
+  for side in answer.sides[@places[number].index] { multiply(edit weights, side.support) }
+  Belief { states: @names.states(number), probabilities: to_shares(weights), accuracy: :exact }
+}
