@@ -54,7 +54,7 @@ pub data Explanation {
   states: List<Text>,
   evidence: List<F64>,      // The node's own evidence, as shares.
   log_evidence: List<F64>,  // The natural logarithm of each of those shares.
-  pushes: List<Push>,       // One for each neighbor, strongest first.
+  pushes: List<Push>,       // Strongest first. Each neighbor is in one.
   accuracy: Accuracy,
 }
 
@@ -289,16 +289,25 @@ pub fn Network.explain(self, node: Str) -> Explanation fails Problem {
   known = @exchange.nodes[number]
   var pushes = List<Push>()
   for slot, neighbor in @exchange.neighbors(number) {
-    pushes.push(push.describe(@names.name(neighbor), known.heard_from(slot), states))
+    pushes.push(push.describe([@names.name(neighbor)], known.heard_from(slot), states))
   }
 
   pushes.sort_by(each => -each.strength)
+  Explanation.of(states, known.evidence, pushes, @accuracy)
+}
+
+fn Explanation.of(
+  states: [Text],
+  evidence: [Weight],
+  take pushes: List<Push>,
+  accuracy: Accuracy,
+) -> Explanation {
   Explanation {
     states,
-    evidence: to_shares(known.evidence),
-    log_evidence: to_log_shares(known.evidence),
+    evidence: to_shares(evidence),
+    log_evidence: to_log_shares(evidence),
     pushes,
-    accuracy: @accuracy,
+    accuracy,
   }
 }
 

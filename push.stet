@@ -2,9 +2,11 @@
 
 import ./engine/weight { Weight, to_log_shares, to_shares }
 
-// What one neighbor says about a node, on behalf of everything that lies beyond it.
+// What one neighbor says about a node, on behalf of everything that lies beyond it. In a solution,
+// neighbors that would still be connected without the node say it together, as one joint push.
 pub data Push {
-  neighbor: Text,
+  neighbor: Text,         // The first of `neighbors`, and after a run the only one.
+  neighbors: List<Text>,  // In the order that their edges to the node were added.
   // A share for each of the node's states. They add up to 1, unless every state is ruled out.
   support: List<F64>,
   // The natural logarithm of each share. A share that's too small for a float is 0 in `support`,
@@ -20,9 +22,9 @@ pub data Push {
 // Shares this close count as a tie, since adding the same numbers in another order can part them.
 const rounding = 1e-12
 
-pub fn describe(neighbor: Str, message: [Weight], states: [Text]) -> Push {
-  require message.size == states.size, states.size > 0
-  claim result.neighbor == neighbor
+pub fn describe(take neighbors: List<Text>, message: [Weight], states: [Text]) -> Push {
+  require not neighbors.is_empty(), message.size == states.size, states.size > 0
+  claim result.neighbors == old neighbors and result.neighbor == (old neighbors)[0]
   claim every state, share in message {
     if share.is_zero() { result.ruled_out.has(states[state]) }
   }
@@ -54,11 +56,25 @@ pub fn describe(neighbor: Str, message: [Weight], states: [Text]) -> Push {
   }
 
   Push {
-    neighbor,
+    neighbor: neighbors[0],
+    neighbors,
     support: to_shares(message),
     log_support: to_log_shares(message),
     toward,
     ruled_out,
     strength,
   }
+}
+
+// Puts the strongest pushes first. Those that only rounding could have told apart get the same
+// strength, and keep their order.
+pub fn rank(edit pushes: [Push]) {
+  var order = List.filled_by(pushes.size, at => at)
+  order.sort_by(at => -pushes[at].strength)
+  for at in 1..order.size {
+    (above, own) = (pushes[order[at - 1]].strength, pushes[order[at]].strength)
+    if above - own <= rounding * max(own, 1.0) { pushes[order[at]].strength = above }
+  }
+
+  pushes.sort_by(each => -each.strength)
 }

@@ -1,7 +1,7 @@
 fn push_of(numbers: [F64]) -> Push {
   states: List<Text> = ["a", "b", "c"]
   message = numbers.map(number => Weight.of(number) else panic("the test's number is a weight"))
-  describe("neighbor", message, states[..numbers.size])
+  describe(["neighbor"], message, states[..numbers.size])
 }
 
 test "shares count as tied only within one part in 10^12" {
@@ -32,4 +32,28 @@ test "a zero is ruled out, and a push of nothing but zeros points nowhere" {
   expect all_zero.support == [0.0, 0.0]
   expect all_zero.log_support == [-F64.infinity(), -F64.infinity()]
   expect some_zero.strength == F64.infinity() and all_zero.strength == F64.infinity()
+}
+
+// Returns the positions of some pushes once they're ranked, and their strengths.
+fn ranked(strengths: [F64]) -> List<(Text, F64)> {
+  var pushes = List.filled_by(strengths.size, at => Push {
+    ..push_of([1.0]),
+    neighbor: "{at}",
+    strength: strengths[at],
+  })
+
+  rank(edit pushes)
+  pushes.map(push => (push.neighbor, push.strength))
+}
+
+test "pushes are equally strong only up to rounding" {
+  (strength, unit) = each((0.01, 1e-12), (1.0, 1e-12), (1e6, 1e-6))
+  (near, far) = (strength + 0.9 * unit, strength + 1.1 * unit)
+  expect ranked([strength, near]) == [("0", near), ("1", near)]
+  expect ranked([strength, far]) == [("1", far), ("0", strength)]
+}
+
+test "pushes that rule a state out come first, and are equally strong" {
+  most = F64.infinity()
+  expect ranked([0.0, most, 9.0, most]) == [("1", most), ("3", most), ("2", 9.0), ("0", 0.0)]
 }

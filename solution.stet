@@ -81,3 +81,20 @@ pub fn Solution.belief(self, node: Str) -> Belief fails Problem | TooLarge | Con
   for side in answer.sides[@places[number].index] { multiply(edit weights, side.support) }
   Belief { states: @names.states(number), probabilities: to_shares(weights), accuracy: :exact }
 }
+
+// Shows which neighbors pushed a node toward which answer. Those that would still be connected
+// without the node give one joint push. It works on a contradiction too.
+pub fn Solution.explain(self, node: Str) -> Explanation fails Problem | TooLarge {
+  number = @names.number_of(node)
+  outcome = @outcome_of(number)
+  answer = outcome.answer else fail TooLarge { node }
+  states = @names.states(number)
+  var pushes = List<Push>()
+  for side in answer.sides[@places[number].index] {
+    neighbors: List<Text> = side.neighbors.map(index => @names.name(outcome.nodes[index]))
+    pushes.push(push.describe(neighbors, side.support, states))
+  }
+
+  push.rank(edit pushes)
+  Explanation.of(states, @evidence[number], pushes, :exact)
+}

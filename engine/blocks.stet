@@ -9,6 +9,10 @@ import ./graph { Edge }
 // One of the graph's edges, whose ends are numbered by their places among a block's `nodes`.
 pub data Link { edge: Size, first: Size, second: Size }
 
+pub fn Link.end_opposite(self, end: Size) -> Size {
+  if end == @first { @second } else { @first }
+}
+
 // A block's first node is its top: the one that it hangs from, if the graph is held by node 0.
 // Every node but that one is below the top of just one block. The links are in the order of their
 // edges.

@@ -4,7 +4,7 @@
 // the blocks that hang from it before it's removed. So each side of a node is some step's result,
 // or what's outside one.
 
-import ./blocks { Block, find_blocks }
+import ./blocks { Block, Link, find_blocks }
 import ./graph { Edge }
 import ./order { Shape }
 import ./plan { Plan, find_plan, ranks_in }
@@ -13,10 +13,11 @@ import ./table { Axis, Table }
 import ./weight { Weight }
 
 // One of the parts that a piece would fall into without some node. For each of that node's states,
-// `support` has the total weight of everything in the part.
-pub data Side { support: List<Weight> }
+// `support` has the total weight of everything in the part. The node's `neighbors` there are in the
+// order of their edges to it.
+pub data Side { neighbors: List<Size>, first_edge: Size, support: List<Weight> }
 
-// `sides` has a list for each node.
+// `sides` has a list for each node, in the order of their first edges.
 pub data Answer { sides: List<List<Side>>, is_contradicted: Bool }
 
 // Returns none if the piece has loops, and would cost more than `max_cost`.
@@ -131,11 +132,22 @@ fn Layout.find_sides(self, blocks: [Block], results: [Table]) -> List<List<Side>
   outsides = spread(@steps, results)
   var sides = List.filled(@node_steps.size, List<Side>())
   for number, block in blocks {
+    var touching = List.filled(block.nodes.size, List<Link>())
+    for link in block.links {
+      touching[link.first].push(link)
+      touching[link.second].push(link)
+    }
+
     for place, node in block.nodes {
       said = if place == 0 { results[@block_steps[number]] } else { outsides[@node_steps[node]] }
-      sides[node].push(Side { support: said.weights })
+      sides[node].push(Side {
+        neighbors: touching[place].map(link => block.nodes[link.end_opposite(place)]),
+        first_edge: touching[place][0].edge,
+        support: said.weights,
+      })
     }
   }
 
+  for edit own in sides { own.sort_by(side => side.first_edge) }
   sides
 }

@@ -139,7 +139,7 @@ fn one_side(plain: Plain, node: Size, neighbor: Size) -> Plain {
 }
 
 // `logs` has the log of each state's share. Random weights don't come close to a tie by chance.
-fn expect_push(push: Push, logs: [F64]) {
+pub fn expect_push(push: Push, logs: [F64]) {
   expect are_close(push.support, logs.map(log => log.exp()))
   expect are_close_logs(push.log_support, logs)
   (most, least) = (logs.max() else 0.0, logs.min() else 0.0)
@@ -173,6 +173,7 @@ test "on a tree, a push is what the node would believe from that side alone" (se
     expect pushes.size == neighbors.size and pushes.map(push => -push.strength).is_sorted()
     for neighbor in neighbors {
       push = pushes.first_where(push => push.neighbor == name(neighbor)) else panic("it has a push")
+      expect push.neighbors == [name(neighbor)]
       expect_push(push, one_side(plain, node, neighbor).log_probabilities(node))
     }
   }

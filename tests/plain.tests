@@ -134,6 +134,8 @@ pub fn agreement(state_count: Size, same: F64, different: F64) -> List<List<F64>
   }))
 }
 
+pub fn alike(ratio: F64) -> List<List<F64>> { agreement(2, same: ratio, different: 1.0) }
+
 // Returns three nodes with no evidence, whose edges all have the same table.
 pub fn triangle(rows: [List<F64>]) -> Plain {
   Plain {

@@ -3,10 +3,8 @@
 import beliefs { Contradiction, Model, Network, Problem, Solution, TooLarge }
 import random
 import ./plain {
-  Mix, Plain, agreement, are_close, chain, grid, name, random_graph, random_loops, triangle,
+  Mix, Plain, agreement, alike, are_close, chain, grid, name, random_graph, random_loops, triangle,
 }
-
-fn alike(ratio: F64) -> List<List<F64>> { agreement(2, same: ratio, different: 1.0) }
 
 fn expect_enumeration(plain: Plain, solution: Solution) {
   var impossible = List<Text>()
@@ -166,7 +164,9 @@ test "too large isn't a contradiction or an unknown node" {
   solution = triangle(agreement(2, same: 0.0, different: 1.0)).network().solve(max_cost: 13)
   expect solution.too_large() == ["n0", "n1", "n2"] and solution.contradictions() == []
   expect solution.belief("n1") fails TooLarge { node: "n1" }
+  expect solution.explain("n1") fails TooLarge { node: "n1" }
   expect solution.belief("n3") fails Problem.unknown_node("n3")
+  expect solution.explain("n3") fails Problem.unknown_node("n3")
   expect "{TooLarge { node: "n1" }}" == "n1 is in a piece that's too large to solve within max_cost"
 }
 
