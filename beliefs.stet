@@ -9,7 +9,7 @@ part solution
 import ./engine/exchange { Exchange }
 import ./engine/graph { Edge, split_into_pieces }
 import ./engine/solver { Answer }
-import ./engine/weight { Weight, are_weights, multiply, to_log_shares, to_shares }
+import ./engine/weight { Weight, are_weights, level_ties, multiply, to_log_shares, to_shares }
 import ./model
 import ./names { Names }
 import ./problem

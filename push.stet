@@ -1,6 +1,6 @@
 // Describes a neighbor's message in a user's terms.
 
-import ./engine/weight { Weight, to_log_shares, to_shares }
+import ./engine/weight { Weight, rounding, to_log_shares, to_shares }
 
 // What one neighbor says about a node, on behalf of everything that lies beyond it. In a solution,
 // neighbors that would still be connected without the node say it together, as one joint push.
@@ -18,9 +18,6 @@ pub data Push {
   // The natural logarithm of the most support over the least. It's infinite if any is ruled out.
   strength: F64,
 }
-
-// Shares this close count as a tie, since adding the same numbers in another order can part them.
-const rounding = 1e-12
 
 pub fn describe(take neighbors: List<Text>, message: [Weight], states: [Text]) -> Push {
   require not neighbors.is_empty(), message.size == states.size, states.size > 0

@@ -79,6 +79,9 @@ pub fn Solution.belief(self, node: Str) -> Belief fails Problem | TooLarge | Con
   if answer.is_contradicted { fail Contradiction { node } }
   var weights = copy @evidence[number]
   for side in answer.sides[@places[number].index] { multiply(edit weights, side.support) }
+
+  // States that only a mirror image of the graph treats alike are worked out by different steps.
+  level_ties(edit weights)
   Belief { states: @names.states(number), probabilities: to_shares(weights), accuracy: :exact }
 }
 

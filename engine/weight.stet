@@ -20,6 +20,9 @@ pub const one = Weight { fraction: 1.0, exponent: 0 }
 // shares. It also leaves a share's logarithm about six decimal places.
 const floor = Weight { fraction: 1.0, exponent: -(1 << 32) }
 
+// Shares this close count as a tie, since adding the same numbers in another order can part them.
+pub const rounding = 1e-12
+
 pub spec fn are_weights(numbers: [F64]) -> Bool {
   every number in numbers { number.is_finite() and number >= 0.0 }
 }
@@ -152,6 +155,16 @@ pub fn raise_to_floor(edit shares: [Weight]) {
 
   for edit share in shares {
     if share.exponent < floor.exponent and not share.is_zero() { share = floor }
+  }
+}
+
+// Makes weights equal if they're within `rounding` of the largest of them.
+pub fn level_ties(edit weights: [Weight]) {
+  var order = List.filled_by(weights.size, at => at)
+  order.sort_with((a, b) => weights[b].is_below(weights[a]))
+  for at in 1..order.size {
+    above = weights[order[at - 1]]
+    if above.distance(weights[order[at]]) <= rounding { weights[order[at]] = above }
   }
 }
 

@@ -81,3 +81,10 @@ test "normalizing gives shares of 1, and leaves zeros alone" {
   normalize(edit zeros)
   expect weights == [weight(0.75), zero, weight(0.25)] and zeros == [zero, zero]
 }
+
+test "only weights within one part in 10^12 of the largest of them are leveled" {
+  (low, middle, high) = (weight(1.0), weight(1.0 + 0.2e-12), weight(1.0 + 1.1e-12))
+  var weights = [middle, zero, low, high, weight(5e-324), middle]
+  level_ties(edit weights)
+  expect weights == [high, zero, low, high, weight(5e-324), high]
+}

@@ -3,7 +3,7 @@
 
 import beliefs { Contradiction }
 import random
-import ./plain { Mix, Plain, agreement, are_close, grid, name, random_pieces }
+import ./plain { Mix, Plain, agreement, are_close, grid, name, random_loops, random_pieces }
 
 test "a grid doesn't make up an answer among states that nothing tells apart" {
   evidence: List<F64> = each([1.0, 1.0, 1.0, 1.0], [0.0, 1.0, 1.0, 1.0])
@@ -59,5 +59,33 @@ test "states that the model treats alike are exactly tied, at any point" (seed: 
       belief = network.belief(name(node)) catch Contradiction(_) { continue }
       expect twin.map(state => belief.probabilities[state]) == belief.probabilities
     }
+  }
+}
+
+test "they're exactly tied in a solution too" (seed: u32, mix: Mix) {
+  var rng = random.new(seed)
+  var plain = random_loops(edit rng, mix)
+  var twins = plain.evidence.map(weights => List.filled_by(weights.size, state => state))
+  for edit twin in twins { rng.shuffle(edit twin) }
+  treat_alike(edit plain, twins)
+
+  solution = plain.network().solve()
+  for node, twin in twins {
+    for push in solution.explain(name(node)).pushes {
+      expect twin.map(state => push.log_support[state]) == push.log_support
+    }
+
+    belief = solution.belief(name(node)) catch Contradiction(_) { continue }
+    expect twin.map(state => belief.probabilities[state]) == belief.probabilities
+  }
+}
+
+test "a solution takes no side halfway between two inspections that disagree" {
+  var network = grid(7, agreement(2, same: 0.7, different: 0.3)).network()
+  network.observe("n0", "a")
+  network.observe("n48", "b")
+  solution = network.solve()
+  for row in 0..7 {
+    expect solution.belief(name(7 * row + 6 - row)).probabilities == [0.5, 0.5]
   }
 }
