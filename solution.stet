@@ -2,6 +2,13 @@
 
 part of beliefs
 
+// A combination of states for a whole connected piece.
+pub data Scenario {
+  states: List<NodeState>,  // In the order that the nodes were added.
+  probability: F64,         // Within the piece. It's 0 if it's too small for a float.
+  log_probability: F64,     // Its natural logarithm, which is always finite.
+}
+
 // Solving this node's piece would have cost more than the limit.
 pub data TooLarge { node: Text }
 
@@ -53,7 +60,7 @@ fn Solution.outcome_of(self, node: Size) -> read Outcome { @outcomes[@places[nod
 fn Solution.is_too_large(self, node: Size) -> Bool { @outcome_of(node).answer is none }
 
 fn Solution.is_contradicted(self, node: Size) -> Bool {
-  @outcome_of(node).answer is some(answer) and answer.is_contradicted
+  @outcome_of(node).answer is some(answer) and answer.likeliest is none
 }
 
 // Returns the nodes of the pieces that are too large, in the order that they were added.
@@ -76,7 +83,7 @@ fn Solution.names_where(self, is_wanted: fn(Size) -> Bool) -> List<Text> {
 pub fn Solution.belief(self, node: Str) -> Belief fails Problem | TooLarge | Contradiction {
   number = @names.number_of(node)
   answer = @outcome_of(number).answer else fail TooLarge { node }
-  if answer.is_contradicted { fail Contradiction { node } }
+  if answer.likeliest is none { fail Contradiction { node } }
   var weights = copy @evidence[number]
   for side in answer.sides[@places[number].index] { multiply(edit weights, side.support) }
 
@@ -100,4 +107,23 @@ pub fn Solution.explain(self, node: Str) -> Explanation fails Problem | TooLarge
 
   push.rank(edit pushes)
   Explanation.of(states, @evidence[number], pushes, :exact)
+}
+
+// Returns the likeliest combination of states for a node's whole piece, or one of them in a tie. A
+// node's state in it needn't be the one that's likeliest for that node alone.
+pub fn Solution.scenario(self, node: Str) -> Scenario fails Problem | TooLarge | Contradiction {
+  outcome = @outcome_of(@names.number_of(node))
+  answer = outcome.answer else fail TooLarge { node }
+  likeliest = answer.likeliest else fail Contradiction { node }
+  var states = List<NodeState>()
+  for index, number in outcome.nodes {
+    state = @names.states(number)[likeliest.states[index]]
+    states.push(NodeState { node: @names.name(number), state })
+  }
+
+  Scenario {
+    states,
+    probability: likeliest.probability.to_float(),
+    log_probability: likeliest.probability.ln(),
+  }
 }

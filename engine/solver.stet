@@ -8,7 +8,7 @@ import ./blocks { Block, Link, find_blocks }
 import ./graph { Edge }
 import ./order { Shape }
 import ./plan { Plan, find_plan, ranks_in }
-import ./steps { Step, gather, spread }
+import ./steps { Step, find_heaviest, gather, spread }
 import ./table { Axis, Table }
 import ./weight { Weight }
 
@@ -17,8 +17,13 @@ import ./weight { Weight }
 // order of their edges to it.
 pub data Side { neighbors: List<Size>, first_edge: Size, support: List<Weight> }
 
-// `sides` has a list for each node, in the order of their first edges.
-pub data Answer { sides: List<List<Side>>, is_contradicted: Bool }
+// A state for each node, and the probability that they're all in those states.
+pub data Likeliest { states: List<Size>, probability: Weight }
+
+pub data Answer {
+  sides: List<List<Side>>,  // For each node, in the order of their first edges.
+  likeliest: Likeliest?,    // This is none if no combination of states is possible.
+}
 
 // Returns none if the piece has loops, and would cost more than `max_cost`.
 pub fn solve(evidence: [List<Weight>], edges: [Edge], max_cost: Size) -> Answer? {
@@ -28,9 +33,12 @@ pub fn solve(evidence: [List<Weight>], edges: [Edge], max_cost: Size) -> Answer?
   plans = try plan_blocks(blocks, state_counts, if has_loops { max_cost } else { Int.max_value() })
 
   layout = Layout.new(evidence, edges, blocks, plans)
-  results = gather(layout.steps)
+  results = gather(layout.steps, :sum)
   total = results[results.size - 1].weights[0]
-  Answer { sides: layout.find_sides(blocks, results), is_contradicted: total.is_zero() }
+  sides = layout.find_sides(blocks, results)
+  if total.is_zero() { return Answer { sides, likeliest: none } }
+  (states, most) = find_heaviest(layout.steps, state_counts)
+  Answer { sides, likeliest: Likeliest { states, probability: most.divided_by(total) } }
 }
 
 // Returns a plan for each block, or none if they'd cost more than `max_cost` in all.

@@ -1,7 +1,8 @@
 // Adds up a product of many tables over every combination of states, without listing them all, by
 // removing one node at a time. This is known as bucket elimination.
 
-import ./table { Table }
+import ./table { Combine, Table }
+import ./weight { Weight }
 
 // A step multiplies its own tables by the results of some earlier steps, its inputs. Its result is
 // that product, without the node that it removes. No other step's result may be left with that
@@ -17,12 +18,12 @@ fn Step.multiply(self, take start: Table) -> Table {
 }
 
 // Returns each step's result, which stands for all of the tables at or under that step.
-pub fn gather(steps: [Step]) -> List<Table> {
+pub fn gather(steps: [Step], combine: Combine) -> List<Table> {
   var results = List<Table>()
   for step in steps {
     var product = step.multiply(Table.one())
     for input in step.inputs { product = product.times(results[input]) }
-    results.push(if step.removes is some(node) { product.without(node) } else { product })
+    results.push(if step.removes is some(node) { product.without(node, combine) } else { product })
   }
 
   results
@@ -49,4 +50,27 @@ pub fn spread(steps: [Step], results: [Table]) -> List<Table> {
   }
 
   outsides
+}
+
+// Returns a state for each node, such that no combination has a larger weight, and that weight.
+pub fn find_heaviest(steps: [Step], state_counts: [Size]) -> (List<Size>, Weight) {
+  results = gather(steps, :largest)
+  var states = List<Size>.filled(state_counts.size, 0), weights = List<Weight>()
+
+  // A step's other nodes are removed by later steps, so their states have been chosen.
+  for step in reverse steps {
+    node = step.removes else continue
+    weights.clear()
+    for state in 0..state_counts[node] {
+      states[node] = state
+      var product = weight.one
+      for own in step.tables { product = product.times(own.at(states)) }
+      for input in step.inputs { product = product.times(results[input].at(states)) }
+      weights.push(product)
+    }
+
+    states[node] = weight.find_largest(weights)
+  }
+
+  (states, results[results.size - 1].at(states))
 }

@@ -1,6 +1,5 @@
 import random { Rng }
 import ./table { Axis }
-import ./weight { Weight }
 
 // Returns a table over some two-state nodes. Its weights are small whole numbers, so that nothing
 // is rounded.
@@ -41,13 +40,13 @@ test "the last result is the total weight of every combination" (seed: u32) {
   var rng = random.new(seed)
   steps = random_steps(edit rng)
   total = weight.sum(combinations().map(states => weight_of(states, steps)))
-  expect gather(steps)[4].weights == [total]
+  expect gather(steps, :sum)[4].weights == [total]
 }
 
 test "what's outside a step is the total of the other steps, zeros and all" (seed: u32) {
   var rng = random.new(seed)
   steps = random_steps(edit rng)
-  outsides = spread(steps, gather(steps))
+  outsides = spread(steps, gather(steps, :sum))
   for node in 0..3 {
     others = steps[..node] + steps[node + 1..]
     for states in combinations() {
@@ -55,4 +54,12 @@ test "what's outside a step is the total of the other steps, zeros and all" (see
       expect outsides[node].at(states) == weight.sum(alike.map(other => weight_of(other, others)))
     }
   }
+}
+
+test "no combination outweighs the heaviest, however many tie with it" (seed: u32) {
+  var rng = random.new(seed)
+  steps = random_steps(edit rng)
+  (heaviest, most) = find_heaviest(steps, [2, 2, 2, 2, 2])
+  expect weight_of(heaviest, steps) == most
+  for states in combinations() { expect not most.is_below(weight_of(states, steps)) }
 }

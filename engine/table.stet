@@ -61,8 +61,11 @@ pub fn Table.times(self, other: Table) -> Table {
   Table { axes, weights }
 }
 
-// Returns the table without a node's axis, by adding up the weights of its states.
-pub fn Table.without(take self, node: Size) -> Table {
+// What becomes of the weights of a node's states when it's removed.
+pub type Combine = sum | largest
+
+// Returns the table without a node's axis.
+pub fn Table.without(take self, node: Size, combine: Combine) -> Table {
   place = @axes.find_where(axis => axis.node == node) else return self
   stride = @stride(node)
   state_count = @axes.remove(place).state_count
@@ -71,7 +74,10 @@ pub fn Table.without(take self, node: Size) -> Table {
   for slab in @weights.chunks(stride * state_count) {
     for start in 0..stride {
       for state in 0..state_count { terms[state] = slab[start + state * stride] }
-      weights.push(weight.sum(terms))
+      weights.push(match combine {
+        :sum => weight.sum(terms)
+        :largest => terms[weight.find_largest(terms)]
+      })
     }
   }
 
@@ -82,7 +88,7 @@ pub fn Table.without(take self, node: Size) -> Table {
 pub fn Table.summed_onto(take self, other: Table) -> Table {
   var rest = self
   while rest.axes.last_where(axis => not other.axes.has(axis)) is some(axis) {
-    rest = rest.without(axis.node)
+    rest = rest.without(axis.node, :sum)
   }
 
   rest

@@ -116,11 +116,7 @@ pub fn sum(terms: [Weight]) -> Weight {
   claim result.is_zero() == every term in terms { term.is_zero() }
 
   if terms is [a, b] { return a.plus(b) }  // This is faster, and order can't matter for two.
-  var top = 0
-  for at, term in terms {
-    if terms[top].is_below(term) { top = at }
-  }
-
+  top = find_largest(terms)
   largest = terms[top]
   if largest.is_zero() { return zero }
   var units: i128 = 0
@@ -132,6 +128,18 @@ pub fn sum(terms: [Weight]) -> Weight {
 
   rest = Weight.of(F64(units)) else panic("a count of units is a weight")
   largest.plus(rest.times(Weight { fraction: 1.0, exponent: largest.exponent - 61 }))
+}
+
+// Returns the position of the largest weight, or of the first of them in a tie.
+pub fn find_largest(weights: [Weight]) -> Size {
+  require not weights.is_empty()
+
+  var top = 0
+  for at, weight in weights {
+    if weights[top].is_below(weight) { top = at }
+  }
+
+  top
 }
 
 // Returns each one's share when some states are equally likely.

@@ -165,7 +165,9 @@ test "too large isn't a contradiction or an unknown node" {
   expect solution.too_large() == ["n0", "n1", "n2"] and solution.contradictions() == []
   expect solution.belief("n1") fails TooLarge { node: "n1" }
   expect solution.explain("n1") fails TooLarge { node: "n1" }
+  expect solution.scenario("n1") fails TooLarge { node: "n1" }
   expect solution.belief("n3") fails Problem.unknown_node("n3")
+  expect solution.scenario("n3") fails Problem.unknown_node("n3")
   expect solution.explain("n3") fails Problem.unknown_node("n3")
   expect "{TooLarge { node: "n1" }}" == "n1 is in a piece that's too large to solve within max_cost"
 }
