@@ -4,14 +4,20 @@
 // still tied to: its neighbors that are left, and the nodes in the results that it takes in. That's
 // worked through once for each of those results, and at least once.
 
-import ./order { Shape, sweep }
+import ./order { Shape, fewest_new_ties, sweep }
 
 // `order` ends with the block's top. For each node, `inputs` has the earlier ones whose results it
 // takes in.
 pub data Plan { order: List<Size>, inputs: List<List<Size>>, cost: Int }
 
-// Returns a plan, or none if it would cost more than `max_cost`.
-pub fn find_plan(shape: Shape, max_cost: Int) -> Plan? { follow(shape, sweep(shape), max_cost) }
+// Returns the cheaper of two plans, or none if both would cost more than `max_cost`.
+pub fn find_plan(shape: Shape, max_cost: Int) -> Plan? {
+  swept = follow(shape, sweep(shape), max_cost)
+  if shape.neighbors.size == 2 { return swept }  // There's no other order.
+  to_beat = if swept is some(plan) { plan.cost - 1 } else { max_cost }
+  order = fewest_new_ties(shape, to_beat) else return swept
+  follow(shape, order, to_beat) else swept
+}
 
 // Returns each node's place in an order.
 pub fn ranks_in(order: [Size]) -> List<Size> {
@@ -31,10 +37,8 @@ fn follow(shape: Shape, take order: List<Size>, max_cost: Int) -> Plan? {
     left.sort()
     left.dedup()
 
-    var work = try shape.state_counts[node].checked_mul(max(inputs[node].size, 1))
-    for other in left { work = try work.checked_mul(shape.state_counts[other]) }
-    if work > max_cost - cost { return none }
-    cost += work
+    times = max(inputs[node].size, 1)
+    cost += times * (try shape.combinations(node, left, most: (max_cost - cost) / times))
 
     // The result waits for the first of its nodes to be removed.
     if node == 0 { continue }

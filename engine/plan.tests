@@ -68,3 +68,34 @@ test "a sweep's front is narrow on a grid, in whatever order it was added" (seed
   // A table has a node, the front and the top. So 12 by 12 and 6 by 1,000 fit in 10,000,000.
   expect follow(shape, sweep(shape), (rows * columns) << (rows + 3)) is not none
 }
+
+test "a plan is the cheaper of the two orders" (seed: u32) {
+  var rng = random.new(seed)
+  shape = shuffled_grid(edit rng, 2 + rng.below(12), 2 + rng.below(12))
+  orders = [sweep(shape), fewest_new_ties(shape, no_limit) else panic("it has no limit")]
+  costs = orders.filter_map(order => follow(shape, order, no_limit)?.cost)
+  expect costs.size == 2 and find_plan(shape, no_limit)?.cost == costs.min()
+}
+
+test "loops that share a hub, or two hubs, cost little and are planned in linear time" {
+  count = 20_000
+  var pairs = List<(Size, Size)>()
+  is_wheel = each(true, false)
+  for node in 2..count {
+    pairs.push((0, node))
+    pairs.push(if is_wheel { (node - 1, node) } else { (1, node) })
+  }
+
+  if is_wheel { pairs.extend([(0, 1), (1, count - 1)]) }
+
+  // The top is a hub, or isn't.
+  shift = each(0, 7)
+  moved: List<(Size, Size)> = pairs.map(((a, b)) => ((a + shift) % count, (b + shift) % count))
+  expect find_plan(shape_of(List<Size>.filled(count, 2), moved), 20 * count) is not none
+}
+
+test "nodes with many states are kept apart" {
+  counts = List<Size>.filled_by(20, node => if node % 2 == 0 { 2 } else { 1000 })
+  ring = shape_of(counts, List<(Size, Size)>.filled_by(20, node => (node, (node + 1) % 20)))
+  expect find_plan(ring, 10 * 4000 + 200) is not none
+}
