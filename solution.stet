@@ -36,6 +36,11 @@ pub type Solution {
 // would work through more than `max_cost` combinations of states. README.md says how they're
 // counted.
 pub fn Network.solve(self, max_cost: Size = 10_000_000) -> Solution {
+  claim identical(result.names, @names) and result.evidence.size == @exchange.nodes.size
+  claim every number, known in @exchange.nodes {
+    identical(result.evidence[number], known.evidence)
+  }
+
   Solution.of(@names, @exchange.nodes.map(known => known.evidence), @exchange.edges, max_cost)
 }
 
@@ -64,11 +69,23 @@ fn Solution.is_contradicted(self, node: Size) -> Bool {
 }
 
 // Returns the nodes of the pieces that are too large, in the order that they were added.
-pub fn Solution.too_large(self) -> List<Text> { @names_where(node => @is_too_large(node)) }
+pub fn Solution.too_large(self) -> List<Text> {
+  claim @lists_in_order(result, range_list(0, @places.size).filter(node => @is_too_large(node)))
+
+  @names_where(node => @is_too_large(node))
+}
 
 // Returns the nodes of the solved pieces that have no possible combination of states, in the order
 // that they were added.
-pub fn Solution.contradictions(self) -> List<Text> { @names_where(node => @is_contradicted(node)) }
+pub fn Solution.contradictions(self) -> List<Text> {
+  claim @lists_in_order(result, range_list(0, @places.size).filter(node => @is_contradicted(node)))
+
+  @names_where(node => @is_contradicted(node))
+}
+
+spec fn Solution.lists_in_order(self, listed: [Text], nodes: [Int]) -> Bool {
+  listed.size == nodes.size and every at, node in nodes { listed[at] == @names.name(node) }
+}
 
 fn Solution.names_where(self, is_wanted: fn(Size) -> Bool) -> List<Text> {
   var found = List<Text>()
@@ -81,11 +98,34 @@ fn Solution.names_where(self, is_wanted: fn(Size) -> Bool) -> List<Text> {
 
 // Returns the probabilities that full enumeration of a node's piece would give it.
 pub fn Solution.belief(self, node: Str) -> Belief fails Problem | TooLarge | Contradiction {
+  claim match @names.find(node) {
+    none => fails Problem
+    some(number) => if @is_too_large(number) {
+      fails TooLarge
+    } else if @is_contradicted(number) {
+      fails Contradiction
+    } else {
+      succeeds and result.accuracy is :exact
+    }
+  }
+
+  claim if succeeds and @names.find(node) is some(number) {
+    every state, own in @evidence[number] {
+      if own.is_zero() { result.probabilities[state] == 0.0 }
+    }
+  }
+
   number = @names.number_of(node)
   answer = @outcome_of(number).answer else fail TooLarge { node }
   if answer.likeliest is none { fail Contradiction { node } }
   var weights = copy @evidence[number]
-  for side in answer.sides[@places[number].index] { multiply(edit weights, side.support) }
+  for side in answer.sides[@places[number].index] {
+    invariant weights.size == @evidence[number].size and every state, own in @evidence[number] {
+      if own.is_zero() { weights[state].is_zero() }
+    }
+
+    multiply(edit weights, side.support)
+  }
 
   // States that only a mirror image of the graph treats alike are worked out by different steps.
   level_ties(edit weights)
@@ -95,6 +135,15 @@ pub fn Solution.belief(self, node: Str) -> Belief fails Problem | TooLarge | Con
 // Shows which neighbors pushed a node toward which answer. Those that would still be connected
 // without the node give one joint push. It works on a contradiction too.
 pub fn Solution.explain(self, node: Str) -> Explanation fails Problem | TooLarge {
+  claim match @names.find(node) {
+    none => fails Problem
+    some(number) => if @is_too_large(number) {
+      fails TooLarge
+    } else {
+      succeeds and result.accuracy is :exact
+    }
+  }
+
   number = @names.number_of(node)
   outcome = @outcome_of(number)
   answer = outcome.answer else fail TooLarge { node }
@@ -112,6 +161,17 @@ pub fn Solution.explain(self, node: Str) -> Explanation fails Problem | TooLarge
 // Returns the likeliest combination of states for a node's whole piece, or one of them in a tie. A
 // node's state in it needn't be the one that's likeliest for that node alone.
 pub fn Solution.scenario(self, node: Str) -> Scenario fails Problem | TooLarge | Contradiction {
+  claim match @names.find(node) {
+    none => fails Problem
+    some(number) => if @is_too_large(number) {
+      fails TooLarge
+    } else if @is_contradicted(number) {
+      fails Contradiction
+    } else {
+      succeeds
+    }
+  }
+
   outcome = @outcome_of(@names.number_of(node))
   answer = outcome.answer else fail TooLarge { node }
   likeliest = answer.likeliest else fail Contradiction { node }

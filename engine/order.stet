@@ -26,6 +26,8 @@ pub fn Shape.of(block: Block, state_counts: [Size]) -> Shape {
 // Returns how many combinations of states a node has with some others, or none if that's over
 // `most`.
 pub fn Shape.combinations(self, node: Size, others: [Size], most: Int) -> Int? {
+  claim if result is some(count) { 0 <= count <= most }
+
   var count: Int = @state_counts[node]
   for other in others { count = try count.checked_mul(@state_counts[other]) }
   if count > most { none } else { count }

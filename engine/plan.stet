@@ -12,6 +12,8 @@ pub data Plan { order: List<Size>, inputs: List<List<Size>>, cost: Int }
 
 // Returns the cheaper of two plans, or none if both would cost more than `max_cost`.
 pub fn find_plan(shape: Shape, max_cost: Int) -> Plan? {
+  claim if result is some(plan) { 0 <= plan.cost <= max(max_cost, 0) }
+
   swept = follow(shape, sweep(shape), max_cost)
   if shape.neighbors.size == 2 { return swept }  // There's no other order.
   to_beat = if swept is some(plan) { plan.cost - 1 } else { max_cost }
@@ -28,10 +30,14 @@ pub fn ranks_in(order: [Size]) -> List<Size> {
 
 // Returns the plan that has this order, or none as soon as it costs more than `max_cost`.
 fn follow(shape: Shape, take order: List<Size>, max_cost: Int) -> Plan? {
+  claim if result is some(plan) { 0 <= plan.cost <= max(max_cost, 0) }
+
   ranks = ranks_in(order)
   var inputs = List.filled(order.size, List<Size>()), cost = 0
   var ties = copy shape.neighbors
   for rank, node in order {
+    invariant 0 <= cost <= max(max_cost, 0)
+
     var left = replace(edit ties[node], [])
     left.retain(other => ranks[other] > rank)
     left.sort()

@@ -43,6 +43,11 @@ pub fn solve(evidence: [List<Weight>], edges: [Edge], max_cost: Size) -> Answer?
 
 // Returns a plan for each block, or none if they'd cost more than `max_cost` in all.
 fn plan_blocks(blocks: [Block], state_counts: [Size], max_cost: Int) -> List<Plan>? {
+  require max_cost >= 0
+  claim if result is some(plans) {
+    plans.size == blocks.size and plans.sum(plan => plan.cost) <= max_cost
+  }
+
   var plans = List<Plan>(), cost = 0
   for block in blocks {
     plan = try find_plan(Shape.of(block, state_counts), max_cost - cost)

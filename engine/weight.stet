@@ -133,6 +133,7 @@ pub fn sum(terms: [Weight]) -> Weight {
 // Returns the position of the largest weight, or of the first of them in a tie.
 pub fn find_largest(weights: [Weight]) -> Size {
   require not weights.is_empty()
+  claim result < weights.size and every weight in weights { not weights[result].is_below(weight) }
 
   var top = 0
   for at, weight in weights {
@@ -168,6 +169,8 @@ pub fn raise_to_floor(edit shares: [Weight]) {
 
 // Makes weights equal if they're within `rounding` of the largest of them.
 pub fn level_ties(edit weights: [Weight]) {
+  claim every at in 0..weights.size { weights[at].is_zero() == (old weights)[at].is_zero() }
+
   var order = List.filled_by(weights.size, at => at)
   order.sort_with((a, b) => weights[b].is_below(weights[a]))
   for at in 1..order.size {
