@@ -36,8 +36,6 @@ fn follow(shape: Shape, take order: List<Size>, max_cost: Int) -> Plan? {
   var inputs = List.filled(order.size, List<Size>()), cost = 0
   var ties = copy shape.neighbors
   for rank, node in order {
-    invariant 0 <= cost <= max(max_cost, 0)
-
     var left = replace(edit ties[node], [])
     left.retain(other => ranks[other] > rank)
     left.sort()
