@@ -1,7 +1,8 @@
 # beliefs
 A Stet package that estimates each node's likely state from local evidence and pairwise tendencies,
-by belief propagation. It's exact on graphs without loops. Elsewhere its answers are marked
-approximate, and it says whether they converged.
+by belief propagation. A run is exact on graphs without loops. Elsewhere its answers are marked
+approximate, and it says whether they converged. A network that's narrow enough can be
+[solved](#solving) exactly instead, loops and all.
 
 Add it to a project with `stet add PATH/TO/THIS/FOLDER local/beliefs`.
 
@@ -55,6 +56,7 @@ demo/main.stet is a longer example, with a loop.
 | `belief(node)` | Returns the node's `states`, `probabilities` and `accuracy`, with `probability(state)` and `likeliest()`. It fails with `Contradiction` if no state is possible. |
 | `explain(node)` | Returns the node's own `evidence` and `log_evidence`, and its neighbors' `pushes`, strongest first. Each has its `support` and `log_support` for every state, the states that it pushes `toward` or has `ruled_out`, and its `strength`. It works on a contradiction too. |
 | `restart()` | Forgets the messages and keeps the evidence. The first piece has the next turn. |
+| `solve(max_cost:)` | Returns a `Solution`, with exact answers for the evidence as it stands (see Solving). |
 
 A node's belief is its `evidence` times every push's `support`, scaled to add up to 1. But a strong
 push can have a share that's too small for a float, which shows as 0. So to work a belief out, add
@@ -64,7 +66,74 @@ logarithms, and are -infinity only for a true zero.
 A weight can be any finite number from 0 up, and only ratios matter. Bad input fails with a
 `Problem` that says what's wrong.
 
-## How far to trust an answer
+## When to solve and when to run
+**Solve if the graph has loops.** There even a run that converges can be far off, and can name the
+wrong likeliest state. Solve too if you want the likeliest scenario, or to be sure that there's no
+contradiction.
+
+**Run for the pieces that are too large to solve,** such as wide grids, and treat those answers as
+estimates. Run too if the graph has no loops and its evidence keeps changing. A run is exact there,
+and resumes where each solve starts afresh.
+
+## Solving
+```stet
+import local/beliefs { Model, Network }
+
+fn main() {
+  var model = Model.new()
+  for pipe in ["mill", "bridge", "market"] { model.add_node(pipe, ["sound", "rusty"]) }
+  for (first, second) in [("mill", "bridge"), ("bridge", "market"), ("market", "mill")] {
+    model.connect(first, second, [[3.0, 1.0], [1.0, 3.0]])
+  }
+
+  var network = Network.new(model)
+  network.observe("mill", "rusty")
+  solution = network.solve()
+  belief = solution.belief("bridge")  // This fails if its piece is too large, or a contradiction.
+  Console.print("{belief.probabilities.map(p => p.round_to(3))} ({belief.accuracy})")
+  for push in solution.explain("bridge").pushes {
+    Console.print("  {push.neighbors.join(" and ")}: {push.toward.join(" or ")}")
+  }
+
+  scenario = solution.scenario("bridge")
+  Console.print("{scenario.states.map(each => each.state).join(", ")}: {scenario.probability}")
+}
+```
+```text
+[0.167, 0.833] (exact)
+  mill and market: rusty
+rusty, rusty, rusty: 0.75
+```
+Solving needs no run, and changes nothing in the network. Each connected piece is answered by
+itself, and the solution keeps its answers whatever happens to the network later.
+
+| Call on a `Solution` | What it returns |
+|-|-|
+| `belief(node)` | The probabilities that full enumeration would give, up to rounding, marked `:exact`. |
+| `explain(node)` | An explanation like a run's, except that neighbors that would still be connected without the node give one joint push. Its `neighbors` are in the order of their edges to the node, and `neighbor` is only the first. Equally strong pushes go by their earliest edge. |
+| `scenario(node)` | The likeliest combination of `states` for the node's whole piece, each with its `node` and `state`, in the order that the nodes were added. It has its `probability` within the piece, and a `log_probability` that survives when that's too small for a float. In a tie, it's any one. |
+| `contradictions()` | Every node of each solved piece that has no possible combination, in the order that they were added. For those, `belief` and `scenario` fail with `Contradiction`. |
+| `too_large()` | Every node of each piece that costs more than `max_cost`, in that order too. For those, `belief`, `explain` and `scenario` fail with `TooLarge`. |
+
+### A piece's cost
+`max_cost` limits each piece, and is 10,000,000 by default. A piece without loops is always solved.
+
+A piece is split into blocks, at each node that would cut it in two. A block's nodes are then
+removed one at a time, and each leaves a result that ties together the nodes that it was tied to.
+Removing a node **costs the number of combinations of its states and those of the nodes that it's
+still tied to,** times the number of earlier results that it takes in, if that's more than one. A
+piece's cost is the total over its blocks. So a triangle of two-state nodes costs 8 + 4 + 2 = 14. A
+node with one state is tied to nothing.
+
+Two orders of removal are tried for each block, a sweep across it and the node that makes the fewest
+new ties first, and the cheaper is used. That needn't be the cheapest that there is. The cost
+depends only on the piece's state counts and edges, and on the order that they were added in.
+
+The cost grows exponentially with a piece's width, and only in proportion to its length. With two
+states, the largest square grid that fits the default is about 15 by 15. Each million of cost takes
+up to about 0.3 s and 40 MB, so choose a higher limit to suit your memory.
+
+## How far to trust a run
 | `accuracy` | Meaning |
 |-|-|
 | `:exact` | The graph has no loops and the run finished. The answer is full enumeration's, up to rounding. |
@@ -78,7 +147,7 @@ their first-added nodes. The turn carries over between runs. The limit, the accu
 change are those of the whole network, so a piece that has settled is still marked as not converged
 if another hasn't.
 
-Loops also bring the method's usual limits:
+Loops also bring the method's usual limits, none of which applies to a solution:
 - Converged doesn't mean right. Strong loops count evidence twice, and make answers overconfident.
 - A strong piece can keep an earlier lean after a change that takes nothing back (see below).
 - A loop that never settles can take all of its piece's updates, so that smaller changes in that
@@ -118,6 +187,21 @@ takes time in proportion to the number of neighbors that its receiver has, so re
 a tree's evidence has changed can take quadratic time. Call `restart()` before the run in that case.
 A node that's on thousands of loops can make any run slow, and a restart doesn't help there.
 
+test/large.stet measured solving, and then reading every belief and explanation, with two states.
+
+| Graph | Added in order | Shuffled |
+|-|-|-|
+| A 12 by 12 grid | 0.03 s | 0.04 s |
+| A 6 by 1,000 grid | 0.1 s | 0.1 s |
+| A ring of 100,000 nodes | 0.6 s | 1 s |
+| 30,000 triangles that share a node | 0.3 s | 0.5 s |
+| A chain or a star of 100,000 nodes | 0.5 s | 1 s |
+| A 500 by 500 grid, found to be too large | 1 s | 1.2 s |
+
+Besides its cost, solving takes about 2 KB for each node while it works, so a tree of 1,000,000
+nodes takes 8 s and 2 GB. Dense pieces are slower to plan: it takes 5 s to find that 1,000 nodes
+that are all connected to each other are too large.
+
 ## What's proved
 Each of these is about calls that return.
 - **Input.** `add_node`, `connect`, `set_evidence`, `observe`, `clear_evidence` and `run` refuse
@@ -130,12 +214,13 @@ Each of these is about calls that return.
   a message is worked out, a state gets a zero exactly when the table forbids it with each of the
   sender's states that its evidence and its other neighbors leave open. That's proved of each step.
   Passing the right table and messages to those steps is only tested.
-- **Contradictions.** `belief` fails with one, and a run's report lists one, exactly when each of the
-  node's states has a zero in its evidence or in a neighbor's message. Taking those messages back
-  when evidence is withdrawn is only tested, and so is the whole rule that contradictions are real.
+- **Contradictions.** A network's `belief` fails with one, and a run's report lists one, exactly
+  when each of the node's states has a zero in its evidence or in a neighbor's message. Taking those
+  messages back when evidence is withdrawn is only tested, and so is the whole rule that
+  contradictions are real.
 - **Ruling out.** A push's `ruled_out` lists exactly the states that have a true zero in its message,
   however small the other shares are. Finding each neighbor's message is only tested.
-- **Accuracy.** Nothing is marked exact if a loop was found. An answer is exact or converged only if
+- **Accuracy.** No run's answer is marked exact if a loop was found. It's exact or converged only if
   every message has been sent (with loops, every one on a branch), no node is waiting to have its
   messages worked out again, and each message's recorded change is 0 or within the tolerance. New
   evidence or a restart takes that mark away. Finding loops and branches, and recording the right
@@ -155,11 +240,27 @@ Each of these is about calls that return.
   messages count as unsent, and no other piece's are withdrawn. Evidence that takes nothing back
   withdraws none. Telling what's taken back and which pieces are strong, and that a withdrawn
   message is even again, are only tested.
+- **Solutions.** Solving can only read the network. A solution keeps the evidence that the network
+  had, and a state that this gives zero weight has a probability of exactly 0. `too_large()` and
+  `contradictions()` list, in order, just the nodes for which `belief` and `scenario` fail that way.
+  `explain` fails for just those that are too large, and all three fail for an unknown node. The
+  costs of the plans that are chosen for a piece add up to no more than the limit that they're
+  given. Counting those costs, telling which pieces are contradictions, and all of the other numbers
+  in a solution, are only tested.
 
 ## What's only tested
-- Graphs without loops match full enumeration, piece by piece. They're drawn with up to four pieces
-  and six states, with zeros, with weights from 1e-322 to 1e307, and with evidence that changes after
-  runs that finished or were cut short. So do their pushes, with `toward` and `strength`.
+- A solution's beliefs, contradictions, pushes and scenarios match full enumeration, on drawn graphs
+  of up to eight nodes in a piece, with loops, zeros, and weights from 1e-322 to 1e307. Its pushes
+  are grouped and ordered as they should be, and add up to its beliefs.
+- A solution is the very same after runs and changes of evidence as on a new network. A piece's cost
+  doesn't change with its weights, and neither that nor its beliefs change with other pieces.
+- Pieces without loops are solved with a limit of 0. The sizes under Speed are solved in order and
+  shuffled, and a sweep of a grid stays narrow in drawn orders. Blocks are found on every connected
+  graph of five nodes.
+- Runs on graphs without loops match full enumeration, piece by piece. They're drawn with up to four
+  pieces and six states, with zeros, with weights from 1e-322 to 1e307, and with evidence that
+  changes after runs that finished or were cut short. So do their pushes, with `toward` and
+  `strength`.
 - Each update after the branches' sweep is the largest of the piece whose turn it is, and a
   converged run has no change left above its tolerance, against working out every message again in
   logarithms, on all those kinds of weight.
@@ -175,7 +276,8 @@ Each of these is about calls that return.
 - The logarithms of a node's pushes and evidence add up to its belief, on all those kinds of weight.
   The error is their own rounding, so about five digits are left where loops have driven shares as
   low as they go.
-- States that the model treats alike are exactly tied, so loops have no rounding to magnify there.
+- States that the model treats alike are exactly tied, in a run and in a solution, so loops have no
+  rounding to magnify there.
 - Pieces, loops and branches are found, on every graph of five nodes, on drawn graphs of several
   pieces, and on long rings.
 
