@@ -1,7 +1,12 @@
 # Notes
 
 ## Open questions
-None.
+- Should replacing a table ever count as taking evidence back? For now it doesn't, so that a
+  correction is cheap in a strong piece too. Such a piece can keep a lean that its old table gave
+  it, even if the new one is all ones, until `restart()`.
+- Does "replacing every table takes seconds at most" cover the run that follows? For now it covers
+  just the replacing. That run sends the largest change first (rule 5), which around a hub can take
+  quadratic time, as it does after most of the evidence has changed. `restart()` avoids that.
 
 ## Rules that must always hold
 1. On a graph without loops, a finished run gives me what full enumeration would, up to rounding,
@@ -12,22 +17,26 @@ None.
 3. A state that I gave zero weight has exactly zero probability.
 4. A node that its evidence and messages leave with no possible state is reported as a
    contradiction, and never given probabilities. I'm never told of a contradiction that isn't real,
-   or that came from evidence I've withdrawn.
+   or that came from evidence I've withdrawn or a table I've replaced.
 5. Within a piece, once its branches are swept, the next message is always one that would change
    most. After a change of evidence, the work resumes from the messages that have already been
-   passed, unless I took evidence back in a strong piece. README.md says what those are.
+   passed, unless I took evidence back in a strong piece. README.md says what those are. After I
+   replace a table it resumes too, wherever rules 4 and 8 allow, and other pieces keep all of their
+   messages.
 6. The pushes that I'm shown, with the node's own evidence, account for its whole answer.
 7. Input that's refused changes nothing.
 8. Evidence that I've taken back leaves no lean in a converged answer, beyond what the tolerance
-   leaves.
+   leaves, whatever tables I replace before or after.
 9. A piece that never settles can't keep another piece from settling.
 10. Whatever a solution tells me matches full enumeration, up to rounding, loops and all. It never
     guesses, and never misses a contradiction in a piece that it has solved.
-11. A solution depends only on the model, the limit and the evidence when I solved, never on earlier
-    runs or on earlier or later evidence.
+11. A solution depends only on the graph, the limit, and the tables and evidence when I solved, never
+    on earlier runs or on earlier or later tables or evidence. After I replace a table, it's the one
+    that I'd get from a network built with the new table.
 12. Solving changes nothing in the network.
 13. A piece without loops is always solved. Whether another is too large never depends on weights,
     evidence or other pieces.
+14. Replacing a table changes no evidence, no other table, and no solution that I already have.
 
 ## Other rules
 - One loop anywhere makes all of a run's answers approximate, even in a piece that has none.
@@ -40,16 +49,21 @@ None.
   change the order.
 - A graph without loops takes no turns, and sends the largest change in any of its pieces.
 - Only `restart()` gives the turn back to the first piece. Sweeping a branch uses up no turn, and
-  new evidence doesn't move it, even if that makes a piece forget its messages.
+  new evidence or a new table doesn't move it, even if that makes a piece forget its messages.
 - A tree resumes by the largest change too, even where another sweep would take fewer updates.
 - A converged run may leave a message unsent, if it isn't on a branch and its change is within the
   tolerance.
 - In a piece that isn't strong, evidence that makes a state possible again withdraws its node's
   messages with zeros, and those with zeros that were worked out from them, and so on. They count as
   unsent. A lean about the size of the tolerance can be left there, and shows in `toward`.
+- A table that allows a pair of states that the old one forbade withdraws its edge's messages with
+  zeros in the same way, in any piece.
+- Whether a piece is strong goes by the tables that it has now. If a new table makes it strong, and
+  it may still hold a lean from evidence that was taken back, it forgets its messages at once.
 - Pulls that add up to within 10^-12 of 0.99 count as 0.99, so that rounding can't make a strong
   piece weak.
-- Giving a node the very weights that it already has changes nothing, not even the accuracy.
+- Giving a node or an edge the very weights that it already has changes nothing, not even the
+  accuracy. The same ratios at another scale count as a change.
 - Each connected piece is answered by itself, so a contradiction doesn't spoil the others.
 - Once a run finishes, a contradiction has spread to every node of its piece. Without loops,
   following the pushes that rule out every state leads back to its source. Around a loop, they all
@@ -69,3 +83,5 @@ None.
 - A piece that's too large is never listed as a contradiction, even if it plainly is one.
 - An edge from a node to itself is refused, as is a node with no states, or a repeated name. So is a
   second edge between the same two nodes, in either direction.
+- A new table for two nodes with no edge between them is refused as `unknown_edge`, whatever its
+  rows. So is one for a node with itself.
