@@ -7,7 +7,7 @@ pub module
 part solution
 
 import ./engine/exchange { Exchange }
-import ./engine/graph { Edge, split_into_pieces }
+import ./engine/graph { Edge, split_into_pieces, transpose }
 import ./engine/solver { Answer }
 import ./engine/weight { Weight, are_weights, level_ties, multiply, to_log_shares, to_shares }
 import ./model
@@ -161,6 +161,23 @@ pub fn Network.clear_evidence(edit self, node: Str) fails Problem {
   @set_evidence(node, List.filled(@names.states(@names.number_of(node)).size, 1.0))
 }
 
+// Replaces the table of the edge between two nodes. `rows[i][j]` says how well state i of `first`
+// goes with state j of `second`, whichever way round the edge was added.
+//
+// The next run resumes from the messages that have been passed.
+pub fn Network.set_table(edit self, first: Str, second: Str, rows: [List<F64>]) fails Problem {
+  a = @names.number_of(first)
+  b = @names.number_of(second)
+  edge = @exchange.edge_between(a, b) else fail :unknown_edge(Ends { first, second })
+  width = @names.states(b).size
+  var weights = model.read_table(first, second, rows, @names.states(a).size, width)
+  if @exchange.edges[edge].first != a { weights = transpose(weights, width) }
+
+  if weights == @exchange.edges[edge].weights { return }
+  @exchange.set_table(edge, weights)
+  @accuracy = :approximate(:not_converged)
+}
+
 // Passes messages, carrying on from where the last run stopped. On a graph with loops, the
 // connected pieces that haven't settled take turns, but the limit and the report are those of the
 // whole graph.
@@ -252,8 +269,8 @@ pub fn Network.restart(edit self) {
   @accuracy = :approximate(:not_converged)
 }
 
-// Returns a node's probabilities. If any evidence has changed since the last run, they're marked as
-// not converged.
+// Returns a node's probabilities. If any evidence or table has changed since the last run, they're
+// marked as not converged.
 pub fn Network.belief(self, node: Str) -> Belief fails Problem | Contradiction {
   claim match @names.find(node) {
     none => fails Problem

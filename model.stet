@@ -1,6 +1,6 @@
 // A graph as its user describes it: named nodes and states, and a table on each edge.
 
-import ./engine/graph { Edge }
+import ./engine/graph { Edge, joins }
 import ./engine/weight { Weight, are_weights }
 import ./names { Names }
 import ./problem { Ends, Problem }
@@ -33,12 +33,11 @@ spec fn Model.can_connect(self, first: Str, second: Str, rows: [List<F64>]) -> B
     and @names.find(second) is some(b)
     and a != b
     and not @edges.any(edge => joins(edge, a, b))
-    and rows.size == @names.states(a).size
-    and every row in rows { row.size == @names.states(b).size and are_weights(row) }
+    and is_table(rows, @names.states(a).size, @names.states(b).size)
 }
 
-spec fn joins(edge: Edge, a: Int, b: Int) -> Bool {
-  (edge.first == a and edge.second == b) or (edge.first == b and edge.second == a)
+internal spec fn is_table(rows: [List<F64>], height: Int, width: Int) -> Bool {
+  rows.size == height and every row in rows { row.size == width and are_weights(row) }
 }
 
 // Adds an edge. `rows[i][j]` says how well state i of `first` goes with state j of `second`. Only
@@ -60,7 +59,22 @@ pub fn Model.connect(edit self, first: Str, second: Str, rows: [List<F64>]) fail
   pair = (min(a, b), max(a, b))
   if a == b { fail :edge_to_itself(first) }
   if @connected.has(pair) { fail :repeated_edge(Ends { first, second }) }
-  if rows.size != @names.states(a).size or rows.any(row => row.size != @names.states(b).size) {
+  weights = read_table(first, second, rows, @names.states(a).size, @names.states(b).size)
+  @connected.add(pair)
+  @edges.push(Edge { first: a, second: b, weights })
+}
+
+// Returns the weights of a table for two nodes, one row after another.
+internal fn read_table(
+  first: Str,
+  second: Str,
+  rows: [List<F64>],
+  height: Size,
+  width: Size,
+) -> List<Weight> fails Problem {
+  claim succeeds == is_table(rows, height, width)
+
+  if rows.size != height or rows.any(row => row.size != width) {
     fail :wrong_table_shape(Ends { first, second })
   }
 
@@ -71,8 +85,7 @@ pub fn Model.connect(edit self, first: Str, second: Str, rows: [List<F64>]) fail
     }
   }
 
-  @connected.add(pair)
-  @edges.push(Edge { first: a, second: b, weights })
+  weights
 }
 
 internal fn Model.into_parts(take self) -> (Names, List<Edge>) {

@@ -9,6 +9,7 @@ pub type Problem =
   | repeated_edge(Ends)
   | wrong_table_shape(Ends)
   | bad_table_weight(Ends)
+  | unknown_edge(Ends)
   | unknown_state(NodeState)
   | wrong_evidence_size(Text)
   | bad_evidence_weight(Text)
@@ -29,6 +30,7 @@ pub Problem is Shown {
       :wrong_table_shape(ends) => "the table needs a row for each state of {ends.first}, and a column for each of {ends.second}"
       :bad_table_weight(ends) =>
         "the table for {ends.first} and {ends.second} has a weight that's negative or isn't finite"
+      :unknown_edge(ends) => "there's no edge between {ends.first} and {ends.second}"
       :unknown_state(at) => "{at.node} has no state named {at.state}"
       :wrong_evidence_size(node) => "the evidence needs one weight for each state of {node}"
       :bad_evidence_weight(node) =>

@@ -16,6 +16,7 @@ test "each problem names what was refused, and says why" {
       :bad_table_weight(ends),
       "the table for pump and valve has a weight that's negative or isn't finite",
     ),
+    (:unknown_edge(ends), "there's no edge between pump and valve"),
     (:unknown_state(at), "pump has no state named on"),
     (:wrong_evidence_size("pump"), "the evidence needs one weight for each state of pump"),
     (

@@ -2,7 +2,7 @@
 // would change most.
 
 import ./agenda { Agenda, Change }
-import ./graph { Edge, survey }
+import ./graph { Edge, joins, survey }
 import ./node { Node }
 import ./pull { find_strong_pieces }
 import ./turns { Turns }
@@ -181,6 +181,29 @@ pub fn Exchange.edge_count(self) -> Size { @edges.size }
 // Returns a node's neighbors in the order of their slots.
 pub fn Exchange.neighbors(self, node: Size) -> List<Size> {
   @outgoing[node].map(number => @messages[number].receiver)
+}
+
+// Returns the position of the edge between two nodes, if there is one.
+pub fn Exchange.edge_between(self, a: Size, b: Size) -> Size? {
+  (number, _) = try @messages_between(a, b)
+  @messages[number].edge
+}
+
+// Returns the two messages of the edge between two nodes. It searches the node with fewer
+// neighbors, so that finding each of a hub's edges takes linear time in all.
+fn Exchange.messages_between(self, a: Size, b: Size) -> (Size, Size)? {
+  near = if @outgoing[a].size <= @outgoing[b].size { a } else { b }
+  number = try @outgoing[near].first_where(own => joins(@edges[@messages[own].edge], a, b))
+  (number, @outgoing[@messages[number].receiver][@messages[number].slot])
+}
+
+// Replaces an edge's table, which has a row for each state of the edge's first node.
+pub fn Exchange.set_table(edit self, edge: Size, take weights: List<Weight>) {
+  require weights.size == @edges[edge].weights.size
+
+  @mark_stale(@edges[edge].first)
+  @mark_stale(@edges[edge].second)
+  @edges[edge].weights = weights
 }
 
 pub fn Exchange.set_evidence(edit self, node: Size, take evidence: List<Weight>) {

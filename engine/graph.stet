@@ -8,6 +8,16 @@ import ./weight { Weight }
 // `weights` is the edge's table, with a row for each state of `first`, one row after another.
 pub data Edge { first: Size, second: Size, weights: List<Weight> }
 
+pub fn joins(edge: Edge, a: Int, b: Int) -> Bool {
+  (edge.first == a and edge.second == b) or (edge.first == b and edge.second == a)
+}
+
+// Takes a table whose rows have `width` weights, and returns it with its columns as rows.
+pub fn transpose(weights: [Weight], width: Size) -> List<Weight> {
+  height = weights.size / width
+  List.filled_by(weights.size, at => weights[at % height * width + at / height])
+}
+
 // One direction of an edge.
 pub data Route { edge: Size, sender: Size, receiver: Size, is_on_branch: Bool }
 

@@ -172,6 +172,39 @@ pub fn Plain.change_evidence(edit self, edit network: Network, edit rng: Rng, mi
   network.set_evidence(name(node), @evidence[node])
 }
 
+// Returns the same edge as its second node sees it.
+pub fn PlainEdge.turned(self) -> PlainEdge {
+  rows = List.filled_by(@rows[0].size, column => @rows.map(row => row[column]))
+  PlainEdge { first: @second, second: @first, rows }
+}
+
+// Returns new rows for an edge. They're often all equal, or have zeros whatever the mix.
+pub fn PlainEdge.random_rows(self, edit rng: Rng, mix: Mix) -> List<List<F64>> {
+  width = @rows[0].size
+  weights = random_evidence(edit rng, mix, @rows.size * width)
+  List.filled_by(@rows.size, row => copy weights[row * width..(row + 1) * width])
+}
+
+// Gives an edge a new table, in both the plain graph and its network. Either end is named first.
+pub fn Plain.set_table(
+  edit self,
+  edit network: Network,
+  edit rng: Rng,
+  at: Size,
+  rows: [List<F64>],
+) {
+  @edges[at].rows = rows
+  given = if rng.chance(0.5) { @edges[at].turned() } else { @edges[at] }
+  network.set_table(name(given.first), name(given.second), given.rows)
+}
+
+// Gives one edge a new table, if there are any edges.
+pub fn Plain.change_table(edit self, edit network: Network, edit rng: Rng, mix: Mix) {
+  if @edges.is_empty() { return }
+  at = rng.below(@edges.size)
+  @set_table(edit network, edit rng, at, @edges[at].random_rows(edit rng, mix))
+}
+
 pub fn Plain.network(self) -> Network {
   var model = Model.new()
   for node, weights in @evidence {
