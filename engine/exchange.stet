@@ -34,9 +34,9 @@ pub type Exchange {
   pub readonly has_loops: Bool,
   pub readonly contradicted: Set<Size> = Set(),  // This is up to date after each run.
   pub readonly edges: List<Edge>,
-  messages: List<Message>,       // In the survey's order, which is how ties are broken.
-  outgoing: List<List<Size>>,    // For each node, its message to the neighbor in each slot.
-  sent_zeros: List<List<Size>>,  // For each node, those of them that were last sent with a zero.
+  messages: List<Message>,      // In the survey's order, which is how ties are broken.
+  outgoing: List<List<Size>>,   // For each node, its message to the neighbor in each slot.
+  sent_zeros: List<Set<Size>>,  // For each node, those of them that were last sent with a zero.
   pieces: List<Piece>,
   piece_of: List<Size>,  // For each node.
   owed: Agenda,          // A message's change here is infinite if it's owed, and otherwise 0.
@@ -166,7 +166,7 @@ pub fn Exchange.new(state_counts: [Size], take edges: List<Edge>) -> Exchange {
     edges,
     messages,
     outgoing,
-    sent_zeros: List.filled(state_counts.size, List<Size>()),
+    sent_zeros: List.filled(state_counts.size, Set<Size>()),
     pieces,
     piece_of: shape.pieces.of_node,
     owed,
@@ -201,9 +201,12 @@ fn Exchange.messages_between(self, a: Size, b: Size) -> (Size, Size)? {
 pub fn Exchange.set_table(edit self, edge: Size, take weights: List<Weight>) {
   require weights.size == @edges[edge].weights.size
 
-  @mark_stale(@edges[edge].first)
-  @mark_stale(@edges[edge].second)
+  (first, second) = (@edges[edge].first, @edges[edge].second)
+  may_leave_zeros = lifts_a_zero(@edges[edge].weights, weights)
+  @mark_stale(first)
+  @mark_stale(second)
   @edges[edge].weights = weights
+  if may_leave_zeros { @withdraw_zeros_between(first, second) }
 }
 
 pub fn Exchange.set_evidence(edit self, node: Size, take evidence: List<Weight>) {
@@ -218,7 +221,7 @@ pub fn Exchange.set_evidence(edit self, node: Size, take evidence: List<Weight>)
     @has_forgotten_just(@piece_of[node], before: old self)
   }
 
-  may_leave_zeros = revives_a_state(@nodes[node].evidence, evidence)
+  may_leave_zeros = lifts_a_zero(@nodes[node].evidence, evidence)
   may_leave_a_lean =
     @pieces[@piece_of[node]].is_strong and takes_back(@nodes[node].evidence, evidence)
   @mark_stale(node)
@@ -232,12 +235,13 @@ pub fn Exchange.set_evidence(edit self, node: Size, take evidence: List<Weight>)
 
 // Whether a node's new evidence takes back what it had before, and doesn't just replace it.
 fn takes_back(before: [Weight], after: [Weight]) -> Bool {
-  revives_a_state(before, after)
+  lifts_a_zero(before, after)
     or (not are_equal(before) and are_equal(after) and not after[0].is_zero())
 }
 
-fn revives_a_state(before: [Weight], after: [Weight]) -> Bool {
-  any state, own in before { own.is_zero() and not after[state].is_zero() }
+// Whether new evidence or a new table allows something that the old one ruled out.
+fn lifts_a_zero(before: [Weight], after: [Weight]) -> Bool {
+  any at, own in before { own.is_zero() and not after[at].is_zero() }
 }
 
 fn are_equal(weights: [Weight]) -> Bool { weights.all(each => each == weights[0]) }
@@ -260,29 +264,39 @@ fn Exchange.withdraw_piece(edit self, piece: Size) {
         or (not message.is_sent and @is_in_piece(other, piece))
     }
 
-    @sent_zeros[@messages[number].sender].clear()
     @withdraw(number)
     _ = @pieces[piece].sent.pop()
   }
 }
 
-// Withdraws every message whose zeros may have come from this node's evidence. Around a loop, zeros
-// would otherwise go on justifying each other after their cause had gone.
-fn Exchange.withdraw_zeros(edit self, origin: Size) {
+// Withdraws every message whose zeros may have come from the table between two nodes.
+fn Exchange.withdraw_zeros_between(edit self, a: Size, b: Size) {
+  claim @keeps_evidence_of(old self)
+
+  (there, back) = @messages_between(a, b) else panic("an edge has two messages")
+  for number in [there, back] {
+    message = @messages[number]
+    if not @has_zero(message) { continue }
+    @withdraw(number)
+    @withdraw_zeros(message.receiver, cause: message.sender)
+  }
+}
+
+// Withdraws every message whose zeros may have come from this node's evidence, or from what the
+// neighbor `cause` told it. Around a loop, zeros would otherwise go on justifying each other after
+// their cause had gone.
+fn Exchange.withdraw_zeros(edit self, origin: Size, cause: Size? = none) {
   claim @keeps_evidence_of(old self)
 
   // Each node comes with the neighbor whose message it has lost. Its answer to that neighbor never
   // depended on the message, so that's kept.
-  var to_visit: List<(Size, Size?)> = [(origin, none)]
+  var to_visit: List<(Size, Size?)> = [(origin, cause)]
   while to_visit.pop() is some((node, lost)) {
-    for number in replace(edit @sent_zeros[node], []) {
+    for number in @sent_zeros[node].keys() {
       receiver = @messages[number].receiver
-      if lost == receiver {
-        @sent_zeros[node].push(number)
-      } else {
-        @withdraw(number)
-        to_visit.push((receiver, node))
-      }
+      if lost == receiver { continue }
+      @withdraw(number)
+      to_visit.push((receiver, node))
     }
   }
 }
@@ -292,7 +306,6 @@ pub fn Exchange.restart(edit self) {
   claim @has_sent_nothing() and @turns.next == 0
   claim @keeps_evidence_of(old self)
 
-  for edit numbers in @sent_zeros { numbers.clear() }
   for number in 0..@messages.size { @withdraw(number) }
   for edit piece in @pieces { piece.sent.clear() }
   @turns.rewind()
@@ -306,6 +319,7 @@ fn Exchange.withdraw(edit self, number: Size) {
   @mark_stale(message.sender)  // So that its change is worked out again.
   @mark_stale(message.receiver)
   @nodes[message.receiver].forget(message.slot)
+  _ = @sent_zeros[message.sender].swap_remove(number)
   @messages[number].is_sent = false
   if message.is_on_branch { @owed.set(number, F64.infinity()) }
 }
@@ -369,9 +383,8 @@ fn Exchange.send(edit self, number: Size) {
   message = @messages[number]
   @refresh(message.sender)
   @mark_stale(message.receiver)
-  had_zero = @has_zero(message)
   @nodes[message.receiver].accept(message.slot)
-  if not had_zero and @has_zero(message) { @sent_zeros[message.sender].push(number) }
+  if @has_zero(message) { @sent_zeros[message.sender].add(number) }
   if not message.is_sent {
     edit piece = @pieces[@piece_of[message.sender]]
     if piece.is_strong { piece.sent.push(number) }

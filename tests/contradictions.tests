@@ -1,6 +1,8 @@
 import beliefs { Contradiction, Model, Network }
 import random
-import ./plain { name, random_graph, random_pieces, state_names }
+import ./plain {
+  Changing, agreement, chain, name, random_graph, random_pieces, state_names, triangle,
+}
 
 // Three switches in a row that have to agree, and a lamp that isn't connected to them.
 fn switches() -> Network {
@@ -22,6 +24,31 @@ test "clashing evidence contradicts its own piece, until it's withdrawn" {
   network.clear_evidence("right")
   expect network.run().contradictions == []
   expect network.belief("right").probabilities == [1.0, 0.0]
+}
+
+test "a contradiction goes with the table that caused it, even around a loop" {
+  var network = triangle(agreement(2, same: 1.0, different: 0.0)).network()
+  _ = network.run()
+  network.set_table("n0", "n1", [[0.0, 0.0], [0.0, 0.0]])
+  expect network.run().contradictions == ["n0", "n1", "n2"]
+
+  network.set_table("n0", "n1", [[1.0, 0.0], [0.0, 1.0]])
+  for node in 0..3 {
+    expect network.belief(name(node)).probabilities == [0.5, 0.5]
+  }
+
+  expect network.run().contradictions == []
+}
+
+test "loosening a table keeps the zeros that come toward it" {
+  var network = chain(100, agreement(2, same: 1.0, different: 0.0)).network()
+  network.observe("n0", "a")
+  _ = network.run()
+  network.set_table("n89", "n90", agreement(2, same: 3.0, different: 1.0))
+  expect network.belief("n89").probabilities == [1.0, 0.0]
+  expect network.belief("n99").probabilities == [0.5, 0.5]
+  expect network.run().updates == 10
+  expect network.belief("n99").probabilities == [0.75, 0.25]
 }
 
 test "a contradiction's explanation shows who ruled out each state" {
@@ -58,13 +85,16 @@ test "a report lists exactly the nodes that have no belief" (seed: u32) {
   }
 }
 
-test "a push never rules out a state that's possible, even just after a change" (seed: u32) {
+test "a push never rules out a state that's possible, even just after a change" (
+  seed: u32,
+  changing: Changing,
+) {
   var rng = random.new(seed)
   var plain = random_pieces(edit rng, :with_zeros, extra_edges: 3)
   var network = plain.network()
   for _ in 0..4 {
     _ = network.run(max_updates: rng.below(60))
-    for _ in 0..1 + rng.below(4) { plain.change_evidence(edit network, edit rng, :with_zeros) }
+    for _ in 0..1 + rng.below(4) { plain.change(edit network, edit rng, :with_zeros, changing) }
     for node in 0..plain.evidence.size {
       pushes = network.explain(name(node)).pushes
       for state, log in plain.piece_of(node).log_probabilities(node) {
@@ -83,6 +113,7 @@ fn ruled_out_at(network: Network, node: Int) -> List<(Text, List<Text>)> {
 
 test "around loops, zeros spread as in a new network, and a contradiction fills its piece" (
   seed: u32,
+  changing: Changing,
 ) {
   var rng = random.new(seed)
   var plain = random_pieces(edit rng, :with_zeros, extra_edges: 3)
@@ -99,7 +130,7 @@ test "around loops, zeros spread as in a new network, and a contradiction fills 
     }
 
     for _ in 0..1 + rng.below(4) {
-      plain.change_evidence(edit network, edit rng, :with_zeros)
+      plain.change(edit network, edit rng, :with_zeros, changing)
       if rng.chance(0.5) { _ = network.run(max_updates: rng.below(6)) }
     }
   }

@@ -10,6 +10,9 @@ pub data Plain { evidence: List<List<F64>>, edges: List<PlainEdge> }
 // The kinds of weight that a random graph has.
 pub type Mix = mild | with_zeros | extreme
 
+// What a test changes between runs.
+pub type Changing = evidence | tables_too
+
 pub const state_names: List<Text> = ["a", "b", "c", "d", "e", "f"]
 
 pub fn name(node: Int) -> Text { "n{node}" }
@@ -203,6 +206,14 @@ pub fn Plain.change_table(edit self, edit network: Network, edit rng: Rng, mix: 
   if @edges.is_empty() { return }
   at = rng.below(@edges.size)
   @set_table(edit network, edit rng, at, @edges[at].random_rows(edit rng, mix))
+}
+
+pub fn Plain.change(edit self, edit network: Network, edit rng: Rng, mix: Mix, changing: Changing) {
+  if changing is :tables_too and rng.chance(0.6) {
+    @change_table(edit network, edit rng, mix)
+  } else {
+    @change_evidence(edit network, edit rng, mix)
+  }
 }
 
 pub fn Plain.network(self) -> Network {

@@ -1,7 +1,7 @@
 import beliefs { Contradiction, Model, Network }
 import random
 import ./plain {
-  Mix, Plain, PlainEdge, are_close, name, random_graph, random_pieces, random_weights,
+  Changing, Mix, Plain, PlainEdge, are_close, name, random_graph, random_pieces, random_weights,
 }
 
 type NodeCount = Int where 1 <= it <= 6
@@ -38,7 +38,11 @@ test "a tree matches enumeration as its evidence changes" (seed: u32, mix: Mix, 
   }
 }
 
-test "each piece of a forest matches its own enumeration" (seed: u32, mix: Mix) {
+test "each piece of a forest matches its own enumeration" (
+  seed: u32,
+  mix: Mix,
+  changing: Changing,
+) {
   var rng = random.new(seed)
   var plain = random_pieces(edit rng, mix)
   var network = plain.network()
@@ -58,7 +62,7 @@ test "each piece of a forest matches its own enumeration" (seed: u32, mix: Mix) 
 
     expect report.accuracy == :exact and report.contradictions == impossible
     for _ in 0..1 + rng.below(4) {
-      plain.change_evidence(edit network, edit rng, mix)
+      plain.change(edit network, edit rng, mix, changing)
       if rng.chance(0.5) { _ = network.run(max_updates: rng.below(4)) }
     }
   }
@@ -81,13 +85,17 @@ test "nodes with hundreds of states match enumeration" {
   expect_enumeration(plain, network)
 }
 
-test "a resumed tree gives the very same numbers as a new one" (seed: u32, mix: Mix) {
+test "a resumed tree gives the very same numbers as a new one" (
+  seed: u32,
+  mix: Mix,
+  changing: Changing,
+) {
   var rng = random.new(seed)
   var plain = random_graph(edit rng, mix, 20)
   var resumed = plain.network()
   for _ in 0..5 {
     _ = resumed.run(max_updates: rng.below(60))
-    plain.change_evidence(edit resumed, edit rng, mix)
+    plain.change(edit resumed, edit rng, mix, changing)
   }
 
   var fresh = plain.network()
