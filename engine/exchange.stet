@@ -4,7 +4,7 @@
 import ./agenda { Agenda, Change }
 import ./graph { Edge, joins, survey }
 import ./node { Node }
-import ./pull { find_strong_pieces }
+import ./pull { Pulls }
 import ./turns { Turns }
 import ./weight { Weight, normalize, raise_to_floor }
 
@@ -16,14 +16,15 @@ type Message {
   slot: Size,
   is_on_branch: Bool,
   is_sent: Bool = false,
+  is_listed: Bool = false,  // Whether it's in its piece's `sent`.
 }
 
 // Unsent messages on branches go first, in the survey's order, which settles a tree with one update
 // each. Around loops, whatever goes first is magnified, so there it has to be the largest change.
 fn Message.is_owed(self) -> Bool { @is_on_branch and not @is_sent }
 
-// A connected piece of the graph. A strong one lists the messages that it has sent, so that
-// forgetting them again and again takes no longer than sending them did.
+// A connected piece of the graph. It lists the messages that it has sent since it last forgot them
+// all, so that forgetting them again and again takes no longer than sending them did.
 type Piece { is_strong: Bool, sent: List<Size> = [] }
 
 // A node is stale if its evidence or what it has heard has changed since it last offered its
@@ -38,6 +39,7 @@ pub type Exchange {
   outgoing: List<List<Size>>,   // For each node, its message to the neighbor in each slot.
   sent_zeros: List<Set<Size>>,  // For each node, those of them that were last sent with a zero.
   pieces: List<Piece>,
+  pulls: Pulls,
   piece_of: List<Size>,  // For each node.
   owed: Agenda,          // A message's change here is infinite if it's owed, and otherwise 0.
   turns: Turns,
@@ -60,10 +62,11 @@ pub type Exchange {
 
   claim @has_loops or every message in @messages { message.is_on_branch }
 
-  // A strong piece lists every message that it has sent, and no other piece's.
+  // A piece lists every message that it has sent, and no other piece's.
+  claim every message in @messages { message.is_listed or not message.is_sent }
   claim every number, message in @messages {
     every at, piece in @pieces {
-      if message.is_sent and piece.is_strong and @is_in_piece(number, at) { piece.sent.has(number) }
+      if message.is_listed and @is_in_piece(number, at) { piece.sent.has(number) }
     }
   }
 
@@ -156,7 +159,8 @@ pub fn Exchange.new(state_counts: [Size], take edges: List<Edge>) -> Exchange {
     Turns.new(1, List<Size>.filled(messages.size, 0))
   }
 
-  pieces = find_strong_pieces(shape, edges).map(is_strong => Piece { is_strong })
+  pulls = Pulls.new(shape, edges)
+  pieces = List.filled_by(shape.pieces.count, piece => Piece { is_strong: pulls.is_strong(piece) })
   Exchange {
     nodes: List.filled_by(
       state_counts.size,
@@ -168,6 +172,7 @@ pub fn Exchange.new(state_counts: [Size], take edges: List<Edge>) -> Exchange {
     outgoing,
     sent_zeros: List.filled(state_counts.size, Set<Size>()),
     pieces,
+    pulls,
     piece_of: shape.pieces.of_node,
     owed,
     turns,
@@ -206,6 +211,9 @@ pub fn Exchange.set_table(edit self, edge: Size, take weights: List<Weight>) {
   @mark_stale(first)
   @mark_stale(second)
   @edges[edge].weights = weights
+  piece = @piece_of[first]
+  @pulls.set(edge, @edges[edge], piece)
+  @pieces[piece].is_strong = @pulls.is_strong(piece)
   if may_leave_zeros { @withdraw_zeros_between(first, second) }
 }
 
@@ -254,7 +262,6 @@ spec fn Exchange.has_forgotten_just(self, piece: Int, before: Exchange) -> Bool 
 }
 
 fn Exchange.withdraw_piece(edit self, piece: Size) {
-  require @pieces[piece].is_strong
   claim @has_forgotten_just(piece, before: old self)
   claim @keeps_evidence_of(old self)
 
@@ -265,6 +272,7 @@ fn Exchange.withdraw_piece(edit self, piece: Size) {
     }
 
     @withdraw(number)
+    @messages[number].is_listed = false
     _ = @pieces[piece].sent.pop()
   }
 }
@@ -306,7 +314,11 @@ pub fn Exchange.restart(edit self) {
   claim @has_sent_nothing() and @turns.next == 0
   claim @keeps_evidence_of(old self)
 
-  for number in 0..@messages.size { @withdraw(number) }
+  for number in 0..@messages.size {
+    @withdraw(number)
+    @messages[number].is_listed = false
+  }
+
   for edit piece in @pieces { piece.sent.clear() }
   @turns.rewind()
 }
@@ -385,11 +397,8 @@ fn Exchange.send(edit self, number: Size) {
   @mark_stale(message.receiver)
   @nodes[message.receiver].accept(message.slot)
   if @has_zero(message) { @sent_zeros[message.sender].add(number) }
-  if not message.is_sent {
-    edit piece = @pieces[@piece_of[message.sender]]
-    if piece.is_strong { piece.sent.push(number) }
-  }
-
+  if not message.is_listed { @pieces[@piece_of[message.sender]].sent.push(number) }
+  @messages[number].is_listed = true
   @messages[number].is_sent = true
   if message.is_on_branch { @owed.set(number, 0.0) }
   @turns.set(number, 0.0)

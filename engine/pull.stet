@@ -24,22 +24,69 @@ fn pull_of(edge: Edge) -> F64 {
   (1.0 - ratio) / (1.0 + ratio)
 }
 
-// Returns whether each piece is strong. It is if, at some node, the pulls of the edges that aren't
-// on branches add up to `strong_pull` without the smallest of them.
-pub fn find_strong_pieces(shape: Survey, edges: [Edge]) -> List<Bool> {
-  node_count = shape.pieces.of_node.size
-  var totals = List.filled(node_count, 0.0), smallest = List.filled(node_count, 1.0)
-  for route in shape.routes {
-    if route.is_on_branch { continue }
-    pull = pull_of(edges[route.edge])
-    totals[route.sender] += pull
-    smallest[route.sender] = min(smallest[route.sender], pull)
-  }
+// The sum and the smallest of some pulls.
+type Tally { total: F64 = 0.0, smallest: F64 = 1.0 }
 
-  var is_strong = List.filled(shape.pieces.count, false)
-  for node, piece in shape.pieces.of_node {
-    if totals[node] - smallest[node] >= strong_pull - rounding { is_strong[piece] = true }
-  }
+// The pulls of one node's edges that aren't on branches. The second half of `tallies` has one for
+// each edge. Before that, position i covers positions 2i and 2i + 1, so position 1 covers them all.
+// That makes a change quick at a hub, and unlike a running total, it can't drift.
+type NodePulls { tallies: List<Tally> }
 
-  is_strong
+fn NodePulls.set(edit self, place: Size, pull: F64) {
+  var at = @tallies.size / 2 + place
+  @tallies[at] = Tally { total: pull, smallest: pull }
+  while at > 1 {
+    at /= 2
+    (left, right) = (@tallies[2 * at], @tallies[2 * at + 1])
+    @tallies[at] = Tally {
+      total: left.total + right.total,
+      smallest: min(left.smallest, right.smallest),
+    }
+  }
 }
+
+// Whether the pulls add up to `strong_pull` without the smallest of them.
+fn NodePulls.is_strong(self) -> Bool {
+  @tallies[1].total - @tallies[1].smallest >= strong_pull - rounding
+}
+
+pub type Pulls {
+  nodes: List<NodePulls>,
+  // Where each edge is among its first and its second node's pulls, or none if it's on a branch.
+  places: List<(Size, Size)?>,
+  strong_nodes: List<Size>,  // How many each piece has.
+}
+
+pub fn Pulls.new(shape: Survey, edges: [Edge]) -> Pulls {
+  var counts = List<Size>.filled(shape.pieces.of_node.size, 0)
+  var places = List<(Size, Size)?>.filled(edges.size, none)
+  for route in shape.routes {
+    if route.is_on_branch or route.sender != edges[route.edge].first { continue }
+    places[route.edge] = (counts[route.sender], counts[route.receiver])
+    counts[route.sender] += 1
+    counts[route.receiver] += 1
+  }
+
+  var pulls = Pulls {
+    nodes: counts.map(count => NodePulls { tallies: List.filled(2 * count, Tally {}) }),
+    places,
+    strong_nodes: List<Size>.filled(shape.pieces.count, 0),
+  }
+
+  for number, edge in edges { pulls.set(number, edge, shape.pieces.of_node[edge.first]) }
+  pulls
+}
+
+// Takes in the table that an edge has now.
+pub fn Pulls.set(edit self, number: Size, edge: Edge, piece: Size) {
+  (first, second) = @places[number] else return
+  pull = pull_of(edge)
+  for (node, place) in [(edge.first, first), (edge.second, second)] {
+    was_strong = @nodes[node].is_strong()
+    @nodes[node].set(place, pull)
+    @strong_nodes[piece] += Int(@nodes[node].is_strong()) - Int(was_strong)
+  }
+}
+
+// A piece is strong if any of its nodes is.
+pub fn Pulls.is_strong(self, piece: Size) -> Bool { @strong_nodes[piece] > 0 }

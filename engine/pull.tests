@@ -24,7 +24,9 @@ test "a table with a zero pulls 1" {
 fn strong_pieces(node_count: Size, links: [(Size, Size, Int)]) -> List<Bool> {
   edges =
     links.map(((first, second, pull)) => edge_of(first, second, [F64(100 + pull), F64(100 - pull)]))
-  find_strong_pieces(survey(node_count, edges), edges)
+  shape = survey(node_count, edges)
+  pulls = Pulls.new(shape, edges)
+  List.filled_by(shape.pieces.count, piece => pulls.is_strong(piece))
 }
 
 test "a piece is strong from 0.99 up, however the pulls at a node add up to that" {
@@ -61,4 +63,25 @@ test "branches don't count, and an edge between two loops does" {
 test "each piece is judged by itself, and one without loops is never strong" {
   star: List<(Size, Size, Int)> = [(0, 1, 100), (0, 2, 100), (0, 3, 100)]
   expect strong_pieces(8, star + [(5, 6, 100), (6, 7, 0), (7, 5, 0)]) == [false, false, true]
+}
+
+type Hundredths = Int where 0 <= it <= 60
+type WheelEdge = Int where 0 <= it < 10
+
+test "pulls that were replaced are just as if they'd been there from the start" (
+  changes: List<(WheelEdge, Hundredths)>,
+) {
+  var edges = List<Edge>()
+  for node in 1..=5 {
+    edges.extend([edge_of(0, node, [1.0]), edge_of(node, node % 5 + 1, [1.0])])
+  }
+
+  shape = survey(6, edges)
+  var pulls = Pulls.new(shape, edges)
+  for (number, pull) in changes {
+    edges[number] =
+      edge_of(edges[number].first, edges[number].second, [F64(100 + pull), F64(100 - pull)])
+    pulls.set(number, edges[number], 0)
+    expect pulls == Pulls.new(shape, edges)
+  }
 }

@@ -105,6 +105,24 @@ test "a strong piece forgets after just those changes that take evidence back" {
   expect pushes_at(network, first: 0, count: 4) == if forgets { unsent } else { sent }
 }
 
+test "whether a piece forgets goes by the tables that it has now" {
+  (before, after) = (each(4.0, 400.0), each(4.0, 400.0))
+  var plain = triangle(alike_at(4.0))
+  plain.edges[0].rows = alike_at(before)
+  var network = plain.network()
+  unsent = pushes_at(network, first: 0, count: 3)
+  network.observe("n0", "a")
+  network.observe("n1", "a")
+  network.set_evidence("n2", [2.0, 1.0])
+  _ = network.run()
+  sent = pushes_at(network, first: 0, count: 3)
+
+  network.set_table("n0", "n1", alike_at(after))
+  expect pushes_at(network, first: 0, count: 3) == sent
+  network.clear_evidence("n2")
+  expect pushes_at(network, first: 0, count: 3) == if after == 400.0 { unsent } else { sent }
+}
+
 // Returns a connected graph with no evidence, whose neighbors are alike. Its loops may be far too
 // weak to keep up a lean, or far stronger than they need to be.
 fn random_alike(edit rng: Rng) -> Plain {
