@@ -25,7 +25,13 @@ fn Message.is_owed(self) -> Bool { @is_on_branch and not @is_sent }
 
 // A connected piece of the graph. It lists the messages that it has sent since it last forgot them
 // all, so that forgetting them again and again takes no longer than sending them did.
-type Piece { is_strong: Bool, sent: List<Size> = [] }
+type Piece {
+  is_strong: Bool,
+  sent: List<Size> = [],
+  // Whether those messages may hold a lean from evidence that was taken back. Weak loops only wear
+  // it down to the tolerance, and strong ones would build it up again.
+  may_lean: Bool = false,
+}
 
 // A node is stale if its evidence or what it has heard has changed since it last offered its
 // neighbors their messages. `turns` is right about every message whose sender isn't stale, unless
@@ -73,6 +79,8 @@ pub type Exchange {
   claim every at, piece in @pieces {
     every number in piece.sent { @is_in_piece(number, at) }
   }
+
+  claim every piece in @pieces { not (piece.is_strong and piece.may_lean) }
 
   // With loops, a message waits for its own piece's turn. Without, they all share one order.
   claim @turns.message_count() == @messages.size
@@ -213,8 +221,14 @@ pub fn Exchange.set_table(edit self, edge: Size, take weights: List<Weight>) {
   @edges[edge].weights = weights
   piece = @piece_of[first]
   @pulls.set(edge, @edges[edge], piece)
-  @pieces[piece].is_strong = @pulls.is_strong(piece)
-  if may_leave_zeros { @withdraw_zeros_between(first, second) }
+  is_strong = @pulls.is_strong(piece)
+  if is_strong and @pieces[piece].may_lean {
+    @withdraw_piece(piece)
+  } else if may_leave_zeros {
+    @withdraw_zeros_between(first, second)
+  }
+
+  @pieces[piece].is_strong = is_strong
 }
 
 pub fn Exchange.set_evidence(edit self, node: Size, take evidence: List<Weight>) {
@@ -230,14 +244,15 @@ pub fn Exchange.set_evidence(edit self, node: Size, take evidence: List<Weight>)
   }
 
   may_leave_zeros = lifts_a_zero(@nodes[node].evidence, evidence)
-  may_leave_a_lean =
-    @pieces[@piece_of[node]].is_strong and takes_back(@nodes[node].evidence, evidence)
+  may_leave_a_lean = takes_back(@nodes[node].evidence, evidence)
   @mark_stale(node)
   @nodes[node].set_evidence(evidence)
-  if may_leave_a_lean {
-    @withdraw_piece(@piece_of[node])
-  } else if may_leave_zeros {
-    @withdraw_zeros(node)
+  piece = @piece_of[node]
+  if may_leave_a_lean and @pieces[piece].is_strong {
+    @withdraw_piece(piece)
+  } else if may_leave_a_lean {
+    @pieces[piece].may_lean = not @pieces[piece].sent.is_empty()
+    if may_leave_zeros { @withdraw_zeros(node) }
   }
 }
 
@@ -275,6 +290,8 @@ fn Exchange.withdraw_piece(edit self, piece: Size) {
     @messages[number].is_listed = false
     _ = @pieces[piece].sent.pop()
   }
+
+  @pieces[piece].may_lean = false
 }
 
 // Withdraws every message whose zeros may have come from the table between two nodes.
@@ -319,7 +336,7 @@ pub fn Exchange.restart(edit self) {
     @messages[number].is_listed = false
   }
 
-  for edit piece in @pieces { piece.sent.clear() }
+  for edit piece in @pieces { piece = Piece { is_strong: piece.is_strong } }
   @turns.rewind()
 }
 

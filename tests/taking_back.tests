@@ -123,6 +123,54 @@ test "whether a piece forgets goes by the tables that it has now" {
   expect pushes_at(network, first: 0, count: 3) == if after == 400.0 { unsent } else { sent }
 }
 
+test "evidence that was taken back from a weak grid isn't magnified by stronger tables" {
+  // Even a run that converges leaves a lean of about the tolerance.
+  runs_between = each(false, true)
+  plain = grid(10, alike_at(1.5))
+  var network = plain.network()
+  network.observe("n0", "a")
+  _ = network.run()
+  network.clear_evidence("n0")
+  if runs_between { _ = network.run() }
+  for edge in plain.edges {
+    network.set_table(name(edge.first), name(edge.second), alike_at(4.0))
+  }
+
+  expect network.run().accuracy == :approximate(:converged)
+  for node in 0..100 {
+    expect network.belief(name(node)).probabilities == [0.5, 0.5]
+  }
+}
+
+type History = kept | taken_back | taken_back_before_any_run | taken_back_and_restarted
+
+test "a piece that becomes strong forgets only if it may hold a lean, and only once" {
+  history = each(History.all)
+  var plain = triangle(alike_at(4.0))
+  plain.add(triangle(alike_at(4.0)))
+  plain.evidence = List<List<F64>>.filled(6, [2.0, 1.0])
+  var network = plain.network()
+  unsent = pushes_at(network, first: 0, count: 3)
+  if history is not :taken_back_before_any_run { _ = network.run() }
+  if history is not :kept { network.clear_evidence("n0") }
+  if history is :taken_back_and_restarted { network.restart() }
+  network.clear_evidence("n3")
+  _ = network.run()
+  (sent, other) = (pushes_at(network, first: 0, count: 3), pushes_at(network, first: 3, count: 3))
+
+  network.set_table("n0", "n1", alike_at(5.0))
+  expect pushes_at(network, first: 0, count: 3) == sent
+  network.set_table("n0", "n1", alike_at(400.0))
+  expect pushes_at(network, first: 0, count: 3)
+    == if history is :taken_back { unsent } else { sent }
+  expect pushes_at(network, first: 3, count: 3) == other
+
+  _ = network.run()
+  resent = pushes_at(network, first: 0, count: 3)
+  for ratio in [4.0, 400.0, 1.0] { network.set_table("n0", "n1", alike_at(ratio)) }
+  expect pushes_at(network, first: 0, count: 3) == resent
+}
+
 // Returns a connected graph with no evidence, whose neighbors are alike. Its loops may be far too
 // weak to keep up a lean, or far stronger than they need to be.
 fn random_alike(edit rng: Rng) -> Plain {
@@ -171,6 +219,29 @@ test "evidence that's taken back leaves no lean, on any graph" (seed: u32, mix: 
     _ = network.run(max_updates: rng.below(300))
     network.set_evidence(name(node), correction)
     plain.evidence[node] = correction
+    expect_answer_of_a_new_network(plain, edit network)
+  }
+}
+
+// With no evidence, tables that treat the states alike can't give a lean of their own.
+test "evidence that's taken back leaves no lean, whenever the tables are replaced" (seed: u32) {
+  var rng = random.new(seed)
+  var plain = random_alike(edit rng)
+  state_count = plain.evidence[0].size
+  var network = plain.network()
+  for _ in 0..3 {
+    node = name(rng.below(plain.evidence.size))
+    for step in 0..3 {
+      if step == 0 { network.observe(node, "a") }
+      if step == 2 { network.clear_evidence(node) }
+      if rng.chance(0.5) { _ = network.run(max_updates: rng.below(300)) }
+      ratio = [1.2, 1.5, 4.0, 30.0][rng.below(4)]
+      for at in 0..plain.edges.size {
+        if rng.chance(0.1) { continue }
+        plain.set_table(edit network, edit rng, at, agreement(state_count, ratio, different: 1.0))
+      }
+    }
+
     expect_answer_of_a_new_network(plain, edit network)
   }
 }
