@@ -1,5 +1,6 @@
 // Solves the largest networks that are promised, with their nodes and edges added in order and
-// shuffled, and reads every belief and explanation. It prints how long each took.
+// shuffled, and reads every belief and explanation. It also replaces every table of a few. It
+// prints how long each took.
 
 import beliefs { Model, Network, Solution }
 import random
@@ -90,6 +91,27 @@ fn Sketch.read_all(self, solution: Solution, last: F64) {
   )
 }
 
+// Every edge goes from alike at 4 to alike at 3, after a run. The last node should then be a with
+// the probability `last`.
+fn Sketch.replace_tables(self, last: F64) {
+  var network = @network(is_shuffled: true)
+  _ = network.run()
+  start = Clock.monotonic()
+  for (first, second) in @pairs {
+    network.set_table("{first}", "{second}", [[3.0, 1.0], [1.0, 3.0]])
+  }
+
+  replacing = Clock.monotonic() - start
+  @check(network.run().accuracy == :exact, "the accuracy")
+  taken = Clock.monotonic() - start
+  Console.print("{@title}, new tables: {replacing.ms()} ms, or with a run {taken.ms()} ms")
+  @check(taken < time_limit, "time")
+  @check(
+    network.belief("{@node_count - 1}").probabilities[0].is_near(last, 1e-12),
+    "the last belief",
+  )
+}
+
 fn main() {
   grid(12, 12).solve(last: 0.802364)
   grid(6, 1000).solve(last: 0.501222)  // This was worked out with a transfer matrix.
@@ -98,4 +120,6 @@ fn main() {
   grid(500, 500).solve(last: none)
   grid(1, 100_000).solve(last: 0.5, max_cost: 0)
   star(100_000).solve(last: 0.8, max_cost: 0)
+  grid(1, 100_000).replace_tables(last: 0.5)
+  star(100_000).replace_tables(last: 0.75)
 }

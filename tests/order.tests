@@ -2,10 +2,10 @@
 // again with plain floats. They hold logarithms, so that any weights can be used.
 
 import beliefs { Network }
-import random
+import random { Rng }
 import ./plain {
-  Mix, Plain, agreement, grid, log_of_sum, log_shares, name, random_evidence, random_graph,
-  random_pieces,
+  Changing, Mix, Plain, agreement, grid, log_of_sum, log_shares, name, random_evidence,
+  random_graph, random_pieces,
 }
 
 // `sent` is a message as it was last sent, and `due` is what it would be now. `error` is how far
@@ -168,13 +168,14 @@ fn expect_starts(plain: Plain, edit network: Network) {
   }
 }
 
-// Returns the positions of the messages with zeros that lead away from a node. A message is worked
-// out from what its sender's other neighbors said, so it doesn't depend on the one that it answers.
-fn zeros_leading_from(origin: Size, messages: [Seen]) -> Set<Size> {
+// Returns the positions of the messages with zeros that lead away from a change. A message is
+// worked out from what its sender's other neighbors said, so it doesn't depend on the one that it
+// answers.
+fn zeros_leading_from(messages: [Seen], is_origin: fn(Seen) -> Bool) -> Set<Size> {
   var found = Set<Size>()
   for _ in messages {
     for at, seen in messages {
-      depends = seen.sender == origin
+      depends = is_origin(seen)
         or found.any(
           earlier => messages[earlier].receiver == seen.sender
             and messages[earlier].sender != seen.receiver
@@ -217,7 +218,7 @@ fn to_withdraw(plain: Plain, messages: [Seen], node: Size, weights: [F64]) -> Se
     return whole_piece
   }
 
-  if revives { zeros_leading_from(node, messages) } else { Set<Size>() }
+  if revives { zeros_leading_from(messages, seen => seen.sender == node) } else { Set<Size>() }
 }
 
 // Gives a node new evidence, which has to keep every message but those that it withdraws. Those
@@ -271,6 +272,52 @@ test "each update is the largest of the piece whose turn it is, and new evidence
   }
 }
 
+// Gives an edge a new table, which has to keep every message but the zeros that the old one may
+// have caused.
+fn expect_table_resumes(edit plain: Plain, edit network: Network, edit rng: Rng, mix: Mix) {
+  at = rng.below(plain.edges.size)
+  edge = plain.edges[at]
+  rows = edge.random_rows(edit rng, mix)
+  lifts_a_zero = any row, weights in rows {
+    any column, weight in weights { weight > 0.0 and edge.rows[row][column] == 0.0 }
+  }
+
+  ends = [edge.first, edge.second]
+  before = all_messages(plain, network)
+  withdrawn = zeros_leading_from(
+    before,
+    seen => lifts_a_zero and ends.has(seen.sender) and ends.has(seen.receiver),
+  )
+  plain.set_table(edit network, edit rng, at, rows)
+  for position, seen in before {
+    expect withdrawn.has(position) or heard(network, seen.sender, seen.receiver) == seen.sent
+  }
+
+  expect_branches_go_first(plain, edit network, withdrawn.keys().map(position => Int(position)))
+}
+
+test "a new table resumes too, in the same order and with the same turn" (seed: u32, mix: Mix) {
+  var rng = random.new(seed)
+  var plain = random_graph(edit rng, mix, 5, extra_edges: rng.below(4))
+  if rng.chance(0.5) { plain.add(random_pieces(edit rng, mix, extra_edges: 2)) }
+  var network = plain.network()
+  var turn: Int? = 0
+  expect_starts(plain, edit network)
+  for step in 0..12 {
+    if step == 4 {
+      _ = network.run(max_updates: 2 * plain.edges.size)
+      turn = none
+    }
+
+    expect_table_resumes(edit plain, edit network, edit rng, mix)
+    expect_largest_is_sent(plain, edit network, 0.0, edit turn)
+  }
+
+  // What this withdraws depends on how strong the new tables are.
+  node = rng.below(plain.evidence.size)
+  expect_resumes(edit plain, edit network, node, List.filled(plain.evidence[node].size, 1.0))
+}
+
 test "an observation spreads before a faint hint, whichever node was added first" {
   (observed, hinted) = each(("n0", "n899"), ("n899", "n0"))
   var network = grid(30, agreement(2, same: 4.0, different: 1.0)).network()
@@ -318,6 +365,7 @@ test "after converging, no message would change by more than the tolerance" (see
 test "nor would one whatever the weights, the tolerance and the earlier runs" (
   seed: u32,
   mix: Mix,
+  changing: Changing,
 ) {
   var rng = random.new(seed)
   var plain = random_graph(edit rng, mix, 5, extra_edges: 1 + rng.below(4))
@@ -330,6 +378,6 @@ test "nor would one whatever the weights, the tolerance and the earlier runs" (
       expect messages.all(seen => seen.change() <= tolerance + seen.error)
     }
 
-    plain.change_evidence(edit network, edit rng, mix)
+    plain.change(edit network, edit rng, mix, changing)
   }
 }

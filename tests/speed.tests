@@ -1,7 +1,7 @@
 // Work that shouldn't grow with the square of a graph's size. If it did, these tests would go past
 // the limit on a test's steps.
 
-import ./plain { Plain, PlainEdge, agreement, name, triangle }
+import ./plain { Plain, PlainEdge, agreement, alike, chain, name, triangle }
 
 const leaves = 100_000
 
@@ -64,6 +64,48 @@ test "taking back every node's evidence in strong pieces takes linear time in al
   for node in 0..plain.evidence.size { network.clear_evidence(name(node)) }
   expect network.run().updates == 0
   expect network.belief("n1").probabilities == [0.5, 0.5]
+}
+
+test "replacing every table of a chain or a star takes linear time, wherever the zeros are" {
+  // Observing b rules out nothing, a state of the first node, of the second, or of both.
+  rows: List<List<F64>> = each(
+    [[2.0, 1.0], [1.0, 2.0]],
+    [[2.0, 0.0], [1.0, 2.0]],
+    [[2.0, 1.0], [0.0, 2.0]],
+    [[2.0, 0.0], [0.0, 2.0]],
+  )
+  plain = if each(true, false) { star(rows) } else { chain(leaves + 1, rows) }
+  var network = plain.network()
+  for node in 0..=leaves { network.observe(name(node), "b") }
+  _ = network.run()
+  for at, edge in plain.edges {
+    (first, second) = if at % 2 == 0 {
+      (edge.first, edge.second)
+    } else {
+      (edge.second, edge.first)
+    }
+
+    network.set_table(name(first), name(second), alike(3.0))
+  }
+
+  expect network.explain("n0").pushes.all(push => push.ruled_out == [])
+  expect network.run(max_updates: 0).contradictions == []
+}
+
+test "replacing tables around a hub of many loops takes linear time, however often it turns strong" {
+  var plain = star(alike(1.0))
+  for leaf in 1..leaves by 2 {
+    plain.edges.push(PlainEdge { first: leaf, second: leaf + 1, rows: alike(1.0) })
+  }
+
+  var network = plain.network()
+  for leaf in 1..=leaves {
+    network.observe(name(leaf), "a")
+    network.clear_evidence(name(leaf))
+    for ratio in [400.0, 1.0] { network.set_table("n0", name(leaf), alike(ratio)) }
+  }
+
+  expect network.run().updates == 0
 }
 
 test "a turn takes no longer for all the pieces that have settled, however a run is split" {
