@@ -7,7 +7,7 @@ pub module
 part solution
 
 import ./engine/exchange { Exchange }
-import ./engine/graph { Edge, split_into_pieces, transpose }
+import ./engine/graph { Edge, joins, split_into_pieces, transpose }
 import ./engine/solver { Answer }
 import ./engine/weight { Weight, are_weights, level_ties, multiply, to_log_shares, to_shares }
 import ./model
@@ -168,6 +168,34 @@ pub fn Network.clear_evidence(edit self, node: Str) fails Problem {
 // may have caused. But if this makes a piece's loops strong after evidence was taken back there,
 // the piece forgets its messages.
 pub fn Network.set_table(edit self, first: Str, second: Str, rows: [List<F64>]) fails Problem {
+  claim succeeds
+    == (@names.find(first) is some(a)
+      and @names.find(second) is some(b)
+      and (old @exchange).edge_between(a, b) is not none
+      and model.is_table(rows, @names.states(a).size, @names.states(b).size))
+  claim if succeeds and @names.find(first) is some(a) and @names.find(second) is some(b) {
+    any now in @exchange.edges {
+      joins(now, a, b)
+        and if now.first == a {
+          model.has_rows(now.weights, rows, row_step: @names.states(b).size, column_step: 1)
+        } else {
+          model.has_rows(now.weights, rows, row_step: 1, column_step: rows.size)
+        }
+    }
+  }
+
+  claim @exchange.edges.size == old @exchange.edges.size and every at, now in @exchange.edges {
+    before = (old @exchange.edges)[at]
+    now.first == before.first
+      and now.second == before.second
+      and (identical(now.weights, before.weights)
+        or (@names.find(first) is some(a) and @names.find(second) is some(b) and joins(now, a, b)))
+  }
+
+  claim @accuracy is :approximate(:not_converged) or identical(self, old self)
+  claim @keeps_evidence_of(old self, changed: none)
+  claim if fails { identical(self, old self) }
+
   a = @names.number_of(first)
   b = @names.number_of(second)
   edge = @exchange.edge_between(a, b) else fail :unknown_edge(Ends { first, second })

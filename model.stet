@@ -40,6 +40,21 @@ internal spec fn is_table(rows: [List<F64>], height: Int, width: Int) -> Bool {
   rows.size == height and every row in rows { row.size == width and are_weights(row) }
 }
 
+// Whether `weights` has each number in `rows`, where the next row or column is this many steps on.
+internal spec fn has_rows(
+  weights: [Weight],
+  rows: [List<F64>],
+  row_step: Int,
+  column_step: Int,
+) -> Bool {
+  every at, row in rows {
+    every column, number in row {
+      weights.get(at * row_step + column * column_step) is some(stored)
+        and Weight.of(number) == stored
+    }
+  }
+}
+
 // Adds an edge. `rows[i][j]` says how well state i of `first` goes with state j of `second`. Only
 // the ratios between the weights matter, and a zero forbids that pair of states.
 pub fn Model.connect(edit self, first: Str, second: Str, rows: [List<F64>]) fails Problem {
@@ -73,14 +88,24 @@ internal fn read_table(
   width: Size,
 ) -> List<Weight> fails Problem {
   claim succeeds == is_table(rows, height, width)
+  claim if succeeds {
+    result.size == height * width and has_rows(result, rows, width, 1)
+  }
 
   if rows.size != height or rows.any(row => row.size != width) {
     fail :wrong_table_shape(Ends { first, second })
   }
 
   var weights = List<Weight>()
-  for row in rows {
-    for number in row {
+  for at, row in rows {
+    invariant weights.size == at * width and has_rows(weights, rows[..at], width, 1)
+
+    for column, number in row {
+      invariant weights.size == at * width + column and has_rows(weights, rows[..at], width, 1)
+      invariant every earlier in 0..column {
+        Weight.of(row[earlier]) == weights[at * width + earlier]
+      }
+
       weights.push(Weight.of(number) else fail :bad_table_weight(Ends { first, second }))
     }
   }

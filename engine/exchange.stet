@@ -198,6 +198,8 @@ pub fn Exchange.neighbors(self, node: Size) -> List<Size> {
 
 // Returns the position of the edge between two nodes, if there is one.
 pub fn Exchange.edge_between(self, a: Size, b: Size) -> Size? {
+  claim if result is some(edge) { edge < @edges.size and joins(@edges[edge], a, b) }
+
   (number, _) = try @messages_between(a, b)
   @messages[number].edge
 }
@@ -213,11 +215,23 @@ fn Exchange.messages_between(self, a: Size, b: Size) -> (Size, Size)? {
 // Replaces an edge's table, which has a row for each state of the edge's first node.
 pub fn Exchange.set_table(edit self, edge: Size, take weights: List<Weight>) {
   require weights.size == @edges[edge].weights.size
+  spec own = (old @piece_of)[(old @edges)[edge].first]
+
+  claim @keeps_evidence_of(old self) and identical(@turns, old @turns)
+  claim @edges.size == old @edges.size and every other, now in @edges {
+    before = (old @edges)[other]
+    identical(now, if other == edge { Edge { ..before, weights: old weights } } else { before })
+  }
+
+  claim @is_stale[@edges[edge].first] and @is_stale[@edges[edge].second]
+  claim if @pieces[own].is_strong and (old @pieces)[own].may_lean {
+    @has_forgotten_just(own, before: old self)
+  } else if not lifts_a_zero((old @edges)[edge].weights, old weights) {
+    identical(@messages, old @messages) and identical(@nodes, old @nodes)
+  }
 
   (first, second) = (@edges[edge].first, @edges[edge].second)
   may_leave_zeros = lifts_a_zero(@edges[edge].weights, weights)
-  @mark_stale(first)
-  @mark_stale(second)
   @edges[edge].weights = weights
   piece = @piece_of[first]
   @pulls.set(edge, @edges[edge], piece)
@@ -229,6 +243,8 @@ pub fn Exchange.set_table(edit self, edge: Size, take weights: List<Weight>) {
   }
 
   @pieces[piece].is_strong = is_strong
+  @mark_stale(first)
+  @mark_stale(second)
 }
 
 pub fn Exchange.set_evidence(edit self, node: Size, take evidence: List<Weight>) {
@@ -241,6 +257,16 @@ pub fn Exchange.set_evidence(edit self, node: Size, take evidence: List<Weight>)
     identical(@messages, old @messages)
   } else if @pieces[@piece_of[node]].is_strong {
     @has_forgotten_just(@piece_of[node], before: old self)
+  }
+
+  // A piece that keeps its messages remembers that it took evidence back, in case a new table makes
+  // it strong.
+  claim if takes_back((old @nodes)[node].evidence, old evidence) {
+    every number, message in @messages {
+      if message.is_sent and @is_in_piece(number, @piece_of[node]) {
+        @pieces[@piece_of[node]].may_lean
+      }
+    }
   }
 
   may_leave_zeros = lifts_a_zero(@nodes[node].evidence, evidence)

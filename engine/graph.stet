@@ -14,6 +14,13 @@ pub fn joins(edge: Edge, a: Int, b: Int) -> Bool {
 
 // Takes a table whose rows have `width` weights, and returns it with its columns as rows.
 pub fn transpose(weights: [Weight], width: Size) -> List<Weight> {
+  claim result.size == weights.size
+  claim every row in 0..weights.size / width {
+    every column in 0..width {
+      result[row + column * (weights.size / width)] == weights[row * width + column]
+    }
+  }
+
   height = weights.size / width
   List.filled_by(weights.size, at => weights[at % height * width + at / height])
 }
