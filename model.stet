@@ -98,8 +98,6 @@ internal fn read_table(
 
   var weights = List<Weight>()
   for at, row in rows {
-    invariant weights.size == at * width and has_rows(weights, rows[..at], width, 1)
-
     for column, number in row {
       invariant weights.size == at * width + column and has_rows(weights, rows[..at], width, 1)
       invariant every earlier in 0..column {
