@@ -52,11 +52,12 @@ demo/main.stet is a longer example, with a loop.
 | `Network.new(model)` | Fixes the graph. Every node starts with no evidence. |
 | `set_evidence(node, weights)` | Replaces a node's evidence. A zero rules a state out. |
 | `observe(node, state)`, `clear_evidence(node)` | Replace it with certainty, or with equal weights. |
+| `set_table(first, second, rows)` | Replaces the table of the edge between two nodes, with a row for each state of `first` (see Replacing a table). |
 | `run(tolerance:, max_updates:)` | Passes messages, always the one that would change most in its piece, after a first sweep of the branches (see Speed). Its `Report` has the `accuracy`, the number of `updates`, the `largest_change` that's left, and the nodes that are `contradictions`. |
 | `belief(node)` | Returns the node's `states`, `probabilities` and `accuracy`, with `probability(state)` and `likeliest()`. It fails with `Contradiction` if no state is possible. |
 | `explain(node)` | Returns the node's own `evidence` and `log_evidence`, and its neighbors' `pushes`, strongest first. Each has its `support` and `log_support` for every state, the states that it pushes `toward` or has `ruled_out`, and its `strength`. It works on a contradiction too. |
 | `restart()` | Forgets the messages and keeps the evidence. The first piece has the next turn. |
-| `solve(max_cost:)` | Returns a `Solution`, with exact answers for the evidence as it stands (see Solving). |
+| `solve(max_cost:)` | Returns a `Solution`, with exact answers for the evidence and the tables as they stand (see Solving). |
 
 A node's belief is its `evidence` times every push's `support`, scaled to add up to 1. But a strong
 push can have a share that's too small for a float, which shows as 0. So to work a belief out, add
@@ -138,7 +139,7 @@ up to about 0.3 s and 40 MB, so choose a higher limit to suit your memory.
 |-|-|
 | `:exact` | The graph has no loops and the run finished. The answer is full enumeration's, up to rounding. |
 | `:approximate(:converged)` | The graph has a loop, and no state's share of any message would change by more than a factor of e^`tolerance`. The default is 1e-9, or one part in a billion. |
-| `:approximate(:not_converged)` | The run stopped at `max_updates`, or the evidence has changed since. Run again to carry on. |
+| `:approximate(:not_converged)` | The run stopped at `max_updates`, or evidence or a table has changed since. Run again to carry on. |
 
 A graph without loops ignores `tolerance`, and by default runs to the end. With loops, the default
 `max_updates` is 400 for each edge, and at least 100,000. There, once the branches are swept, the
@@ -171,6 +172,23 @@ earlier lean after other changes, such as from [9, 1] to [1, 9]. To get rid of t
 node's evidence before replacing it, or call `restart()`. If the node's weights were equal anyway,
 clearing them takes nothing back, so restart.
 
+## Replacing a table
+`network.set_table("bridge", "mill", [[2.0, 1.0], [1.0, 2.0]])` corrects one edge. The rows are for
+the node that's named first, whichever way round the edge was added, and the edge keeps its place in
+the order. Two nodes with no edge between them fail with `unknown_edge`, as does a node with itself.
+Nodes and edges can't be added to a network or removed from it.
+
+Later runs and solutions use the new table. The next run resumes from the messages that have been
+passed, so a small correction is cheap. Other pieces keep all of theirs, and the edge's own piece
+loses some in just two cases:
+- If the new table allows a pair of states that the old one forbade, the messages whose zeros may
+  have come from the old one are withdrawn.
+- If it makes the piece strong, and the piece still has its messages from when evidence was taken
+  back there, it forgets them all. Its loops would otherwise magnify what's left of that evidence.
+
+A new table takes no evidence back. So **a strong piece can keep a lean that an old table gave it,**
+even if the new one is all ones. Call `restart()` to get rid of that.
+
 ## Speed
 bench/main.stet measured these on one core, with two states and some evidence on every node.
 
@@ -184,8 +202,14 @@ bench/main.stet measured these on one core, with two states and some evidence on
 A branch is an edge whose cutting would leave a tree on either side. A first run begins by sending
 each message on a branch once, which is all that a graph without loops needs. After that, an update
 takes time in proportion to the number of neighbors that its receiver has, so resuming after most of
-a tree's evidence has changed can take quadratic time. Call `restart()` before the run in that case.
-A node that's on thousands of loops can make any run slow, and a restart doesn't help there.
+a tree's evidence or tables have changed can take quadratic time. Call `restart()` before the run in
+that case. A node that's on thousands of loops can make any run slow, and a restart doesn't help
+there.
+
+Replacing every table of a chain or a star of 100,000 nodes takes 0.1 s, and a restart and a run
+take as long again. Restart before running such a star if its leaves have evidence or its tables
+favor a state, since resuming then takes 2 s for just 4,000 nodes. In the grid above, the run after
+replacing one table took about 1 ms.
 
 test/large.stet measured solving, and then reading every belief and explanation, with two states.
 
@@ -206,8 +230,14 @@ that are all connected to each other are too large.
 Each of these is about calls that return.
 - **Input.** `add_node`, `connect`, `set_evidence`, `observe`, `clear_evidence` and `run` refuse
   exactly the input that's bad, and a refusal leaves the model or the network as it was. A node keeps
-  the states and the evidence that it's given, and an edge its two ends. Storing a table, making a
-  network from the model, and keeping a weight's value beyond whether it's zero, are only tested.
+  the states and the evidence that it's given, and an edge its two ends. That `connect` stores its
+  table, making a network from the model, and keeping a weight's value beyond whether it's zero, are
+  only tested.
+- **Replacing a table.** `set_table` succeeds exactly when both nodes are known, an edge is found
+  between them, and the rows have their shape and good weights. An edge between them then has those
+  rows, the right way round. No evidence changes, nor any table between other nodes, nor any edge's
+  ends or place, and a refusal changes nothing at all. That an edge is always found if it's there is
+  only tested.
 - **Zero evidence.** A state that a node's evidence gives zero weight has a probability of exactly 0.
   Running, restarting and giving evidence to another node all leave that evidence as it is.
 - **No zeros from underflow.** Adding, multiplying or dividing positive weights never gives zero. When
@@ -216,15 +246,15 @@ Each of these is about calls that return.
   Passing the right table and messages to those steps is only tested.
 - **Contradictions.** A network's `belief` fails with one, and a run's report lists one, exactly
   when each of the node's states has a zero in its evidence or in a neighbor's message. Taking those
-  messages back when evidence is withdrawn is only tested, and so is the whole rule that
-  contradictions are real.
+  messages back when evidence is withdrawn or a table is replaced is only tested, and so is the
+  whole rule that contradictions are real.
 - **Ruling out.** A push's `ruled_out` lists exactly the states that have a true zero in its message,
   however small the other shares are. Finding each neighbor's message is only tested.
 - **Accuracy.** No run's answer is marked exact if a loop was found. It's exact or converged only if
   every message has been sent (with loops, every one on a branch), no node is waiting to have its
   messages worked out again, and each message's recorded change is 0 or within the tolerance. New
-  evidence or a restart takes that mark away. Finding loops and branches, and recording the right
-  change for each message, are only tested.
+  evidence, a new table or a restart takes that mark away. Finding loops and branches, and recording
+  the right change for each message, are only tested.
 - **Limits.** A run's `updates` is the number of messages that it sent. It never goes past a
   `max_updates` that it's given, and stops unfinished only at its limit. If no loop was found and no
   limit is given, it ends exact. With loops, the default limit is 400 for each edge or 100,000. That
@@ -234,12 +264,15 @@ Each of these is about calls that return.
   worked out again. The order of ties is only tested.
 - **Turns.** A turn goes to the next piece that has a recorded change above the tolerance, and every
   other piece that has one gets nearer to its own. A restart gives the turn to the first piece, and
-  new evidence doesn't move it. Finding and ordering the pieces, and that a run takes one turn for
-  each update and carries on from the last run's, are only tested.
+  neither new evidence nor a new table moves it. Finding and ordering the pieces, and that a run
+  takes one turn for each update and carries on from the last run's, are only tested.
 - **Forgetting.** When evidence is found to be taken back in a strong piece, all of that piece's
   messages count as unsent, and no other piece's are withdrawn. Evidence that takes nothing back
-  withdraws none. Telling what's taken back and which pieces are strong, and that a withdrawn
-  message is even again, are only tested.
+  withdraws none. Another piece that has sent messages is marked when evidence is taken back there,
+  and a table that makes a marked piece strong has it forget in the same way. Any other table that
+  lifts no zero leaves every message as it was. Telling what's taken back, what lifts a zero and
+  which pieces are strong, that a mark lasts until its piece forgets, and that a withdrawn message
+  is even again, are only tested.
 - **Solutions.** Solving can only read the network. A solution keeps the evidence that the network
   had, and a state that this gives zero weight has a probability of exactly 0. `too_large()` and
   `contradictions()` list, in order, just the nodes for which `belief` and `scenario` fail that way.
@@ -252,27 +285,30 @@ Each of these is about calls that return.
 - A solution's beliefs, contradictions, pushes and scenarios match full enumeration, on drawn graphs
   of up to eight nodes in a piece, with loops, zeros, and weights from 1e-322 to 1e307. Its pushes
   are grouped and ordered as they should be, and add up to its beliefs.
-- A solution is the very same after runs and changes of evidence as on a new network. A piece's cost
-  doesn't change with its weights, and neither that nor its beliefs change with other pieces.
+- A solution is the very same after runs and changes of evidence or tables as on a new network. A
+  piece's cost doesn't change with its weights, and neither that nor its beliefs change with other
+  pieces.
 - Pieces without loops are solved with a limit of 0. The sizes under Speed are solved in order and
   shuffled, and a sweep of a grid stays narrow in drawn orders. Blocks are found on every connected
   graph of five nodes.
 - Runs on graphs without loops match full enumeration, piece by piece. They're drawn with up to four
-  pieces and six states, with zeros, with weights from 1e-322 to 1e307, and with evidence that
-  changes after runs that finished or were cut short. So do their pushes, with `toward` and
-  `strength`.
+  pieces and six states, with zeros, with weights from 1e-322 to 1e307, and with evidence and
+  tables that change after runs that finished or were cut short. So do their pushes, with `toward`
+  and `strength`, as the evidence changes.
 - Each update after the branches' sweep is the largest of the piece whose turn it is, and a
   converged run has no change left above its tolerance, against working out every message again in
   logarithms, on all those kinds of weight.
 - Pieces end just where they would have if the loops beside them that never settle were at rest.
   Turns stay quick among 33,000 pieces.
 - After evidence is taken back, its piece converges on a new network's answer, with weak or strong
-  loops.
+  loops, even if new tables turn one kind into the other.
 - New evidence keeps every message, apart from the zeros that may have depended on the old, and
   those of a strong piece that forgets. Giving it takes linear time in all, around a hub of 100,000
   nodes and in strong pieces of that size.
+- A new table withdraws just the zeros that may have depended on the old, unless its piece forgets.
+  Replacing every table takes linear time in all, in a chain or a star of 100,000 nodes.
 - With or without loops, a state that's ruled out is really impossible, and contradictions go away
-  with the evidence that caused them.
+  with the evidence or the table that caused them.
 - The logarithms of a node's pushes and evidence add up to its belief, on all those kinds of weight.
   The error is their own rounding, so about five digits are left where loops have driven shares as
   low as they go.
