@@ -33,9 +33,9 @@ type Piece {
   may_lean: Bool = false,
 }
 
-// A node is stale if its evidence or what it has heard has changed since it last offered its
-// neighbors their messages. `turns` is right about every message whose sender isn't stale, unless
-// it's owed.
+// A node is stale if its evidence, one of its tables or what it has heard has changed since it last
+// offered its neighbors their messages. `turns` is right about every message whose sender isn't
+// stale, unless it's owed.
 pub type Exchange {
   pub readonly nodes: List<Node>,
   pub readonly has_loops: Bool,
@@ -208,7 +208,11 @@ pub fn Exchange.edge_between(self, a: Size, b: Size) -> Size? {
 // neighbors, so that finding each of a hub's edges takes linear time in all.
 fn Exchange.messages_between(self, a: Size, b: Size) -> (Size, Size)? {
   near = if @outgoing[a].size <= @outgoing[b].size { a } else { b }
-  number = try @outgoing[near].first_where(own => joins(@edges[@messages[own].edge], a, b))
+  number = try @outgoing[near].first_where(own => {
+    edge = @edges[@messages[own].edge]
+    min(edge.first, edge.second) == min(a, b) and max(edge.first, edge.second) == max(a, b)
+  })
+
   (number, @outgoing[@messages[number].receiver][@messages[number].slot])
 }
 

@@ -8,7 +8,7 @@ import ./weight { Weight }
 // `weights` is the edge's table, with a row for each state of `first`, one row after another.
 pub data Edge { first: Size, second: Size, weights: List<Weight> }
 
-pub fn joins(edge: Edge, a: Int, b: Int) -> Bool {
+pub spec fn joins(edge: Edge, a: Int, b: Int) -> Bool {
   (edge.first == a and edge.second == b) or (edge.first == b and edge.second == a)
 }
 
