@@ -227,59 +227,65 @@ nodes takes 8 s and 2 GB. Dense pieces are slower to plan: it takes 5 s to find 
 that are all connected to each other are too large.
 
 ## What's proved
-Each of these is about calls that return.
+Each of these is about calls that return. Three gaps apply throughout, and are only tested:
+- **The numbers.** No probability is proved right, apart from the zeros below. That includes those
+  that are marked exact.
+- **The graph's shape:** finding its pieces, loops and branches, and which pieces are strong.
+- **How much a message would change.** The rules below go by the change that's recorded for it.
+
+These are proved of the calls that you make:
 - **Input.** `add_node`, `connect`, `set_evidence`, `observe`, `clear_evidence` and `run` refuse
   exactly the input that's bad, and a refusal leaves the model or the network as it was. A node keeps
   the states and the evidence that it's given, and an edge its two ends. That `connect` stores its
   table, making a network from the model, and keeping a weight's value beyond whether it's zero, are
   only tested.
 - **Replacing a table.** `set_table` succeeds exactly when both nodes are known, an edge is found
-  between them, and the rows have their shape and good weights. An edge between them then has those
-  rows, the right way round. No evidence changes, nor any table between other nodes, nor any edge's
-  ends or place, and a refusal changes nothing at all. That an edge is always found if it's there is
-  only tested.
-- **Zero evidence.** A state that a node's evidence gives zero weight has a probability of exactly 0.
-  Running, restarting and giving evidence to another node all leave that evidence as it is.
-- **No zeros from underflow.** Adding, multiplying or dividing positive weights never gives zero. When
-  a message is worked out, a state gets a zero exactly when the table forbids it with each of the
-  sender's states that its evidence and its other neighbors leave open. That's proved of each step.
-  Passing the right table and messages to those steps is only tested.
+  between them, and the rows have their shape and good weights. Their edge then has those rows, the
+  right way round. No evidence changes, nor any table between other nodes, nor any edge's ends or
+  place, and a refusal changes nothing at all. That an edge is always found if it's there is only
+  tested.
+- **Zero evidence.** A state that a node's evidence gives zero weight has a probability of exactly 0,
+  in a run and in a solution. Running, restarting and giving evidence to another node all leave that
+  evidence as it is.
 - **Contradictions.** A network's `belief` fails with one, and a run's report lists one, exactly
-  when each of the node's states has a zero in its evidence or in a neighbor's message. Taking those
-  messages back when evidence is withdrawn or a table is replaced is only tested, and so is the
-  whole rule that contradictions are real.
-- **Ruling out.** A push's `ruled_out` lists exactly the states that have a true zero in its message,
-  however small the other shares are. Finding each neighbor's message is only tested.
-- **Accuracy.** No run's answer is marked exact if a loop was found. It's exact or converged only if
-  every message has been sent (with loops, every one on a branch), no node is waiting to have its
-  messages worked out again, and each message's recorded change is 0 or within the tolerance. New
-  evidence, a new table or a restart takes that mark away. Finding loops and branches, and recording
-  the right change for each message, are only tested.
+  when each of the node's states has a zero in its evidence or in a neighbor's message. That the
+  contradiction is real, and goes away with the evidence or the table that caused it, is only tested.
+- **Accuracy.** No run's answer is marked exact if a loop was found. It's marked exact only if every
+  message has been sent and none would change. It's marked converged only if every message on a
+  branch has been sent, and no message would change by more than the tolerance. New evidence, a new
+  table or a restart takes either mark away.
 - **Limits.** A run's `updates` is the number of messages that it sent. It never goes past a
   `max_updates` that it's given, and stops unfinished only at its limit. If no loop was found and no
-  limit is given, it ends exact. With loops, the default limit is 400 for each edge or 100,000. That
-  a run ends at all, and the default tolerance, are only tested.
-- **Order.** Each message that's sent is an unsent one on a branch, or if there are none, has the
-  largest recorded change in its piece (without loops, in the graph), with no node waiting to be
-  worked out again. The order of ties is only tested.
-- **Turns.** A turn goes to the next piece that has a recorded change above the tolerance, and every
-  other piece that has one gets nearer to its own. A restart gives the turn to the first piece, and
-  neither new evidence nor a new table moves it. Finding and ordering the pieces, and that a run
-  takes one turn for each update and carries on from the last run's, are only tested.
-- **Forgetting.** When evidence is found to be taken back in a strong piece, all of that piece's
-  messages count as unsent, and no other piece's are withdrawn. Evidence that takes nothing back
-  withdraws none. Another piece that has sent messages is marked when evidence is taken back there,
-  and a table that makes a marked piece strong has it forget in the same way. Any other table that
-  lifts no zero leaves every message as it was. Telling what's taken back, what lifts a zero and
-  which pieces are strong, that a mark lasts until its piece forgets, and that a withdrawn message
-  is even again, are only tested.
-- **Solutions.** Solving can only read the network. A solution keeps the evidence that the network
-  had, and a state that this gives zero weight has a probability of exactly 0. `too_large()` and
-  `contradictions()` list, in order, just the nodes for which `belief` and `scenario` fail that way.
-  `explain` fails for just those that are too large, and all three fail for an unknown node. The
-  costs of the plans that are chosen for a piece add up to no more than the limit that they're
-  given. Counting those costs, telling which pieces are contradictions, and all of the other numbers
-  in a solution, are only tested.
+  limit is given, it ends exact. With loops, the default limit is 400 for each edge, or 100,000 if
+  that's more. That a run ends at all, and the default tolerance, are only tested.
+- **Order.** Unsent messages on branches go first. After that, each message that's sent has the
+  largest change in its piece (without loops, in the graph). The order of ties is only tested.
+- **Solutions.** Solving changes nothing in the network, and a solution keeps the evidence that the
+  network had. `too_large()` and `contradictions()` list, in order, just the nodes for which `belief`
+  and `scenario` fail that way. `explain` fails for just those that are too large, and all three
+  fail for an unknown node. Which pieces are too large or contradictions, and that a solution uses
+  the latest tables, are only tested.
+
+These are proved of single steps inside the package. That your calls take just those steps, with the
+right inputs, is only tested.
+- **No state is ruled out by underflow.** Adding, multiplying or dividing positive weights never gives
+  zero. A message gives a state zero exactly when the table forbids it with every state that's open
+  to the sender, going by its evidence and its other neighbors. A probability that's too small for
+  a float is still shown as 0, so a 0 there doesn't mean impossible.
+- **Ruling out.** A push's `ruled_out` lists exactly the states that have a true zero in its message,
+  however small the other shares are.
+- **Turns.** A turn goes to the next piece that has a change above the tolerance, and every other
+  piece that has one gets nearer to its own. A restart gives the turn to the first piece, and neither
+  new evidence nor a new table moves it. That a run takes one turn for each update, and carries on
+  from the last run's, is only tested.
+- **Forgetting.** Taking back evidence in a strong piece makes all of that piece's messages count as
+  unsent, and no other piece's. Evidence that takes nothing back makes none count as unsent. A piece
+  that isn't strong, and has sent messages, makes a note when evidence is taken back there. A table
+  that makes it strong while it has that note has it forget too. Any other table that allows no new
+  pair of states leaves every message as it was. Telling which changes take evidence back or allow a
+  new pair, that the note lasts, and that forgetting leaves no lean, are only tested.
+- **Cost.** The plan that's chosen for solving a piece with loops costs no more than the limit.
+  Counting that cost is only tested, and nothing is proved about time or memory.
 
 ## What's only tested
 - A solution's beliefs, contradictions, pushes and scenarios match full enumeration, on drawn graphs
