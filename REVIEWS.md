@@ -56,3 +56,58 @@ and "alike at r" is the table [[r, 1], [1, r]].
    for just 8,000 leaves. Should a tree sweep again when that's cheaper, in spite of rule 5?
 3. **A run can miss a contradiction.** Three nodes that must all differ converge in 0 updates, with no
    contradiction listed. Solving finds it, but a piece that's too large has no such check.
+
+## 2027-01-09, a second review, at 75d3e7d
+Two more bugs, both of speed, and no wrong exact answer. The code hasn't changed since the review
+above, so its bugs and gaps still stand. The words for states and tables are the same.
+
+### What I tried
+I looked at larger solved networks, at loops that never settle, and at finding a piece too large.
+- 6,099 drawn networks of 9 to 60 nodes, with loops, zeros, ties, one to four states, weights up to
+  2^900 and replaced tables, against variable elimination in whole numbers. Whether each was a
+  contradiction, its scenario, and the beliefs of three of its nodes were all right.
+- Mirror images in stars and chains of 100,001 nodes, which a solution kept exactly tied, and fully
+  connected pieces near the default `max_cost`, with 2 to 214 states, which kept to README.md's rate.
+- An empty model, lone nodes, odd names, the ends of the ranges of `tolerance` and `max_cost`, and
+  README.md's two examples. All were right.
+- A loop that never settles, with a hub on it, a chain from it, or other pieces beside it, and
+  sparse graphs in which many small nodes share a few thousand hubs.
+
+### Bugs
+**1. A first run takes minutes on 4,003 nodes with one loop.**
+- Input: a triangle h, y, z must agree, by [[1, 0], [0, 1]]. Node h also has 4,000 leaves, each alike
+  at 4. Give y [9, 1], and `run()`.
+- Right answer: "not converged", in seconds at most. With the same 4,000 nodes in a chain from h, the
+  run makes just as many updates, in 0.4 s. With the triangle alike at 1,000,000 and 2,000 leaves, it
+  converges in 6 ms. README.md says that an update's time goes by its receiver's neighbors, but the
+  only slow runs that it names are resumed ones, and those with a node "on thousands of loops".
+- What it did: it took **183 s** for its 1,601,200 updates, and the leaf that I read was still at 0.5
+  and 0.5. With 1,000 leaves it took 17 s, and with 2,000 it took 43 to 61 s, so the time grows about
+  as the square. Solving takes 13 ms.
+
+**2. Finding that a sparse piece is too large can take a minute and gigabytes.**
+- Input: 3,000 products and 150,000 customers. Connect each customer to five different products,
+  drawn at random, alike at 1.1. Solve, with the default `max_cost`.
+- Right answer: too large, in a few seconds. README.md gives 1.2 s for a grid of 250,000 nodes, and
+  about 2 KB for each node. It only warns that dense pieces are slower, and this one has five edges
+  for each node. With `max_cost: 1000`, the same answer takes 0.4 s.
+- What it did: it said too large after **64 s,** and the caller's memory peaked at **2.4 GB,** which
+  is 16 KB for each node. With 2,000 products and 100,000 customers it took 28 to 39 s. With 4,000
+  products and 300,000 customers of four each, it took 73 s and 3 GB.
+
+### Known gaps that could hurt, for the owner to decide
+1. **Many pieces that never settle can use up another piece's default run.** Rule 9 says that one
+   can't keep another from settling. That holds only over repeated runs, since they share one limit,
+   and no report says when the other piece is done. Should each piece have its own default limit, or
+   should the report name the pieces that haven't settled?
+   - A 30 by 30 grid is alike at 4, with its first corner observed as a. Alone, one run converges
+     with the far corner at 0.899 a. Add 1,000 separate triangles that must differ, by
+     [[0, 1], [1, 0]], each with [9, 1] on one node. After a run **the far corner is still 0.5,**
+     marked not converged. It takes 17 runs to get where one did.
+   - Ten such triangles are enough to leave that grid short of its answer, by 0.0002, if it's alike
+     at 1.9 and every node has [1.01, 1] in place of the observation.
+2. **A converged run can be certain where the evidence is evenly split, even with mild tables.**
+   README.md warns of "strong loops", but a caller can't ask whether a piece is strong. Should a
+   report say so? Take 500 triangles that share the node h, all alike at 1.5. Give one outer node of
+   each [2, 1] and [1, 2] by turns. Solving gives h 0.5, and a run converges at **0.9999994 a.**
+   Start the turns with [1, 2], and it converges at 0.9999994 b.
