@@ -147,6 +147,22 @@ pub fn triangle(rows: [List<F64>]) -> Plain {
   }
 }
 
+// Returns some nodes with no evidence, of which every two are joined by the same table.
+pub fn complete(node_count: Size, rows: [List<F64>]) -> Plain {
+  var plain = Plain { evidence: List.filled(node_count, List.filled(rows.size, 1.0)), edges: [] }
+  for second in 0..node_count {
+    for first in 0..second { plain.edges.push(PlainEdge { first, second, rows }) }
+  }
+
+  plain
+}
+
+// Hangs a new node with no evidence from `stem`. The table's rows are for the new node.
+pub fn Plain.hang(edit self, stem: Size, rows: [List<F64>]) {
+  @edges.push(PlainEdge { first: @evidence.size, second: stem, rows })
+  @evidence.push(List.filled(rows.size, 1.0))
+}
+
 // Adds another graph, unconnected, whose nodes are numbered after this one's.
 pub fn Plain.add(edit self, other: Plain) {
   start = @evidence.size

@@ -1,9 +1,11 @@
-// Evidence that's taken back mustn't go on deciding the answer, and other changes have to resume.
+// Evidence or a table that's taken back mustn't go on deciding the answer, and other changes have
+// to resume.
 
 import beliefs { Contradiction, Network, Push }
 import random { Rng }
 import ./plain {
-  Mix, Plain, PlainEdge, agreement, are_close, grid, name, random_evidence, random_graph, triangle,
+  Mix, Plain, PlainEdge, agreement, are_close, complete, grid, name, random_evidence, random_graph,
+  triangle,
 }
 
 fn alike_at(ratio: F64) -> List<List<F64>> { agreement(2, same: ratio, different: 1.0) }
@@ -140,6 +142,43 @@ test "evidence that was taken back from a weak grid isn't magnified by stronger 
   for node in 0..100 {
     expect network.belief(name(node)).probabilities == [0.5, 0.5]
   }
+}
+
+test "a table that's taken back no longer decides a strong piece" {
+  (before, after): (List<List<F64>>, List<List<F64>>) =
+    each(([[2.0, 2.0], [1.0, 1.0]], alike_at(1.0)), ([[1.0, 1.0], [0.0, 0.0]], alike_at(2.0)))
+
+  var plain = complete(4, alike_at(9.0))
+  plain.edges.push(PlainEdge { first: 0, second: 4, rows: before })
+  plain.evidence.push([1.0, 1.0])
+  var network = plain.network()
+  _ = network.run()
+  expect network.belief("n1").probabilities[0] > 0.99
+  network.set_table("n0", "n4", after)
+  expect network.run().accuracy == :approximate(:converged)
+  expect network.belief("n1").probabilities == [0.5, 0.5]
+}
+
+test "nor does an observation that it passed on" {
+  var plain = grid(4, alike_at(4.0))
+  plain.evidence[15] = [1.0, 2.0]
+  plain.hang(0, alike_at(4.0))
+  var network = plain.network()
+  network.observe("n16", "a")
+  _ = network.run()
+  network.set_table("n16", "n0", alike_at(1.0))
+  expect network.run().accuracy == :approximate(:converged)
+  expect network.belief("n10").probabilities[0].is_near(0.014076, 5e-7)
+}
+
+test "a table that takes nothing back resumes in a strong piece" {
+  var plain = grid(30, alike_at(4.0))
+  for edit weights in plain.evidence { weights = [1.0, 2.0] }
+  var network = plain.network()
+  first = network.run()
+  network.set_table("n465", "n466", alike_at(5.0))
+  second = network.run()
+  expect second.accuracy == :approximate(:converged) and 10 * second.updates < first.updates
 }
 
 type History = kept | taken_back | taken_back_before_any_run | taken_back_and_restarted
