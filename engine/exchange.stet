@@ -220,6 +220,7 @@ fn Exchange.messages_between(self, a: Size, b: Size) -> (Size, Size)? {
 pub fn Exchange.set_table(edit self, edge: Size, take weights: List<Weight>) {
   require weights.size == @edges[edge].weights.size
   spec own = (old @piece_of)[(old @edges)[edge].first]
+  spec is_taken_back = takes_back((old @edges)[edge].weights, old weights)
 
   claim @keeps_evidence_of(old self) and identical(@turns, old @turns)
   claim @edges.size == old @edges.size and every other, now in @edges {
@@ -228,11 +229,13 @@ pub fn Exchange.set_table(edit self, edge: Size, take weights: List<Weight>) {
   }
 
   claim @is_stale[@edges[edge].first] and @is_stale[@edges[edge].second]
-  claim if @pieces[own].is_strong and (old @pieces)[own].may_lean {
+  claim if @pieces[own].is_strong and (is_taken_back or (old @pieces)[own].may_lean) {
     @has_forgotten_just(own, before: old self)
   } else if not lifts_a_zero((old @edges)[edge].weights, old weights) {
     identical(@messages, old @messages) and identical(@nodes, old @nodes)
   }
+
+  claim if is_taken_back { @knows_of_a_lean(own) }
 
   (first, second) = (@edges[edge].first, @edges[edge].second)
   may_leave_zeros = lifts_a_zero(@edges[edge].weights, weights)
@@ -263,14 +266,8 @@ pub fn Exchange.set_evidence(edit self, node: Size, take evidence: List<Weight>)
     @has_forgotten_just(@piece_of[node], before: old self)
   }
 
-  // A piece that keeps its messages remembers that it took evidence back, in case a new table makes
-  // it strong.
   claim if takes_back((old @nodes)[node].evidence, old evidence) {
-    every number, message in @messages {
-      if message.is_sent and @is_in_piece(number, @piece_of[node]) {
-        @pieces[@piece_of[node]].may_lean
-      }
-    }
+    @knows_of_a_lean(@piece_of[node])
   }
 
   may_leave_zeros = lifts_a_zero(@nodes[node].evidence, evidence)
@@ -298,6 +295,14 @@ fn lifts_a_zero(before: [Weight], after: [Weight]) -> Bool {
 }
 
 fn are_equal(weights: [Weight]) -> Bool { weights.all(each => each == weights[0]) }
+
+// Whether a piece has either no messages that could hold a lean, or a note that they may. A strong
+// piece never has that note.
+spec fn Exchange.knows_of_a_lean(self, piece: Int) -> Bool {
+  every number, message in @messages {
+    if message.is_sent and @is_in_piece(number, piece) { @pieces[piece].may_lean }
+  }
+}
 
 // Whether one piece's messages are all unsent, and the others are as they were before.
 spec fn Exchange.has_forgotten_just(self, piece: Int, before: Exchange) -> Bool {

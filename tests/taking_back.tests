@@ -266,7 +266,6 @@ test "evidence that's taken back leaves no lean, on any graph" (seed: u32, mix: 
 test "evidence that's taken back leaves no lean, whenever the tables are replaced" (seed: u32) {
   var rng = random.new(seed)
   var plain = random_alike(edit rng)
-  state_count = plain.evidence[0].size
   var network = plain.network()
   for _ in 0..3 {
     node = name(rng.below(plain.evidence.size))
@@ -274,10 +273,47 @@ test "evidence that's taken back leaves no lean, whenever the tables are replace
       if step == 0 { network.observe(node, "a") }
       if step == 2 { network.clear_evidence(node) }
       if rng.chance(0.5) { _ = network.run(max_updates: rng.below(300)) }
-      ratio = [1.2, 1.5, 4.0, 30.0][rng.below(4)]
-      for at in 0..plain.edges.size {
-        if rng.chance(0.1) { continue }
-        plain.set_table(edit network, edit rng, at, agreement(state_count, ratio, different: 1.0))
+      replace_most_tables(edit plain, edit network, edit rng)
+    }
+
+    expect_answer_of_a_new_network(plain, edit network)
+  }
+}
+
+// Makes a graph from `random_alike` weak or strong, whichever it was before.
+fn replace_most_tables(
+  edit plain: Plain,
+  edit network: Network,
+  edit rng: Rng,
+  except: Size? = none,
+) {
+  rows = agreement(plain.evidence[0].size, [1.2, 1.5, 4.0, 30.0][rng.below(4)], different: 1.0)
+  for at in 0..plain.edges.size {
+    if except != at and rng.chance(0.9) { plain.set_table(edit network, edit rng, at, rows) }
+  }
+}
+
+test "nor does a table that's taken back, on any edge" (seed: u32, mix: Mix) {
+  var rng = random.new(seed)
+  var plain = random_alike(edit rng)
+  state_count = plain.evidence[0].size
+  var network = plain.network()
+  for _ in 0..3 {
+    // The mistake either forbids a pair of states that's then allowed, or gives way to equal
+    // weights.
+    at = rng.below(plain.edges.size)
+    var mistake = plain.edges[at].random_rows(edit rng, mix)
+    is_forbidding = rng.chance(0.5)
+    mistake[0][0] = 9.0
+    mistake[rng.below(state_count)][1] = if is_forbidding { 0.0 } else { 1.0 }
+    correction = agreement(state_count, if is_forbidding { 7.0 } else { 2.0 }, different: 2.0)
+    for rows in [mistake, correction] {
+      plain.set_table(edit network, edit rng, at, rows)
+      for _ in 0..rng.below(3) {
+        _ = network.run(max_updates: rng.below(300))
+        if rng.chance(0.5) {
+          replace_most_tables(edit plain, edit network, edit rng, except: at)
+        }
       }
     }
 
