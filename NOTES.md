@@ -1,9 +1,6 @@
 # Notes
 
 ## Open questions
-- Should replacing a table ever count as taking evidence back? For now it doesn't, so that a
-  correction is cheap in a strong piece too. Such a piece can keep a lean that its old table gave
-  it, even if the new one is all ones, until `restart()`.
 - Does "replacing every table takes seconds at most" cover the run that follows? For now it covers
   just the replacing. That run sends the largest change first (rule 5), which around a hub can take
   quadratic time, as it does after most of the evidence has changed. `restart()` avoids that.
@@ -25,8 +22,8 @@
    messages.
 6. The pushes that I'm shown, with the node's own evidence, account for its whole answer.
 7. Input that's refused changes nothing.
-8. Evidence that I've taken back leaves no lean in a converged answer, beyond what the tolerance
-   leaves, whatever tables I replace before or after.
+8. Evidence or a table that I've taken back leaves no lean in a converged answer, beyond what the
+   tolerance leaves, whatever tables I replace before or after.
 9. A piece that never settles can't keep another piece from settling.
 10. Whatever a solution tells me matches full enumeration, up to rounding, loops and all. It never
     guesses, and never misses a contradiction in a piece that it has solved.
@@ -57,9 +54,9 @@
   messages with zeros, and those with zeros that were worked out from them, and so on. They count as
   unsent. A lean about the size of the tolerance can be left there, and shows in `toward`.
 - A table that allows a pair of states that the old one forbade withdraws its edge's messages with
-  zeros in the same way, in any piece.
-- Whether a piece is strong goes by the tables that it has now. If a new table makes it strong, and
-  it may still hold a lean from evidence that was taken back, it forgets its messages at once.
+  zeros in the same way.
+- Whether a piece is strong goes by the tables that it has now. So taking back the table that made a
+  piece strong lets it resume.
 - Pulls that add up to within 10^-12 of 0.99 count as 0.99, so that rounding can't make a strong
   piece weak.
 - Giving a node or an edge the very weights that it already has changes nothing, not even the

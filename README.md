@@ -179,15 +179,18 @@ the order. Two nodes with no edge between them fail with `unknown_edge`, as does
 Nodes and edges can't be added to a network or removed from it.
 
 Later runs and solutions use the new table. The next run resumes from the messages that have been
-passed, so a small correction is cheap. Other pieces keep all of theirs, and the edge's own piece
-loses some in just two cases:
-- If the new table allows a pair of states that the old one forbade, the messages whose zeros may
+passed, so a small correction is cheap. A table is **taken back** in the same two cases as evidence:
+the new one allows a pair of states that the old one forbade, or unequal weights are replaced by
+equal, positive ones. Other pieces keep all of their messages, and the edge's own piece loses some
+in just these cases:
+- If the table is taken back, and the piece is strong with the new one, it forgets them all.
+- So it does if the new table makes it strong, and it still has its messages from when evidence or a
+  table was taken back there. Its loops would otherwise magnify what's left of that.
+- Otherwise, if the new table allows a pair that the old one forbade, the messages whose zeros may
   have come from the old one are withdrawn.
-- If it makes the piece strong, and the piece still has its messages from when evidence was taken
-  back there, it forgets them all. Its loops would otherwise magnify what's left of that evidence.
 
-A new table takes no evidence back. So **a strong piece can keep a lean that an old table gave it,**
-even if the new one is all ones. Call `restart()` to get rid of that.
+After any other correction, **a strong piece can keep a lean that the old table gave it.** To get rid
+of that, replace the table with ones first, or call `restart()`.
 
 ## Speed
 bench/main.stet measured these on one core, with two states and some evidence on every node.
@@ -278,12 +281,12 @@ right inputs, is only tested.
   piece that has one gets nearer to its own. A restart gives the turn to the first piece, and neither
   new evidence nor a new table moves it. That a run takes one turn for each update, and carries on
   from the last run's, is only tested.
-- **Forgetting.** Taking back evidence in a strong piece makes all of that piece's messages count as
-  unsent, and no other piece's. Evidence that takes nothing back makes none count as unsent. A piece
-  that isn't strong, and has sent messages, makes a note when evidence is taken back there. A table
-  that makes it strong while it has that note has it forget too. Any other table that allows no new
-  pair of states leaves every message as it was. Telling which changes take evidence back or allow a
-  new pair, that the note lasts, and that forgetting leaves no lean, are only tested.
+- **Forgetting.** Taking back evidence or a table in a strong piece makes all of that piece's messages
+  count as unsent, and no other piece's. Evidence that takes nothing back makes none count as
+  unsent. A piece that isn't strong, and has sent messages, makes a note when either is taken back
+  there. A table that makes it strong while it has that note has it forget too. Any other table that
+  allows no new pair of states leaves every message as it was. Telling which changes take something
+  back or allow a new pair, that the note lasts, and that forgetting leaves no lean, are only tested.
 - **Cost.** The plan that's chosen for solving a piece with loops costs no more than the limit.
   Counting that cost is only tested, and nothing is proved about time or memory.
 
@@ -306,8 +309,8 @@ right inputs, is only tested.
   logarithms, on all those kinds of weight.
 - Pieces end just where they would have if the loops beside them that never settle were at rest.
   Turns stay quick among 33,000 pieces.
-- After evidence is taken back, its piece converges on a new network's answer, with weak or strong
-  loops, even if new tables turn one kind into the other.
+- After evidence or a table is taken back, its piece converges on a new network's answer, with weak
+  or strong loops, even if new tables turn one kind into the other.
 - New evidence keeps every message, apart from the zeros that may have depended on the old, and
   those of a strong piece that forgets. Giving it takes linear time in all, around a hub of 100,000
   nodes and in strong pieces of that size.

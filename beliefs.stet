@@ -165,8 +165,9 @@ pub fn Network.clear_evidence(edit self, node: Str) fails Problem {
 // goes with state j of `second`, whichever way round the edge was added.
 //
 // The next run resumes from the messages that have been passed, apart from zeros that the old table
-// may have caused. But if this makes a piece's loops strong after evidence was taken back there,
-// the piece forgets its messages.
+// may have caused. But a piece whose loops are now strong forgets its messages if this takes the
+// old table back, or if something was taken back there before. A table is taken back when a pair of
+// states that it forbade is allowed, or when unequal weights give way to equal, positive ones.
 pub fn Network.set_table(edit self, first: Str, second: Str, rows: [List<F64>]) fails Problem {
   claim succeeds
     == (@names.find(first) is some(a)
@@ -290,8 +291,8 @@ table accuracy_of(has_loops: Bool, has_converged: Bool) -> Accuracy {
 }
 
 // Forgets every message and keeps the evidence, so that the next run starts afresh. Strong loops
-// can keep up a lean from an old table, or from evidence that was replaced but not taken back, and
-// this gets rid of it.
+// can keep up a lean from evidence or a table that was replaced but not taken back, and this gets
+// rid of it.
 pub fn Network.restart(edit self) {
   claim @exchange.has_sent_nothing() and @accuracy is :approximate(:not_converged)
   claim @keeps_evidence_of(old self, changed: none)

@@ -28,8 +28,8 @@ fn Message.is_owed(self) -> Bool { @is_on_branch and not @is_sent }
 type Piece {
   is_strong: Bool,
   sent: List<Size> = [],
-  // Whether those messages may hold a lean from evidence that was taken back. Weak loops only wear
-  // it down to the tolerance, and strong ones would build it up again.
+  // Whether those messages may hold a lean from evidence or a table that was taken back. Weak loops
+  // only wear it down to the tolerance, and strong ones would build it up again.
   may_lean: Bool = false,
 }
 
@@ -239,17 +239,19 @@ pub fn Exchange.set_table(edit self, edge: Size, take weights: List<Weight>) {
 
   (first, second) = (@edges[edge].first, @edges[edge].second)
   may_leave_zeros = lifts_a_zero(@edges[edge].weights, weights)
+  may_leave_a_lean = takes_back(@edges[edge].weights, weights)
   @edges[edge].weights = weights
   piece = @piece_of[first]
   @pulls.set(edge, @edges[edge], piece)
   is_strong = @pulls.is_strong(piece)
-  if is_strong and @pieces[piece].may_lean {
+  if is_strong and (may_leave_a_lean or @pieces[piece].may_lean) {
     @withdraw_piece(piece)
   } else if may_leave_zeros {
     @withdraw_zeros_between(first, second)
   }
 
   @pieces[piece].is_strong = is_strong
+  if may_leave_a_lean and not is_strong { @note_lean(piece) }
   @mark_stale(first)
   @mark_stale(second)
 }
@@ -278,12 +280,19 @@ pub fn Exchange.set_evidence(edit self, node: Size, take evidence: List<Weight>)
   if may_leave_a_lean and @pieces[piece].is_strong {
     @withdraw_piece(piece)
   } else if may_leave_a_lean {
-    @pieces[piece].may_lean = not @pieces[piece].sent.is_empty()
+    @note_lean(piece)
     if may_leave_zeros { @withdraw_zeros(node) }
   }
 }
 
-// Whether a node's new evidence takes back what it had before, and doesn't just replace it.
+// Notes that something was taken back in a piece that keeps its messages.
+fn Exchange.note_lean(edit self, piece: Size) {
+  proved require piece < @pieces.size and not @pieces[piece].is_strong
+
+  @pieces[piece].may_lean = not @pieces[piece].sent.is_empty()
+}
+
+// Whether new evidence or a new table takes back the old one, and doesn't just replace it.
 fn takes_back(before: [Weight], after: [Weight]) -> Bool {
   lifts_a_zero(before, after)
     or (not are_equal(before) and are_equal(after) and not after[0].is_zero())
@@ -312,7 +321,7 @@ spec fn Exchange.has_forgotten_just(self, piece: Int, before: Exchange) -> Bool 
 }
 
 fn Exchange.withdraw_piece(edit self, piece: Size) {
-  claim @has_forgotten_just(piece, before: old self)
+  claim @has_forgotten_just(piece, before: old self) and not @pieces[piece].may_lean
   claim @keeps_evidence_of(old self)
 
   while @pieces[piece].sent.last() is some(number) {

@@ -203,22 +203,34 @@ fn is_in_a_strong_piece(plain: Plain, node: Size) -> Bool {
   }
 }
 
+fn revives(before: [F64], after: [F64]) -> Bool {
+  any at, weight in after { weight > 0.0 and before[at] == 0.0 }
+}
+
+fn takes_back(before: [F64], after: [F64]) -> Bool {
+  evens_out = before.min() != before.max() and after.min() == after.max() and after[0] > 0.0
+  evens_out or revives(before, after)
+}
+
+// Returns the positions of all the messages in a node's piece.
+fn whole_piece(plain: Plain, messages: [Seen], node: Size) -> Set<Size> {
+  labels = plain.piece_labels()
+  var found = Set<Size>()
+  for at, seen in messages {
+    if labels[seen.sender] == labels[node] { found.add(at) }
+  }
+
+  found
+}
+
 // Returns the positions of the messages that new evidence has to withdraw.
 fn to_withdraw(plain: Plain, messages: [Seen], node: Size, weights: [F64]) -> Set<Size> {
   before = plain.evidence[node]
-  revives = any state, weight in weights { weight > 0.0 and before[state] == 0.0 }
-  evens_out = before.min() != before.max() and weights.min() == weights.max() and weights[0] > 0.0
-  if (revives or evens_out) and is_in_a_strong_piece(plain, node) {
-    labels = plain.piece_labels()
-    var whole_piece = Set<Size>()
-    for at, seen in messages {
-      if labels[seen.sender] == labels[node] { whole_piece.add(at) }
-    }
-
-    return whole_piece
+  if takes_back(before, weights) and is_in_a_strong_piece(plain, node) {
+    return whole_piece(plain, messages, node)
   }
 
-  if revives { zeros_leading_from(messages, seen => seen.sender == node) } else { Set<Size>() }
+  zeros_leading_from(messages, seen => revives(before, weights) and seen.sender == node)
 }
 
 // Gives a node new evidence, which has to keep every message but those that it withdraws. Those
@@ -273,22 +285,32 @@ test "each update is the largest of the piece whose turn it is, and new evidence
 }
 
 // Gives an edge a new table, which has to keep every message but the zeros that the old one may
-// have caused.
-fn expect_table_resumes(edit plain: Plain, edit network: Network, edit rng: Rng, mix: Mix) {
+// have caused, unless its piece is now strong and has had a table taken back. `leaning` has the
+// labels of the pieces that kept their messages when one was.
+fn expect_table_resumes(
+  edit plain: Plain,
+  edit network: Network,
+  edit rng: Rng,
+  mix: Mix,
+  edit leaning: Set<Int>,
+) {
   at = rng.below(plain.edges.size)
   edge = plain.edges[at]
   rows = edge.random_rows(edit rng, mix)
-  lifts_a_zero = any row, weights in rows {
-    any column, weight in weights { weight > 0.0 and edge.rows[row][column] == 0.0 }
-  }
-
+  (old_weights, weights) = (edge.rows.flat_map(row => row), rows.flat_map(row => row))
   ends = [edge.first, edge.second]
   before = all_messages(plain, network)
-  withdrawn = zeros_leading_from(
+  var withdrawn = zeros_leading_from(
     before,
-    seen => lifts_a_zero and ends.has(seen.sender) and ends.has(seen.receiver),
+    seen => revives(old_weights, weights) and ends.has(seen.sender) and ends.has(seen.receiver),
   )
   plain.set_table(edit network, edit rng, at, rows)
+  label = plain.piece_labels()[edge.first]
+  if takes_back(old_weights, weights) { leaning.add(label) }
+  if is_in_a_strong_piece(plain, edge.first) and leaning.swap_remove(label) {
+    withdrawn = whole_piece(plain, before, edge.first)
+  }
+
   for position, seen in before {
     expect withdrawn.has(position) or heard(network, seen.sender, seen.receiver) == seen.sent
   }
@@ -296,12 +318,21 @@ fn expect_table_resumes(edit plain: Plain, edit network: Network, edit rng: Rng,
   expect_branches_go_first(plain, edit network, withdrawn.keys().map(position => Int(position)))
 }
 
+// Whether a node's piece is sure to have sent a message, once its branches have been swept.
+fn has_sent(plain: Plain, network: Network, node: Size) -> Bool {
+  messages = all_messages(plain, network)
+  whole_piece(plain, messages, node).any(at => {
+    seen = messages[at]
+    is_on_a_branch(plain, seen.sender, seen.receiver) or seen.sent.min() != seen.sent.max()
+  })
+}
+
 test "a new table resumes too, in the same order and with the same turn" (seed: u32, mix: Mix) {
   var rng = random.new(seed)
   var plain = random_graph(edit rng, mix, 5, extra_edges: rng.below(4))
   if rng.chance(0.5) { plain.add(random_pieces(edit rng, mix, extra_edges: 2)) }
   var network = plain.network()
-  var turn: Int? = 0
+  var turn: Int? = 0, leaning = Set<Int>()
   expect_starts(plain, edit network)
   for step in 0..12 {
     if step == 4 {
@@ -309,7 +340,16 @@ test "a new table resumes too, in the same order and with the same turn" (seed: 
       turn = none
     }
 
-    expect_table_resumes(edit plain, edit network, edit rng, mix)
+    expect_table_resumes(edit plain, edit network, edit rng, mix, edit leaning)
+
+    // A piece that has sent nothing can't lean, but even shares don't show whether they were sent.
+    if leaning.any(label => not has_sent(plain, network, label)) {
+      network.restart()
+      leaning.clear()
+      turn = 0
+      expect_starts(plain, edit network)
+    }
+
     expect_largest_is_sent(plain, edit network, 0.0, edit turn)
   }
 
