@@ -210,6 +210,29 @@ test "a piece that becomes strong forgets only if it may hold a lean, and only o
   expect pushes_at(network, first: 0, count: 3) == resent
 }
 
+test "at a loose tolerance, many hints that are cleared don't add up to a lean" {
+  var plain = triangle(alike_at(1.2))
+  for _ in 0..1000 { plain.hang(0, alike_at(4.0)) }
+  var network = plain.network()
+  for leaf in 3..1003 { network.set_evidence(name(leaf), [1.01, 1.0]) }
+  _ = network.run(tolerance: 0.01)
+  expect network.belief("n0").probabilities[0].is_near(0.997, 1e-3)
+
+  for leaf in 3..1003 { network.clear_evidence(name(leaf)) }
+  expect network.run(tolerance: 0.01).accuracy == :approximate(:converged)
+  expect network.belief("n0").probabilities[0].is_near(0.5, 1e-6)
+  expect network.run(tolerance: 0.01).updates == 0
+}
+
+test "nor does a cleared observation last, in a loop that's just short of strong" {
+  var network = triangle(alike_at(190.0)).network()
+  network.observe("n0", "a")
+  _ = network.run(tolerance: 0.01)
+  network.clear_evidence("n0")
+  expect network.run(tolerance: 0.01).accuracy == :approximate(:converged)
+  expect network.belief("n0").probabilities[0].is_near(0.5, 1e-6)
+}
+
 // Returns a connected graph with no evidence, whose neighbors are alike. Its loops may be far too
 // weak to keep up a lean, or far stronger than they need to be.
 fn random_alike(edit rng: Rng) -> Plain {
