@@ -4,8 +4,8 @@
 import beliefs { Contradiction, Network, Push }
 import random { Rng }
 import ./plain {
-  Mix, Plain, PlainEdge, agreement, are_close, complete, grid, name, random_evidence, random_graph,
-  triangle,
+  Mix, Plain, PlainEdge, agreement, are_close, chain, complete, grid, name, random_evidence,
+  random_graph, triangle,
 }
 
 fn alike_at(ratio: F64) -> List<List<F64>> { agreement(2, same: ratio, different: 1.0) }
@@ -341,6 +341,48 @@ test "nor does a table that's taken back, on any edge" (seed: u32, mix: Mix) {
     }
 
     expect_answer_of_a_new_network(plain, edit network)
+  }
+}
+
+fn random_tolerance(edit rng: Rng) -> F64 { [1e-12, 1e-9, 1e-5, 0.01, 1.0, 1000.0][rng.below(6)] }
+
+// Nothing that's left favors a state, so every answer should be even. The default tolerance leaves
+// far less than this test allows.
+test "what's taken back leaves no lean, whatever the tolerance and the runs between" (seed: u32) {
+  var rng = random.new(seed)
+  var plain = random_alike(edit rng)
+  state_count = plain.evidence[0].size
+  rows = agreement(state_count, same: 4.0, different: 1.0)
+
+  // A piece without loops goes by the tolerance too, if another has them.
+  plain.add(if rng.chance(0.5) { chain(3, rows) } else { triangle(rows) })
+  for _ in 0..rng.below(10) { plain.hang(rng.below(plain.evidence.size), rows) }
+  var network = plain.network()
+  for _ in 0..3 {
+    var hint = List.filled(state_count, 1.0), tilted = copy rows
+    hint[0] = [0.0, 1.001, 1.1, 9.0][rng.below(4)]
+    tilted[0][0] *= hint[0]
+    nodes = List.filled_by(rng.below(4), _ => name(rng.below(plain.evidence.size)))
+    edges = List<Size>.filled_by(rng.below(3), _ => rng.below(plain.edges.size))
+    for node in nodes { network.set_evidence(node, hint) }
+    for at in edges { plain.set_table(edit network, edit rng, at, tilted) }
+    _ = network.run(random_tolerance(edit rng), max_updates: 300)
+
+    for node in nodes { network.clear_evidence(node) }
+    for at in edges {
+      plain.set_table(edit network, edit rng, at, agreement(state_count, 1.0, different: 1.0))
+    }
+
+    for _ in 0..rng.below(3) {
+      _ = network.run(random_tolerance(edit rng), max_updates: rng.below(30))
+      if rng.chance(0.3) { replace_most_tables(edit plain, edit network, edit rng) }
+    }
+
+    expect network.run(random_tolerance(edit rng)).accuracy == :approximate(:converged)
+    for node in 0..plain.evidence.size {
+      shares = network.belief(name(node)).probabilities
+      expect shares.all(share => share.is_near(1.0 / F64(state_count), 1e-6))
+    }
   }
 }
 
