@@ -17,13 +17,13 @@
    or that came from evidence I've withdrawn or a table I've replaced.
 5. Within a piece, once its branches are swept, the next message is always one that would change
    most. After a change of evidence, the work resumes from the messages that have already been
-   passed, unless I took evidence back in a strong piece. README.md says what those are. After I
-   replace a table it resumes too, wherever rules 4 and 8 allow, and other pieces keep all of their
-   messages.
+   passed, unless I took something back in a strong piece, or took it back and then run at a
+   tolerance above the default. README.md says what those are. After I replace a table it resumes
+   too, wherever rules 4 and 8 allow, and other pieces keep all of their messages.
 6. The pushes that I'm shown, with the node's own evidence, account for its whole answer.
 7. Input that's refused changes nothing.
 8. Evidence or a table that I've taken back leaves no lean in a converged answer, beyond what the
-   tolerance leaves, whatever tables I replace before or after.
+   default tolerance leaves, whatever tables I replace before or after.
 9. A piece that never settles can't keep another piece from settling.
 10. Whatever a solution tells me matches full enumeration, up to rounding, loops and all. It never
     guesses, and never misses a contradiction in a piece that it has solved.
@@ -52,11 +52,14 @@
   tolerance.
 - In a piece that isn't strong, evidence that makes a state possible again withdraws its node's
   messages with zeros, and those with zeros that were worked out from them, and so on. They count as
-  unsent. A lean about the size of the tolerance can be left there, and shows in `toward`.
+  unsent. A lean about the size of the default tolerance can be left there, and shows in `toward`.
 - A table that allows a pair of states that the old one forbade withdraws its edge's messages with
   zeros in the same way.
 - Whether a piece is strong goes by the tables that it has now. So taking back the table that made a
   piece strong lets it resume.
+- A run at a tolerance above the default starts a leaning piece afresh even if it may make no updates.
+  After a run that was cut short, it may do so in a piece that had settled, if another leaning one
+  hadn't or a branch was still unswept.
 - Pulls that add up to within 10^-12 of 0.99 count as 0.99, so that rounding can't make a strong
   piece weak.
 - Giving a node or an edge the very weights that it already has changes nothing, not even the

@@ -167,6 +167,10 @@ messages at once, as a restart would. Other pieces keep theirs.
 - A connected piece is **strong** if, at some node, the pulls of its edges that aren't branches (see
   Speed), leaving out one that is smallest, add up to 0.99 or more. One without loops never is.
 
+A piece that isn't strong resumes, and a run at the default tolerance wears the old lean away. A
+looser one wouldn't. So **a run at a tolerance above the default starts a piece afresh** if something
+was taken back there, and it hasn't settled to within the default since.
+
 The package can't tell a corrected reading from a newer one. So a strong piece can still keep an
 earlier lean after other changes, such as from [9, 1] to [1, 9]. To get rid of that, clear the
 node's evidence before replacing it, or call `restart()`. If the node's weights were equal anyway,
@@ -287,6 +291,10 @@ right inputs, is only tested.
   there. A table that makes it strong while it has that note has it forget too. Any other table that
   allows no new pair of states leaves every message as it was. Telling which changes take something
   back or allow a new pair, that the note lasts, and that forgetting leaves no lean, are only tested.
+- **Loose runs.** With loops, a piece that makes that note is also listed as unworn. Starting the
+  listed pieces afresh makes just their messages count as unsent. The step that ends a run takes a
+  piece off the list only if no change there is above the default tolerance. No answer is marked
+  converged while a piece is listed.
 - **Cost.** The plan that's chosen for solving a piece with loops costs no more than the limit.
   Counting that cost is only tested, and nothing is proved about time or memory.
 
@@ -310,7 +318,8 @@ right inputs, is only tested.
 - Pieces end just where they would have if the loops beside them that never settle were at rest.
   Turns stay quick among 33,000 pieces.
 - After evidence or a table is taken back, its piece converges on a new network's answer, with weak
-  or strong loops, even if new tables turn one kind into the other.
+  or strong loops, even if new tables turn one kind into the other. Where nothing else favors a
+  state, it ends within 0.000001 of even, at tolerances from 1e-12 to 1,000.
 - New evidence keeps every message, apart from the zeros that may have depended on the old, and
   those of a strong piece that forgets. Giving it takes linear time in all, around a hub of 100,000
   nodes and in strong pieces of that size.

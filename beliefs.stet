@@ -6,7 +6,7 @@ pub module
 
 part solution
 
-import ./engine/exchange { Exchange }
+import ./engine/exchange { Exchange, default_tolerance }
 import ./engine/graph { Edge, joins, split_into_pieces, transpose }
 import ./engine/solver { Answer }
 import ./engine/weight { Weight, are_weights, level_ties, multiply, to_log_shares, to_shares }
@@ -67,7 +67,9 @@ pub Contradiction is Shown {
 
 pub type Network { names: Names, exchange: Exchange, accuracy: Accuracy }
   claim if @accuracy is :exact { not @exchange.has_loops and @exchange.is_at_rest(0.0) }
-  claim if @accuracy is :approximate(:converged) { @exchange.is_at_rest(F64.max_value()) }
+  claim if @accuracy is :approximate(:converged) {
+    @exchange.is_at_rest(F64.max_value()) and @exchange.unworn.is_empty()
+  }
 
 // Whether a node's current evidence gives zero weight to the state at this position.
 pub spec fn Network.gives_zero_weight(self, node: Str, state: Int) -> Bool {
@@ -217,8 +219,14 @@ pub fn Network.set_table(edit self, first: Str, second: Str, rows: [List<F64>]) 
 // a factor of e^tolerance. A graph without loops ignores `tolerance`, and runs until nothing would
 // change at all. Loops may never converge, so there `max_updates` defaults to 400 for each edge, or
 // 100,000 if that's more.
-pub fn Network.run(edit self, tolerance: F64 = 1e-9, max_updates: Size? = none) -> Report
-    fails Problem {
+//
+// The default tolerance is 1e-9. At a looser one, a piece starts afresh if something was taken back
+// there and it hasn't settled to within the default since.
+pub fn Network.run(
+  edit self,
+  tolerance: F64 = default_tolerance,
+  max_updates: Size? = none,
+) -> Report fails Problem {
   claim fails == not (tolerance.is_finite() and tolerance >= 0.0)
   claim if succeeds {
     result.accuracy == @accuracy and match result.accuracy {

@@ -8,6 +8,8 @@ import ./pull { Pulls }
 import ./turns { Turns }
 import ./weight { Weight, normalize, raise_to_floor }
 
+pub const default_tolerance = 1e-9
+
 // One direction of an edge. `slot` is the sender's position among the receiver's neighbors.
 type Message {
   edge: Size,
@@ -45,6 +47,8 @@ pub type Exchange {
   outgoing: List<List<Size>>,   // For each node, its message to the neighbor in each slot.
   sent_zeros: List<Set<Size>>,  // For each node, those of them that were last sent with a zero.
   pieces: List<Piece>,
+  // The pieces whose lean hasn't yet been worn down as far as the default tolerance would take it.
+  pub readonly unworn: Set<Size> = Set(),
   pulls: Pulls,
   piece_of: List<Size>,  // For each node.
   owed: Agenda,          // A message's change here is infinite if it's owed, and otherwise 0.
@@ -290,6 +294,7 @@ fn Exchange.note_lean(edit self, piece: Size) {
   proved require piece < @pieces.size and not @pieces[piece].is_strong
 
   @pieces[piece].may_lean = not @pieces[piece].sent.is_empty()
+  if @pieces[piece].may_lean and @has_loops { @unworn.add(piece) }
 }
 
 // Whether new evidence or a new table takes back the old one, and doesn't just replace it.
@@ -309,7 +314,9 @@ fn are_equal(weights: [Weight]) -> Bool { weights.all(each => each == weights[0]
 // piece never has that note.
 spec fn Exchange.knows_of_a_lean(self, piece: Int) -> Bool {
   every number, message in @messages {
-    if message.is_sent and @is_in_piece(number, piece) { @pieces[piece].may_lean }
+    if message.is_sent and @is_in_piece(number, piece) {
+      @pieces[piece].may_lean and (@unworn.has(piece) or not @has_loops)
+    }
   }
 }
 
@@ -322,6 +329,10 @@ spec fn Exchange.has_forgotten_just(self, piece: Int, before: Exchange) -> Bool 
 
 fn Exchange.withdraw_piece(edit self, piece: Size) {
   claim @has_forgotten_just(piece, before: old self) and not @pieces[piece].may_lean
+  claim every other: Size {
+    @unworn.has(other) == (other != piece and (old @unworn).has(other))
+  }
+
   claim @keeps_evidence_of(old self)
 
   while @pieces[piece].sent.last() is some(number) {
@@ -336,6 +347,7 @@ fn Exchange.withdraw_piece(edit self, piece: Size) {
   }
 
   @pieces[piece].may_lean = false
+  _ = @unworn.swap_remove(piece)
 }
 
 // Withdraws every message whose zeros may have come from the table between two nodes.
@@ -381,6 +393,7 @@ pub fn Exchange.restart(edit self) {
   }
 
   for edit piece in @pieces { piece = Piece { is_strong: piece.is_strong } }
+  @unworn.clear()
   @turns.rewind()
 }
 
@@ -411,8 +424,10 @@ pub fn Exchange.run(edit self, tolerance: Change, max_updates: Int) -> Progress 
   claim if tolerance.is_finite() and result.largest_change <= tolerance { @is_at_rest(tolerance) }
   claim result.updates == Exchange.send.calls.size and result.updates <= max(max_updates, 0)
   claim result.largest_change <= tolerance or result.updates >= max_updates
+  claim if result.largest_change <= tolerance { @unworn.is_empty() }
   claim @keeps_evidence_of(old self)
 
+  if tolerance > default_tolerance { @withdraw_unworn() }
   @refresh_all()
   var updates = 0
   while updates < max_updates {
@@ -430,7 +445,49 @@ pub fn Exchange.run(edit self, tolerance: Change, max_updates: Int) -> Progress 
   }
 
   @refresh_all()
+  @note_worn()
   Progress { updates, largest_change: @largest_change() }
+}
+
+// A loose tolerance lets each message keep some of an old lean, and all of those can add up. So the
+// pieces that may have one start afresh.
+fn Exchange.withdraw_unworn(edit self) {
+  claim @unworn.is_empty()
+  claim @messages.size == old @messages.size and every number, message in @messages {
+    message.is_sent
+      == ((old @messages)[number].is_sent
+        and every piece in old @unworn { not @is_in_piece(number, piece) })
+  }
+
+  claim @keeps_evidence_of(old self)
+
+  while not @unworn.is_empty() {
+    invariant every piece in @unworn { (old @unworn).has(piece) }
+    invariant @messages.size == old @messages.size and every number, message in @messages {
+      message.is_sent
+        == ((old @messages)[number].is_sent
+          and every piece in old @unworn { @unworn.has(piece) or not @is_in_piece(number, piece) })
+    }
+
+    @withdraw_piece(@unworn.key_at(0))
+  }
+}
+
+// Takes the pieces that have settled out of `unworn`. It stops at the first that hasn't, so that
+// many short runs don't each go through them all. Weak pieces all settle in the end.
+fn Exchange.note_worn(edit self) {
+  proved require @is_up_to_date()
+  claim identical(self, Exchange { ..old self, unworn: @unworn })
+  claim every piece in old @unworn { @unworn.has(piece) or @is_worn(piece) }
+  claim if @largest_change() <= default_tolerance or (old @unworn).is_empty() { @unworn.is_empty() }
+
+  while not @unworn.is_empty() and @is_worn(@unworn.key_at(0)) {
+    _ = @unworn.swap_remove(@unworn.key_at(0))
+  }
+}
+
+fn Exchange.is_worn(self, piece: Size) -> Bool {
+  @owed.largest_change() == 0.0 and @turns.largest_change_in(piece) <= default_tolerance
 }
 
 fn Exchange.largest_change(self) -> Change {

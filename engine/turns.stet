@@ -98,6 +98,15 @@ pub fn Turns.largest_change(self) -> Change {
   @largest.largest_change()
 }
 
+pub fn Turns.largest_change_in(self, piece: Size) -> Change {
+  claim result <= @largest_change()
+  claim every message in 0..@message_count() {
+    if @piece_of(message) == piece { @change_of(message) <= result }
+  }
+
+  @lines[piece].agenda.largest_change()
+}
+
 // Gives the turn to the next piece that has a change above `tolerance`, if any does. Returns its
 // message that would change most, or in a tie, the one with the lowest number.
 pub fn Turns.take_turn(edit self, tolerance: Change) -> Size? {

@@ -247,6 +247,16 @@ fn expect_resumes(edit plain: Plain, edit network: Network, node: Size, weights:
   expect_branches_go_first(plain, edit network, withdrawn.keys().map(at => Int(at)))
 }
 
+// A loose run may start afresh in the pieces with these labels, and has to leave the others alone.
+// This goes on to sweep any branches that were forgotten.
+fn expect_others_outlast_a_loose_run(plain: Plain, edit network: Network, leaning: Set<Int>) {
+  labels = plain.piece_labels()
+  others = all_messages(plain, network).filter(seen => not leaning.has(labels[seen.sender]))
+  _ = network.run(tolerance: 0.1, max_updates: 0)
+  expect others.all(seen => heard(network, seen.sender, seen.receiver) == seen.sent)
+  _ = network.run(tolerance: F64.max_value())
+}
+
 test "each update is the largest of the piece whose turn it is, and new evidence resumes" (
   seed: u32,
   mix: Mix,
@@ -259,7 +269,7 @@ test "each update is the largest of the piece whose turn it is, and new evidence
   }
 
   var network = plain.network()
-  var turn: Int? = 0
+  var turn: Int? = 0, leaning = Set<Int>()
   expect_starts(plain, edit network)
   for step in 0..24 {
     if step == 4 {
@@ -269,6 +279,7 @@ test "each update is the largest of the piece whose turn it is, and new evidence
 
     if step == 16 {
       network.restart()
+      leaning.clear()
       turn = 0
       expect_starts(plain, edit network)
     }
@@ -276,10 +287,20 @@ test "each update is the largest of the piece whose turn it is, and new evidence
     if rng.chance(0.3) {
       node = rng.below(plain.evidence.size)
       weights = random_evidence(edit rng, mix, plain.evidence[node].size)
+      if takes_back(plain.evidence[node], weights) and not is_in_a_strong_piece(plain, node) {
+        leaning.add(plain.piece_labels()[node])
+      }
+
       expect_resumes(edit plain, edit network, node, weights)
     }
 
     tolerance = if has_loops(plain) and rng.chance(0.3) { 0.1 * rng.float() } else { 0.0 }
+    if tolerance > 1e-9 and not leaning.is_empty() {
+      expect_others_outlast_a_loose_run(plain, edit network, leaning)
+      leaning.clear()
+      turn = none
+    }
+
     expect_largest_is_sent(plain, edit network, tolerance, edit turn)
   }
 }

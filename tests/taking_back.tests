@@ -1,7 +1,7 @@
 // Evidence or a table that's taken back mustn't go on deciding the answer, and other changes have
 // to resume.
 
-import beliefs { Contradiction, Network, Push }
+import beliefs { Accuracy, Contradiction, Network, Push }
 import random { Rng }
 import ./plain {
   Mix, Plain, PlainEdge, agreement, are_close, chain, complete, grid, name, random_evidence,
@@ -233,6 +233,33 @@ test "nor does a cleared observation last, in a loop that's just short of strong
   expect network.belief("n0").probabilities[0].is_near(0.5, 1e-6)
 }
 
+type Since = nothing | a_short_run | a_full_run
+
+test "a loose run starts afresh just the pieces whose lean hasn't been worn down" {
+  since = each(Since.all)
+  tolerance = each(1e-9, 1.1e-9)
+
+  // The last piece never settles, and nor does any run.
+  var plain = triangle(alike_at(4.0))
+  plain.add(triangle(alike_at(4.0)))
+  plain.add(triangle(alike_at(0.0)))
+  plain.evidence = List<List<F64>>.filled(9, [2.0, 1.0])
+  var network = plain.network()
+  unsent = pushes_at(network, first: 0, count: 3)
+  _ = network.run(max_updates: 1000)
+  network.clear_evidence("n0")
+  if since is :a_short_run { _ = network.run(max_updates: 3) }
+  if since is :a_full_run { _ = network.run(max_updates: 1000) }
+  network.set_evidence("n1", [3.0, 1.0])
+  network.set_evidence("n3", [3.0, 1.0])
+  (sent, others) = (pushes_at(network, first: 0, count: 3), pushes_at(network, first: 3, count: 6))
+
+  _ = network.run(tolerance, max_updates: 0)
+  forgets = tolerance > 1e-9 and since is not :a_full_run
+  expect pushes_at(network, first: 0, count: 3) == if forgets { unsent } else { sent }
+  expect pushes_at(network, first: 3, count: 6) == others
+}
+
 // Returns a connected graph with no evidence, whose neighbors are alike. Its loops may be far too
 // weak to keep up a lean, or far stronger than they need to be.
 fn random_alike(edit rng: Rng) -> Plain {
@@ -357,6 +384,8 @@ test "what's taken back leaves no lean, whatever the tolerance and the runs betw
   // A piece without loops goes by the tolerance too, if another has them.
   plain.add(if rng.chance(0.5) { chain(3, rows) } else { triangle(rows) })
   for _ in 0..rng.below(10) { plain.hang(rng.below(plain.evidence.size), rows) }
+  has_loops = plain.edges.size > plain.evidence.size - 2
+  finished: Accuracy = if has_loops { :approximate(:converged) } else { :exact }
   var network = plain.network()
   for _ in 0..3 {
     var hint = List.filled(state_count, 1.0), tilted = copy rows
@@ -378,7 +407,7 @@ test "what's taken back leaves no lean, whatever the tolerance and the runs betw
       if rng.chance(0.3) { replace_most_tables(edit plain, edit network, edit rng) }
     }
 
-    expect network.run(random_tolerance(edit rng)).accuracy == :approximate(:converged)
+    expect network.run(random_tolerance(edit rng)).accuracy == finished
     for node in 0..plain.evidence.size {
       shares = network.belief(name(node)).probabilities
       expect shares.all(share => share.is_near(1.0 / F64(state_count), 1e-6))
