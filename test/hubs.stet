@@ -1,0 +1,51 @@
+// Runs and solves large networks in which a few nodes have thousands of neighbors. It prints how
+// long each took.
+
+import beliefs { Model, Network }
+
+data Mistake { what: Text }
+
+// Each takes a few seconds at most. Going through a hub's neighbors at every step would take
+// minutes.
+const time_limit = 10s
+
+fn check(is_right: Bool, what: Str) {
+  if not is_right { fail Mistake { what } }
+}
+
+fn check_time(title: Str, start: MonotonicTime) {
+  taken = Clock.monotonic() - start
+  Console.print("{title}: {taken.ms()} ms")
+  check(taken < time_limit, "the time for {title}")
+}
+
+fn alike(ratio: F64) -> List<List<F64>> { [[ratio, 1.0], [1.0, ratio]] }
+
+fn run_a_hub_on_a_restless_loop() {
+  var model = Model.new()
+  for node in ["h", "y", "z"] { model.add_node(node, ["a", "b"]) }
+  for (first, second) in [("h", "y"), ("y", "z"), ("z", "h")] {
+    model.connect(first, second, [[1.0, 0.0], [0.0, 1.0]])
+  }
+
+  for leaf in 0..4000 {
+    model.add_node("{leaf}", ["a", "b"])
+    model.connect("h", "{leaf}", alike(4.0))
+  }
+
+  var network = Network.new(model)
+  network.set_evidence("y", [9.0, 1.0])
+  start = Clock.monotonic()
+  report = network.run()
+  check_time("4,000 leaves on a loop that never settles", start)
+  check(report.accuracy == :approximate(:not_converged), "the accuracy")
+  check(report.updates == 400 * 4003 and report.contradictions == [], "the report")
+
+  solution = network.solve()
+  check(solution.belief("h").probabilities[0].is_near(0.9, 1e-12), "the hub")
+  for leaf in 0..4000 {
+    check(solution.belief("{leaf}").probabilities[0].is_near(0.74, 1e-12), "a leaf")
+  }
+}
+
+fn main() { run_a_hub_on_a_restless_loop() }
