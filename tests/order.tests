@@ -5,7 +5,7 @@ import beliefs { Network }
 import random { Rng }
 import ./plain {
   Changing, Mix, Plain, agreement, grid, log_of_sum, log_shares, name, random_evidence,
-  random_graph, random_pieces,
+  random_graph, random_hub, random_pieces,
 }
 
 // `sent` is a message as it was last sent, and `due` is what it would be now. `error` is how far
@@ -377,6 +377,23 @@ test "a new table resumes too, in the same order and with the same turn" (seed: 
   // What this withdraws depends on how strong the new tables are.
   node = rng.below(plain.evidence.size)
   expect_resumes(edit plain, edit network, node, List.filled(plain.evidence[node].size, 1.0))
+}
+
+test "around a hub, each update is still the largest, however long its loop has gone on" (
+  seed: u32,
+  mix: Mix,
+) {
+  var rng = random.new(seed)
+  var plain = random_hub(edit rng, mix, leaves: 16)
+  var network = plain.network()
+  for _ in 0..2 {
+    _ = network.run(max_updates: 400 + rng.below(3000))
+    var stepped = copy network, turn: Int? = none
+    _ = network.run(max_updates: 5)
+    for _ in 0..5 { expect_largest_is_sent(plain, edit stepped, 1e-9, edit turn) }
+    expect every node in 0..4 { stepped.explain(name(node)) == network.explain(name(node)) }
+    plain.change(edit network, edit rng, mix, :tables_too)
+  }
 }
 
 test "an observation spreads before a faint hint, whichever node was added first" {

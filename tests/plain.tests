@@ -104,6 +104,37 @@ pub fn random_loops(edit rng: Rng, mix: Mix) -> Plain {
   }
 }
 
+// Returns a triangle whose messages seldom settle, and a hub that's on it or hangs from it. The
+// hub's leaves are mostly mild, but a few may have any table.
+pub fn random_hub(edit rng: Rng, mix: Mix, leaves: Size) -> Plain {
+  // Messages that must agree drift, and those that must go on to the next state go round and round.
+  state_count = 2 + rng.below(2)
+  shift = rng.below(2)
+  rows = List.filled_by(state_count, row => List.filled_by(state_count, column => {
+    if column == (row + shift) % state_count { 1.0 } else { 0.0 }
+  }))
+
+  same = agreement(state_count, same: 1.0, different: 0.0)
+  var plain = triangle(same)
+  plain.edges[1].rows = rows
+  hint = [0.01, 0.3, 8.0][rng.below(3)]
+  plain.evidence[1] = List.filled_by(state_count, _ => 1.0 + hint * rng.float())
+  hub = if rng.chance(0.3) { 3 } else { 0 }
+  if hub == 3 { plain.hang(0, same) }
+
+  power = [0.01, 0.3, 1.0, 3.0][rng.below(4)]
+  for leaf in 0..leaves {
+    kind = if leaf < 3 and rng.chance(0.3) { mix } else { :mild }
+    plain.hang(hub, List.filled_by(2 + rng.below(2), _ => {
+      random_weights(edit rng, kind, state_count)
+        .map(weight => if kind is :mild { weight.pow(power) } else { weight })
+    }))
+  }
+
+  rng.shuffle(edit plain.edges)
+  plain
+}
+
 // Returns a chain with no evidence, whose edges all have the same table.
 pub fn chain(node_count: Size, rows: [List<F64>]) -> Plain {
   Plain {

@@ -1,7 +1,8 @@
 // Work that shouldn't grow with the square of a graph's size. If it did, these tests would go past
 // the limit on a test's steps.
 
-import ./plain { Plain, PlainEdge, agreement, alike, chain, name, triangle }
+import random
+import ./plain { Mix, Plain, PlainEdge, agreement, alike, chain, name, random_hub, triangle }
 
 const leaves = 100_000
 
@@ -115,4 +116,11 @@ test "a turn takes no longer for all the pieces that have settled, however a run
   network.set_evidence(name(leaves / 2), [9.0, 1.0])
   expect network.run(max_updates: leaves).updates == leaves
   for _ in 0..leaves { expect network.run(max_updates: 1).updates == 1 }
+}
+
+test "a loop that never settles takes no longer for the leaves that hang from it" {
+  var rng = random.new(each(0..24))
+  mix = Mix.all[rng.below(3)]
+  var network = random_hub(edit rng, mix, leaves: 1000).network()
+  _ = network.run(max_updates: 100_000)
 }
