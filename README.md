@@ -213,6 +213,11 @@ a tree's evidence or tables have changed can take quadratic time. Call `restart(
 that case. A node that's on thousands of loops can make any run slow, and a restart doesn't help
 there.
 
+A loop that's slow to settle, or never does, isn't held up by the branches that hang from one of its
+nodes. With 4,000 leaves on a triangle that never settles, a run's 1.6 million updates take 1 s, or
+up to 3 s if the leaves all differ and keep needing updates too. Such a node keeps a bound on how
+much each message to a branch could change, and works one out only when no other change is larger.
+
 Replacing every table of a chain or a star of 100,000 nodes takes 0.1 s, and a restart and a run
 take as long again. Restart before running such a star if its leaves have evidence or its tables
 favor a state, since resuming then takes 2 s for just 4,000 nodes. In the grid above, the run after
@@ -238,7 +243,8 @@ Each of these is about calls that return. Three gaps apply throughout, and are o
 - **The numbers.** No probability is proved right, apart from the zeros below. That includes those
   that are marked exact.
 - **The graph's shape:** finding its pieces, loops and branches, and which pieces are strong.
-- **How much a message would change.** The rules below go by the change that's recorded for it.
+- **How much a message would change.** The rules below go by the change that's recorded for it. At a
+  node with many branches, that can be a bound (see Speed).
 
 These are proved of the calls that you make:
 - **Input.** `add_node`, `connect`, `set_evidence`, `observe`, `clear_evidence` and `run` refuse
@@ -277,7 +283,8 @@ These are proved of single steps inside the package. That your calls take just t
 right inputs, is only tested.
 - **No state is ruled out by underflow.** Adding, multiplying or dividing positive weights never gives
   zero. A message gives a state zero exactly when the table forbids it with every state that's open
-  to the sender, going by its evidence and its other neighbors. A probability that's too small for
+  to the sender, going by its evidence and its other neighbors. A node that keeps bounds works out
+  which states those are in another way, which is only tested. A probability that's too small for
   a float is still shown as 0, so a 0 there doesn't mean impossible.
 - **Ruling out.** A push's `ruled_out` lists exactly the states that have a true zero in its message,
   however small the other shares are.
@@ -315,6 +322,8 @@ right inputs, is only tested.
 - Each update after the branches' sweep is the largest of the piece whose turn it is, and a
   converged run has no change left above its tolerance, against working out every message again in
   logarithms, on all those kinds of weight.
+- A bound is never less than the change that it stands for. Around drawn hubs on loops that drift or
+  circle, updates keep that order, and runs stay quick.
 - Pieces end just where they would have if the loops beside them that never settle were at rest.
   Turns stay quick among 33,000 pieces.
 - After evidence or a table is taken back, its piece converges on a new network's answer, with weak
@@ -337,5 +346,5 @@ right inputs, is only tested.
 
 ## What's checked at run time
 Indexes, sizes, integer overflow and the range of a weight's exponent inside the package, that a
-change is never NaN, and that a float splits into the fraction that's expected. Each would panic if
-it failed.
+change is never NaN, that no message is sent on the strength of a bound, and that a float splits into
+the fraction that's expected. Each would panic if it failed.

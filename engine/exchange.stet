@@ -3,12 +3,18 @@
 
 import ./agenda { Agenda, Change }
 import ./graph { Edge, joins, survey }
+import ./hub { Hub }
 import ./node { Node }
 import ./pull { Pulls }
 import ./turns { Turns }
 import ./weight { Weight, normalize, raise_to_floor }
 
 pub const default_tolerance = 1e-9
+
+// A node becomes a hub if it has this many outer neighbors, and has had this many rounds of news
+// since its piece's evidence or tables last changed. Most loops settle long before that.
+const hub_neighbors = 16
+const hub_rounds = 256
 
 // One direction of an edge. `slot` is the sender's position among the receiver's neighbors.
 type Message {
@@ -17,6 +23,8 @@ type Message {
   receiver: Size,
   slot: Size,
   is_on_branch: Bool,
+  is_outward: Bool,
+  is_news: Bool = false,  // Whether it comes from an inner neighbor of a node that could be a hub.
   is_sent: Bool = false,
   is_listed: Bool = false,  // Whether it's in its piece's `sent`.
 }
@@ -33,11 +41,13 @@ type Piece {
   // Whether those messages may hold a lean from evidence or a table that was taken back. Weak loops
   // only wear it down to the tolerance, and strong ones would build it up again.
   may_lean: Bool = false,
+  rounds: Map<Size, Int> = Map(),  // For each of its nodes that's on the way to becoming a hub.
 }
 
 // A node is stale if its evidence, one of its tables or what it has heard has changed since it last
 // offered its neighbors their messages. `turns` is right about every message whose sender isn't
-// stale, unless it's owed.
+// stale, unless it's owed. For one that's asleep at a hub, it has a bound that's at least the
+// change, and that message never leads its piece.
 pub type Exchange {
   pub readonly nodes: List<Node>,
   pub readonly has_loops: Bool,
@@ -53,6 +63,7 @@ pub type Exchange {
   piece_of: List<Size>,  // For each node.
   owed: Agenda,          // A message's change here is infinite if it's owed, and otherwise 0.
   turns: Turns,
+  hubs: Map<Size, Hub> = Map(),  // A node stops being one when it goes stale.
   is_stale: List<Bool>,
   stale_nodes: List<Size>,   // This may also have some that are no longer stale.
   views: List<Weight> = [],  // Scratch space for `refresh`.
@@ -156,7 +167,16 @@ pub fn Exchange.new(state_counts: [Size], take edges: List<Edge>) -> Exchange {
       receiver: route.receiver,
       slot: far,
       is_on_branch: route.is_on_branch,
+      is_outward: route.is_outward,
     })
+  }
+
+  if shape.has_loops {
+    outer_counts = outgoing.map(own => own.count(number => messages[number].is_outward))
+    for edit message in messages {
+      is_inward = message.is_on_branch and not message.is_outward
+      message.is_news = not is_inward and outer_counts[message.receiver] >= hub_neighbors
+    }
   }
 
   var owed = Agenda.new(messages.size)
@@ -255,6 +275,7 @@ pub fn Exchange.set_table(edit self, edge: Size, take weights: List<Weight>) {
   }
 
   @pieces[piece].is_strong = is_strong
+  @pieces[piece].rounds = Map()
   if may_leave_a_lean and not is_strong { @note_lean(piece) }
   @mark_stale(first)
   @mark_stale(second)
@@ -281,6 +302,7 @@ pub fn Exchange.set_evidence(edit self, node: Size, take evidence: List<Weight>)
   @mark_stale(node)
   @nodes[node].set_evidence(evidence)
   piece = @piece_of[node]
+  @pieces[piece].rounds = Map()
   if may_leave_a_lean and @pieces[piece].is_strong {
     @withdraw_piece(piece)
   } else if may_leave_a_lean {
@@ -507,12 +529,14 @@ fn Exchange.send(edit self, number: Size) {
   proved require number < @messages.size
   proved require (@messages[number].is_on_branch and not @messages[number].is_sent)
     or @is_due(number)
+  require not @is_asleep(number)
   claim @turns.next == old @turns.next
   claim @keeps_evidence_of(old self)
 
   message = @messages[number]
   @refresh(message.sender)
-  @mark_stale(message.receiver)
+  is_for_a_hub = message.is_news and not message.is_owed() and @count_round(message)
+  if not is_for_a_hub { @mark_stale(message.receiver) }
   @nodes[message.receiver].accept(message.slot)
   if @has_zero(message) { @sent_zeros[message.sender].add(number) }
   if not message.is_listed { @pieces[@piece_of[message.sender]].sent.push(number) }
@@ -520,6 +544,62 @@ fn Exchange.send(edit self, number: Size) {
   @messages[number].is_sent = true
   if message.is_on_branch { @owed.set(number, 0.0) }
   @turns.set(number, 0.0)
+  if is_for_a_hub { @refresh_hub(message.receiver) }
+}
+
+// Counts a round of news that's about to be sent, and returns whether its receiver can take it as a
+// hub.
+fn Exchange.count_round(edit self, message: Message) -> Bool {
+  claim if result { @nodes[message.receiver].would_keep_zeros(message.slot) }
+
+  node = message.receiver
+  if not @nodes[node].would_keep_zeros(message.slot) { return false }
+  if @hubs.has(node) { return true }
+  edit rounds = @pieces[@piece_of[node]].rounds
+  rounds.increment(node)
+  if rounds[node] < hub_rounds { return false }
+  _ = rounds.swap_remove(node)
+  @hubs[node] = Hub.new(@nodes[node], @outgoing[node].map(number => @messages[number].is_outward))
+  true
+}
+
+// Works out a hub's messages after a round of news, or just bounds for those that can sleep.
+fn Exchange.refresh_hub(edit self, node: Size) {
+  for slot in @hubs[node].hear(@nodes[node]) {
+    if @hubs[node].is_asleep_at(slot) {
+      number = @outgoing[node][slot]
+      message = @messages[number]
+      sent = @nodes[message.receiver].heard_from(message.slot)
+      @turns.set(number, @hubs[node].bound(slot, @edges[message.edge], node, sent))
+    } else {
+      @offer_from_hub(node, slot)
+    }
+  }
+
+  @wake_leaders(@piece_of[node])
+}
+
+// Wakes a piece's messages from the largest bound down, until one that's awake leads it.
+fn Exchange.wake_leaders(edit self, piece: Size) {
+  while not @hubs.is_empty() and @turns.leader_of(piece) is some(number) and @is_asleep(number) {
+    (node, slot) = (@messages[number].sender, @slot_at_sender(number))
+    @hubs[node].wake(slot)
+    @offer_from_hub(node, slot)
+  }
+}
+
+fn Exchange.is_asleep(self, number: Size) -> Bool {
+  @hubs.get(@messages[number].sender) is some(hub) and hub.is_asleep_at(@slot_at_sender(number))
+}
+
+// Returns the receiver's position among the sender's neighbors.
+fn Exchange.slot_at_sender(self, number: Size) -> Size {
+  @messages[@outgoing[@messages[number].receiver][@messages[number].slot]].slot
+}
+
+fn Exchange.offer_from_hub(edit self, node: Size, slot: Size) {
+  @hubs[node].leave_out(slot, edit @views)
+  @offer(@outgoing[node][slot], row: 0)
 }
 
 // Whether a message had a zero when it was last sent. It can only lose one by being withdrawn.
@@ -529,6 +609,7 @@ fn Exchange.has_zero(self, message: Message) -> Bool {
 
 fn Exchange.mark_stale(edit self, node: Size) {
   if @is_stale[node] { return }
+  _ = @hubs.swap_remove(node)
   @is_stale[node] = true
   @stale_nodes.push(node)
 }
@@ -562,15 +643,19 @@ fn Exchange.refresh(edit self, node: Size) {
   }
 
   @nodes[node].leave_each_out(edit @views)
-  size = @nodes[node].state_count()
-  for slot, number in @outgoing[node] {
-    message = @messages[number]
-    view = @views[slot * size..(slot + 1) * size]
-    carry(view, @edges[message.edge], node, edit @terms, edit @draft)
-    if @has_loops { raise_to_floor(edit @draft) }
-    change = @nodes[message.receiver].offer(message.slot, @draft)
-    if not message.is_owed() { @turns.set(number, change) }
-  }
+  for slot in 0..@outgoing[node].size { @offer(@outgoing[node][slot], row: slot) }
+  @wake_leaders(@piece_of[node])
+}
+
+// Works out a message from one row of `views`, and how much it would change.
+fn Exchange.offer(edit self, number: Size, row: Size) {
+  message = @messages[number]
+  size = @nodes[message.sender].state_count()
+  view = @views[row * size..(row + 1) * size]
+  carry(view, @edges[message.edge], message.sender, edit @terms, edit @draft)
+  if @has_loops { raise_to_floor(edit @draft) }
+  change = @nodes[message.receiver].offer(message.slot, @draft)
+  if not message.is_owed() { @turns.set(number, change) }
 }
 
 // Turns weights for the sender's states into shares for the states at the edge's other end.

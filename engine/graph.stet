@@ -25,8 +25,14 @@ pub fn transpose(weights: [Weight], width: Size) -> List<Weight> {
   List.filled_by(weights.size, at => weights[at % height * width + at / height])
 }
 
-// One direction of an edge.
-pub data Route { edge: Size, sender: Size, receiver: Size, is_on_branch: Bool }
+// One direction of an edge. It's outward if it's on a branch, and leads toward the leaves.
+pub data Route {
+  edge: Size,
+  sender: Size,
+  receiver: Size,
+  is_on_branch: Bool,
+  is_outward: Bool = false,
+}
 
 // `routes` has both directions of every edge. Those on branches come first. They go in from the
 // leaves and then out again, so each comes after all the others on branches that it depends on.
@@ -39,7 +45,7 @@ pub fn survey(node_count: Size, edges: [Edge]) -> Survey {
   claim result.has_loops == result.routes.any(route => not route.is_on_branch)
 
   (inward, is_cut) = cut_branches(node_count, edges)
-  var routes = inward + inward.reversed().map(route => route.turned())
+  var routes = inward + inward.reversed().map(route => Route { ..route.turned(), is_outward: true })
   for edge, ends in edges {
     if is_cut[edge] { continue }
     route = Route { edge, sender: ends.first, receiver: ends.second, is_on_branch: false }

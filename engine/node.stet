@@ -49,14 +49,32 @@ pub fn Node.offer(edit self, slot: Size, message: [Weight]) -> F64 {
   change
 }
 
+// Whether the message that a neighbor last offered has its zeros just where the one before did.
+pub fn Node.would_keep_zeros(self, slot: Size) -> Bool {
+  every at in slot * @state_count()..(slot + 1) * @state_count() {
+    @heard[at].is_zero() == @waiting[at].is_zero()
+  }
+}
+
 // Hears the message that a neighbor last offered.
 pub fn Node.accept(edit self, slot: Size) {
+  claim if (old self).would_keep_zeros(slot) { @is_contradicted() == (old self).is_contradicted() }
+
   for at in slot * @state_count()..(slot + 1) * @state_count() { @heard[at] = @waiting[at] }
 }
 
 // Goes back to having heard nothing from a neighbor.
 pub fn Node.forget(edit self, slot: Size) {
   @heard[slot * @state_count()..(slot + 1) * @state_count()].fill(even_share(@state_count()))
+}
+
+// Returns a node with no evidence, that has heard only what this one has from some of its
+// neighbors.
+pub fn Node.hearing_just(self, slots: [Size]) -> Node {
+  var node = Node.new(@state_count(), slots.size)
+  node.heard.clear()
+  for slot in slots { node.heard.extend(@heard_from(slot)) }
+  node
 }
 
 // Fills `views` with a row for each neighbor: the product of the evidence and what all the other

@@ -107,6 +107,12 @@ pub fn Turns.largest_change_in(self, piece: Size) -> Change {
   @lines[piece].agenda.largest_change()
 }
 
+// Returns the message that `take_turn` would choose in a piece, if it has any.
+pub fn Turns.leader_of(self, piece: Size) -> Size? {
+  line = @lines[piece]
+  try line.messages.get(line.agenda.most_changed())
+}
+
 // Gives the turn to the next piece that has a change above `tolerance`, if any does. Returns its
 // message that would change most, or in a tie, the one with the lowest number.
 pub fn Turns.take_turn(edit self, tolerance: Change) -> Size? {

@@ -396,6 +396,24 @@ test "around a hub, each update is still the largest, however long its loop has 
   }
 }
 
+// This is quick enough to check every update. The same evidence at another scale has a node work
+// all of its messages out again.
+test "no message from a hub is overlooked, at any update" (seed: u32, mix: Mix) {
+  var rng = random.new(seed)
+  var network = random_hub(edit rng, mix, leaves: 16).network()
+  _ = network.run(max_updates: 700 + rng.below(2000))
+  for _ in 0..300 {
+    report = network.run(max_updates: 1)
+    var redone = copy network
+    for hub in ["n0", "n3"] {
+      redone.set_evidence(hub, List.filled(network.explain(hub).states.size, 2.0))
+    }
+
+    largest = redone.run(max_updates: 0).largest_change
+    expect report.largest_change.is_near(largest, 1e-9 * (1.0 + largest))
+  }
+}
+
 test "an observation spreads before a faint hint, whichever node was added first" {
   (observed, hinted) = each(("n0", "n899"), ("n899", "n0"))
   var network = grid(30, agreement(2, same: 4.0, different: 1.0)).network()
