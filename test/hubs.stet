@@ -2,6 +2,7 @@
 // long each took.
 
 import beliefs { Model, Network }
+import random
 
 data Mistake { what: Text }
 
@@ -48,4 +49,24 @@ fn run_a_hub_on_a_restless_loop() {
   }
 }
 
-fn main() { run_a_hub_on_a_restless_loop() }
+fn find_a_shop_too_large() {
+  var model = Model.new(), rng = random.new(1)
+  for product in 0..3000 { model.add_node("p{product}", ["a", "b"]) }
+  for customer in 0..150_000 {
+    model.add_node("c{customer}", ["a", "b"])
+    var bought = Set<Int>()
+    while bought.size < 5 { bought.add(rng.below(3000)) }
+    for product in bought { model.connect("c{customer}", "p{product}", alike(1.1)) }
+  }
+
+  network = Network.new(model)
+  start = Clock.monotonic()
+  solution = network.solve()
+  check_time("150,000 customers of 3,000 products", start)
+  check(solution.too_large().size == 153_000, "too large")
+}
+
+fn main() {
+  run_a_hub_on_a_restless_loop()
+  find_a_shop_too_large()
+}
