@@ -94,6 +94,22 @@ test "loops that share a hub, or two hubs, cost little and are planned in linear
   expect find_plan(shape_of(List<Size>.filled(count, 2), moved), 20 * count) is not none
 }
 
+test "cheap nodes that tie many hubs together are soon found to have no plan" {
+  var rng = random.new(each(0..4))
+  (hubs, count) = (2000 + rng.below(2000), 60_000)
+
+  // The hubs are all as popular, or the first are far more so.
+  skew = 1.0 + rng.float()
+  var pairs = List<(Size, Size)>()
+  for node in hubs..count {
+    chosen = List.filled_by(6 + rng.below(5), _ => F64(hubs) * rng.float().pow(skew))
+    for hub in Set.of(chosen.map(at => at.to_int_clamped(0, hubs - 1))) { pairs.push((hub, node)) }
+  }
+
+  shape = shape_of(List<Size>.filled_by(count, _ => 2 + rng.below(2)), pairs)
+  expect find_plan(shape, [100_000_000, 1 << 40, no_limit][rng.below(3)]) is none
+}
+
 test "nodes with many states are kept apart" {
   counts = List<Size>.filled_by(20, node => if node % 2 == 0 { 2 } else { 1000 })
   ring = shape_of(counts, List<(Size, Size)>.filled_by(20, node => (node, (node + 1) % 20)))
