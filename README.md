@@ -235,8 +235,8 @@ test/large.stet measured solving, and then reading every belief and explanation,
 | A 500 by 500 grid, found to be too large | 1 s | 1.2 s |
 
 Besides its cost, solving takes about 2 KB for each node while it works, so a tree of 1,000,000
-nodes takes 8 s and 2 GB. Dense pieces are slower to plan: it takes 5 s to find that 1,000 nodes
-that are all connected to each other are too large.
+nodes takes 8 s and 2 GB. A tangled piece is soon found to be too large. That takes 0.6 s for 150,000
+nodes that are each joined to five out of 3,000 others, and the whole program then needs 0.7 GB.
 
 ## What's proved
 Each of these is about calls that return. Three gaps apply throughout, and are only tested:
@@ -315,6 +315,8 @@ right inputs, is only tested.
 - Pieces without loops are solved with a limit of 0. The sizes under Speed are solved in order and
   shuffled, and a sweep of a grid stays narrow in drawn orders. Blocks are found on every connected
   graph of five nodes.
+- A block that's turned down at once, as too tangled, has no order within the limit, against every
+  order of drawn blocks of up to eight nodes. Drawn webs of thousands of hubs are turned down quickly.
 - Runs on graphs without loops match full enumeration, piece by piece. They're drawn with up to four
   pieces and six states, with zeros, with weights from 1e-322 to 1e307, and with evidence and
   tables that change after runs that finished or were cut short. So do their pushes, with `toward`

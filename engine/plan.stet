@@ -5,6 +5,7 @@
 // worked through once for each of those results, and at least once.
 
 import ./order { Shape, fewest_new_ties, sweep }
+import ./width { is_too_wide }
 
 // `order` ends with the block's top. For each node, `inputs` has the earlier ones whose results it
 // takes in.
@@ -16,6 +17,7 @@ pub fn find_plan(shape: Shape, max_cost: Int) -> Plan? {
 
   swept = follow(shape, sweep(shape), max_cost)
   if shape.neighbors.size == 2 { return swept }  // There's no other order.
+  if swept is none and is_too_wide(shape, max_cost) { return none }
   to_beat = if swept is some(plan) { plan.cost - 1 } else { max_cost }
   order = fewest_new_ties(shape, to_beat) else return swept
   follow(shape, order, to_beat) else swept
