@@ -66,7 +66,28 @@ fn find_a_shop_too_large() {
   check(solution.too_large().size == 153_000, "too large")
 }
 
+fn solve_among_one_state_nodes() {
+  var model = Model.new()
+  for node in 0..22 {
+    model.add_node("{node}", ["a", "b"])
+    for other in 0..node { model.connect("{other}", "{node}", alike(1.1)) }
+  }
+
+  for fixed in 0..50_000 {
+    model.add_node("f{fixed}", ["a"])
+    model.connect("f{fixed}", "{fixed % 22}", [[1.0, 1.01]])
+    model.connect("f{fixed}", "{(fixed + 1) % 22}", [[1.01, 1.0]])
+  }
+
+  network = Network.new(model)
+  start = Clock.monotonic()
+  solution = network.solve()
+  check_time("22 nodes that are all joined, and 50,000 with one state", start)
+  check(solution.belief("0").probabilities[0].is_near(0.498096, 5e-7), "node 0")
+}
+
 fn main() {
   run_a_hub_on_a_restless_loop()
   find_a_shop_too_large()
+  solve_among_one_state_nodes()
 }
