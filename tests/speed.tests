@@ -2,7 +2,9 @@
 // the limit on a test's steps.
 
 import random
-import ./plain { Mix, Plain, PlainEdge, agreement, alike, chain, name, random_hub, triangle }
+import ./plain {
+  Mix, Plain, PlainEdge, agreement, alike, are_close, chain, complete, name, random_hub, triangle,
+}
 
 const leaves = 100_000
 
@@ -123,4 +125,35 @@ test "a loop that never settles takes no longer for the leaves that hang from it
   mix = Mix.all[rng.below(3)]
   var network = random_hub(edit rng, mix, leaves: 1000).network()
   _ = network.run(max_updates: 100_000)
+}
+
+// An edge to a node with one state only weighs the states at its other end, as evidence does.
+test "nodes with one state take no longer to solve for being beside a costly block" {
+  (count, state_count) = each((17, 2), (11, 3), (7, 6))
+  var rng = random.new(each(0..2))
+  var without = complete(count, agreement(state_count, same: 1.1, different: 1.0))
+  var plain = copy without
+  for _ in 0..20_000 {
+    // Each is joined to some of the block's nodes, and perhaps to the one before it.
+    node = plain.evidence.size
+    plain.evidence.push([1.0])
+    for other in Set.of(List.filled_by(1 + rng.below(4), _ => rng.below(count))) {
+      weights = List.filled_by(state_count, _ => 1.0 + 0.01 * (rng.float() - 0.5))
+      plain.edges.push(PlainEdge { first: node, second: other, rows: [weights] })
+      for state, weight in weights { without.evidence[other][state] *= weight }
+    }
+
+    if node > count and rng.chance(0.3) {
+      plain.edges.push(PlainEdge { first: node - 1, second: node, rows: [[2.0]] })
+    }
+  }
+
+  rng.shuffle(edit plain.edges)
+  (solution, expected) = (plain.network().solve(), without.network().solve())
+  for node in 0..count {
+    expect are_close(
+      solution.belief(name(node)).probabilities,
+      expected.belief(name(node)).probabilities,
+    )
+  }
 }
