@@ -124,7 +124,7 @@ removed one at a time, and each leaves a result that ties together the nodes tha
 Removing a node **costs the number of combinations of its states and those of the nodes that it's
 still tied to,** times the number of earlier results that it takes in, if that's more than one. A
 piece's cost is the total over its blocks. So a triangle of two-state nodes costs 8 + 4 + 2 = 14. A
-node with one state is tied to nothing.
+node with one state is tied to nothing, and takes no longer for being beside a costly block.
 
 Two orders of removal are tried for each block, a sweep across it and the node that makes the fewest
 new ties first, and the cheaper is used. That needn't be the cheapest that there is. The cost
@@ -317,6 +317,8 @@ right inputs, is only tested.
   graph of five nodes.
 - A block that's turned down at once, as too tangled, has no order within the limit, against every
   order of drawn blocks of up to eight nodes. Drawn webs of thousands of hubs are turned down quickly.
+- Thousands of one-state nodes around a costly block are solved quickly, and count just as the same
+  weights would as evidence.
 - Runs on graphs without loops match full enumeration, piece by piece. They're drawn with up to four
   pieces and six states, with zeros, with weights from 1e-322 to 1e307, and with evidence and
   tables that change after runs that finished or were cut short. So do their pushes, with `toward`

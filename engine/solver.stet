@@ -125,7 +125,7 @@ fn share_out(
   plan: Plan,
 ) -> List<List<Table>> {
   ranks = ranks_in(plan.order)
-  var tables = List.filled(block.nodes.size, List<Table>())
+  var tables = List.filled(block.nodes.size, List<Table>()), joined = Map<Size, Table>()
   for link in block.links {
     edge = edges[link.edge]
     rows = Axis { node: edge.first, state_count: evidence[edge.first].size }
@@ -133,10 +133,19 @@ fn share_out(
     is_first_earlier =
       (rows.state_count == 1, ranks[link.first]) < (columns.state_count == 1, ranks[link.second])
     owner = if is_first_earlier { link.first } else { link.second }
-    tables[owner].push(Table.new([columns, rows], edge.weights))
+    own = Table.new([columns, rows], edge.weights)
+    if rows.state_count > 1 and columns.state_count > 1 {
+      tables[owner].push(own)
+    } else {
+      // The cost doesn't count edges to one-state nodes, so a step gets them all as one table.
+      edit product = joined.get_or_insert_by(owner, () => Table.one())
+      product = product.times(own)
+    }
   }
 
-  // The cost doesn't count edges to one-state nodes, so they go in while the product is small.
+  for owner, product in joined { tables[owner].push(product) }
+
+  // The smallest go first, so that a step's product stays small for longer.
   for edit own in tables { own.sort_by(each => each.weights.size) }
   tables
 }
