@@ -509,6 +509,14 @@ fn Exchange.note_worn(edit self) {
 }
 
 fn Exchange.is_worn(self, piece: Size) -> Bool {
+  claim if result and @has_loops {
+    every number, message in @messages {
+      if @is_in_piece(number, piece) {
+        not message.is_owed() and @turns.change_of(number) <= default_tolerance
+      }
+    }
+  }
+
   @owed.largest_change() == 0.0 and @turns.largest_change_in(piece) <= default_tolerance
 }
 
