@@ -1,9 +1,7 @@
 # Notes
 
 ## Open questions
-- Does "replacing every table takes seconds at most" cover the run that follows? For now it covers
-  just the replacing. That run sends the largest change first (rule 5), which around a hub can take
-  quadratic time, as it does after most of the evidence has changed. `restart()` avoids that.
+None.
 
 ## Rules that must always hold
 1. On a graph without loops, a finished run gives me what full enumeration would, up to rounding,
@@ -27,9 +25,9 @@
 9. A piece that never settles can't keep another piece from settling.
 10. Whatever a solution tells me matches full enumeration, up to rounding, loops and all. It never
     guesses, and never misses a contradiction in a piece that it has solved.
-11. A solution depends only on the graph, the limit, and the tables and evidence when I solved, never
-    on earlier runs or on earlier or later tables or evidence. After I replace a table, it's the one
-    that I'd get from a network built with the new table.
+11. A solution depends only on the graph, the limit, and the tables and evidence when I solved,
+    never on earlier runs or on earlier or later tables or evidence. After I replace a table, it's
+    the one that I'd get from a network built with the new table.
 12. Solving changes nothing in the network.
 13. A piece without loops is always solved. Whether another is too large never depends on weights,
     evidence or other pieces.
@@ -57,9 +55,9 @@
   zeros in the same way.
 - Whether a piece is strong goes by the tables that it has now. So taking back the table that made a
   piece strong lets it resume.
-- A run at a tolerance above the default starts a leaning piece afresh even if it may make no updates.
-  After a run that was cut short, it may do so in a piece that had settled, if another leaning one
-  hadn't or a branch was still unswept.
+- A run at a tolerance above the default starts a leaning piece afresh even if it may make no
+  updates. After a run that was cut short, it may do so in a piece that had settled, if another
+  leaning one hadn't or a branch was still unswept.
 - Pulls that add up to within 10^-12 of 0.99 count as 0.99, so that rounding can't make a strong
   piece weak.
 - Giving a node or an edge the very weights that it already has changes nothing, not even the

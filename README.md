@@ -150,9 +150,12 @@ if another hasn't.
 
 Loops also bring the method's usual limits, none of which applies to a solution:
 - Converged doesn't mean right. Strong loops count evidence twice, and make answers overconfident.
+  Many mild loops through one node make a run overconfident too.
+- The tolerance bounds each message, and many small changes can add up in a belief.
 - A strong piece can keep an earlier lean after a change that takes nothing back (see below).
 - A loop that never settles can take all of its piece's updates, so that smaller changes in that
   piece are never sent.
+- Pieces share one limit on updates, so beside many that never settle, another can need many runs.
 - A contradiction that's reported is real, but one can be missed, as in three two-state nodes that
   must all differ and have no evidence.
 
@@ -168,8 +171,8 @@ messages at once, as a restart would. Other pieces keep theirs.
   Speed), leaving out one that is smallest, add up to 0.99 or more. One without loops never is.
 
 A piece that isn't strong resumes, and a run at the default tolerance wears the old lean away. A
-looser one wouldn't. So **a run at a tolerance above the default starts a piece afresh** if something
-was taken back there, and it hasn't settled to within the default since.
+looser one wouldn't. So **a run at a tolerance above the default starts a piece afresh** if
+something was taken back there, and it hasn't settled to within the default since.
 
 The package can't tell a corrected reading from a newer one. So a strong piece can still keep an
 earlier lean after other changes, such as from [9, 1] to [1, 9]. To get rid of that, clear the
@@ -193,8 +196,8 @@ in just these cases:
 - Otherwise, if the new table allows a pair that the old one forbade, the messages whose zeros may
   have come from the old one are withdrawn.
 
-After any other correction, **a strong piece can keep a lean that the old table gave it.** To get rid
-of that, replace the table with ones first, or call `restart()`.
+After any other correction, **a strong piece can keep a lean that the old table gave it.** To get
+rid of that, replace the table with ones first, or call `restart()`.
 
 ## Speed
 bench/main.stet measured these on one core, with two states and some evidence on every node.
@@ -208,15 +211,18 @@ bench/main.stet measured these on one core, with two states and some evidence on
 
 A branch is an edge whose cutting would leave a tree on either side. A first run begins by sending
 each message on a branch once, which is all that a graph without loops needs. After that, an update
-takes time in proportion to the number of neighbors that its receiver has, so resuming after most of
-a tree's evidence or tables have changed can take quadratic time. Call `restart()` before the run in
-that case. A node that's on thousands of loops can make any run slow, and a restart doesn't help
-there.
+usually takes time in proportion to the number of neighbors that its receiver has. So these shapes
+are slow:
+- **Resuming around a hub** can be slow when only 1% of its leaves have changed. That takes 9 s in a
+  star of 100,000 nodes, and 10% takes over a minute. Call `restart()` before such a run.
+- **A node with hundreds of edges that are on loops, or lead to them,** can make any run slow, and a
+  restart doesn't help. With 500 mild triangles and one that never settles, a run takes 23 s.
 
-A loop that's slow to settle, or never does, isn't held up by the branches that hang from one of its
-nodes. With 4,000 leaves on a triangle that never settles, a run's 1.6 million updates take 1 s, or
-up to 3 s if the leaves all differ and keep needing updates too. Such a node keeps a bound on how
-much each message to a branch could change, and works one out only when no other change is larger.
+A loop that's slow to settle, or never does, isn't held up for long by the branches that hang from
+one of its nodes. With 4,000 leaves on a triangle that never settles, a run's 1.6 million updates
+take 1 s, or up to 3 s if the leaves all differ and keep needing updates too. After a few hundred
+updates with no new evidence or table, such a node keeps a bound on how much each message to a
+branch could change, and works one out only when no other change is larger.
 
 Replacing every table of a chain or a star of 100,000 nodes takes 0.1 s, and a restart and a run
 take as long again. Restart before running such a star if its leaves have evidence or its tables
@@ -235,8 +241,9 @@ test/large.stet measured solving, and then reading every belief and explanation,
 | A 500 by 500 grid, found to be too large | 1 s | 1.2 s |
 
 Besides its cost, solving takes about 2 KB for each node while it works, so a tree of 1,000,000
-nodes takes 8 s and 2 GB. A tangled piece is soon found to be too large. That takes 0.6 s for 150,000
-nodes that are each joined to five out of 3,000 others, and the whole program then needs 0.7 GB.
+nodes takes 8 s and 2 GB. A tangled piece is soon found to be too large. That takes 0.6 s for
+150,000 nodes that are each joined to five out of 3,000 others, and the whole program then needs 0.7
+GB.
 
 ## What's proved
 Each of these is about calls that return. Three gaps apply throughout, and are only tested:
@@ -248,21 +255,22 @@ Each of these is about calls that return. Three gaps apply throughout, and are o
 
 These are proved of the calls that you make:
 - **Input.** `add_node`, `connect`, `set_evidence`, `observe`, `clear_evidence` and `run` refuse
-  exactly the input that's bad, and a refusal leaves the model or the network as it was. A node keeps
-  the states and the evidence that it's given, and an edge its two ends. That `connect` stores its
-  table, making a network from the model, and keeping a weight's value beyond whether it's zero, are
-  only tested.
+  exactly the input that's bad, and a refusal leaves the model or the network as it was. A node
+  keeps the states and the evidence that it's given, and an edge its two ends. That `connect` stores
+  its table, making a network from the model, and keeping a weight's value beyond whether it's zero,
+  are only tested.
 - **Replacing a table.** `set_table` succeeds exactly when both nodes are known, an edge is found
   between them, and the rows have their shape and good weights. Their edge then has those rows, the
   right way round. No evidence changes, nor any table between other nodes, nor any edge's ends or
   place, and a refusal changes nothing at all. That an edge is always found if it's there is only
   tested.
-- **Zero evidence.** A state that a node's evidence gives zero weight has a probability of exactly 0,
-  in a run and in a solution. Running, restarting and giving evidence to another node all leave that
-  evidence as it is.
+- **Zero evidence.** A state that a node's evidence gives zero weight has a probability of exactly
+  0, in a run and in a solution. Running, restarting and giving evidence to another node all leave
+  that evidence as it is.
 - **Contradictions.** A network's `belief` fails with one, and a run's report lists one, exactly
   when each of the node's states has a zero in its evidence or in a neighbor's message. That the
-  contradiction is real, and goes away with the evidence or the table that caused it, is only tested.
+  contradiction is real, and goes away with the evidence or the table that caused it, is only
+  tested.
 - **Accuracy.** No run's answer is marked exact if a loop was found. It's marked exact only if every
   message has been sent and none would change. It's marked converged only if every message on a
   branch has been sent, and no message would change by more than the tolerance. New evidence, a new
@@ -274,30 +282,31 @@ These are proved of the calls that you make:
 - **Order.** Unsent messages on branches go first. After that, each message that's sent has the
   largest change in its piece (without loops, in the graph). The order of ties is only tested.
 - **Solutions.** Solving changes nothing in the network, and a solution keeps the evidence that the
-  network had. `too_large()` and `contradictions()` list, in order, just the nodes for which `belief`
-  and `scenario` fail that way. `explain` fails for just those that are too large, and all three
-  fail for an unknown node. Which pieces are too large or contradictions, and that a solution uses
-  the latest tables, are only tested.
+  network had. `too_large()` and `contradictions()` list, in order, just the nodes for which
+  `belief` and `scenario` fail that way. `explain` fails for just those that are too large, and all
+  three fail for an unknown node. Which pieces are too large or contradictions, and that a solution
+  uses the latest tables, are only tested.
 
 These are proved of single steps inside the package. That your calls take just those steps, with the
 right inputs, is only tested.
-- **No state is ruled out by underflow.** Adding, multiplying or dividing positive weights never gives
-  zero. A message gives a state zero exactly when the table forbids it with every state that's open
-  to the sender, going by its evidence and its other neighbors. A node that keeps bounds works out
-  which states those are in another way, which is only tested. A probability that's too small for
-  a float is still shown as 0, so a 0 there doesn't mean impossible.
-- **Ruling out.** A push's `ruled_out` lists exactly the states that have a true zero in its message,
-  however small the other shares are.
+- **No state is ruled out by underflow.** Adding, multiplying or dividing positive weights never
+  gives zero. A message gives a state zero exactly when the table forbids it with every state that's
+  open to the sender, going by its evidence and its other neighbors. A node that keeps bounds works
+  out which states those are in another way, which is only tested. A probability that's too small
+  for a float is still shown as 0, so a 0 there doesn't mean impossible.
+- **Ruling out.** A push's `ruled_out` lists exactly the states that have a true zero in its
+  message, however small the other shares are.
 - **Turns.** A turn goes to the next piece that has a change above the tolerance, and every other
-  piece that has one gets nearer to its own. A restart gives the turn to the first piece, and neither
-  new evidence nor a new table moves it. That a run takes one turn for each update, and carries on
-  from the last run's, is only tested.
-- **Forgetting.** Taking back evidence or a table in a strong piece makes all of that piece's messages
-  count as unsent, and no other piece's. Evidence that takes nothing back makes none count as
-  unsent. A piece that isn't strong, and has sent messages, makes a note when either is taken back
-  there. A table that makes it strong while it has that note has it forget too. Any other table that
-  allows no new pair of states leaves every message as it was. Telling which changes take something
-  back or allow a new pair, that the note lasts, and that forgetting leaves no lean, are only tested.
+  piece that has one gets nearer to its own. A restart gives the turn to the first piece, and
+  neither new evidence nor a new table moves it. That a run takes one turn for each update, and
+  carries on from the last run's, is only tested.
+- **Forgetting.** Taking back evidence or a table in a strong piece makes all of that piece's
+  messages count as unsent, and no other piece's. Evidence that takes nothing back makes none count
+  as unsent. A piece that isn't strong, and has sent messages, makes a note when either is taken
+  back there. A table that makes it strong while it has that note has it forget too. Any other table
+  that allows no new pair of states leaves every message as it was. Telling which changes take
+  something back or allow a new pair, that the note lasts, and that forgetting leaves no lean, are
+  only tested.
 - **Loose runs.** With loops, a piece that makes that note is also listed as unworn. Starting the
   listed pieces afresh makes just their messages count as unsent. The step that ends a run takes a
   piece off the list only if no change there is above the default tolerance. No answer is marked
@@ -316,7 +325,8 @@ right inputs, is only tested.
   shuffled, and a sweep of a grid stays narrow in drawn orders. Blocks are found on every connected
   graph of five nodes.
 - A block that's turned down at once, as too tangled, has no order within the limit, against every
-  order of drawn blocks of up to eight nodes. Drawn webs of thousands of hubs are turned down quickly.
+  order of drawn blocks of up to eight nodes. Drawn webs of thousands of hubs are turned down
+  quickly.
 - Thousands of one-state nodes around a costly block are solved quickly, and count just as the same
   weights would as evidence.
 - Runs on graphs without loops match full enumeration, piece by piece. They're drawn with up to four
@@ -350,5 +360,5 @@ right inputs, is only tested.
 
 ## What's checked at run time
 Indexes, sizes, integer overflow and the range of a weight's exponent inside the package, that a
-change is never NaN, that no message is sent on the strength of a bound, and that a float splits into
-the fraction that's expected. Each would panic if it failed.
+change is never NaN, that no message is sent on the strength of a bound, and that a float splits
+into the fraction that's expected. Each would panic if it failed.
