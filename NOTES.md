@@ -15,9 +15,9 @@ None.
    or that came from evidence I've withdrawn or a table I've replaced.
 5. Within a piece, once its branches are swept, the next message is always one that would change
    most. After a change of evidence, the work resumes from the messages that have already been
-   passed, unless I took something back in a strong piece, or took it back and then run at a
-   tolerance above the default. README.md says what those are. After I replace a table it resumes
-   too, wherever rules 4 and 8 allow, and other pieces keep all of their messages.
+   passed, unless I took something back in a strong piece, or rule 8 needs a fresh start at a loose
+   tolerance. README.md says what those are. After I replace a table it resumes too, wherever rules
+   4 and 8 allow, and other pieces keep all of their messages.
 6. The pushes that I'm shown, with the node's own evidence, account for its whole answer.
 7. Input that's refused changes nothing.
 8. Evidence or a table that I've taken back leaves no lean in a converged answer, beyond what the
@@ -55,9 +55,9 @@ None.
   zeros in the same way.
 - Whether a piece is strong goes by the tables that it has now. So taking back the table that made a
   piece strong lets it resume.
-- A run at a tolerance above the default starts a leaning piece afresh even if it may make no
-  updates. After a run that was cut short, it may do so in a piece that had settled, if another
-  leaning one hadn't or a branch was still unswept.
+- A run at a tolerance above the default starts a leaning piece afresh even if `max_updates` is 0.
+  After a run that was cut short, it may do so in a piece that had settled, if another leaning one
+  hadn't or a branch was still unswept.
 - Pulls that add up to within 10^-12 of 0.99 count as 0.99, so that rounding can't make a strong
   piece weak.
 - Giving a node or an edge the very weights that it already has changes nothing, not even the

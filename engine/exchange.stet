@@ -11,8 +11,9 @@ import ./weight { Weight, normalize, raise_to_floor }
 
 pub const default_tolerance = 1e-9
 
-// A node becomes a hub if it has this many outer neighbors, and has had this many rounds of news
-// since its piece's evidence or tables last changed. Most loops settle long before that.
+// A node becomes a hub (see hub.stet) if it has this many outer neighbors, and has had this many
+// rounds of news since its piece's evidence or tables last changed. Most loops settle long before
+// that, and so never meet a hub's slightly different rounding.
 const hub_neighbors = 16
 const hub_rounds = 256
 
@@ -66,7 +67,7 @@ pub type Exchange {
   hubs: Map<Size, Hub> = Map(),  // A node stops being one when it goes stale.
   is_stale: List<Bool>,
   stale_nodes: List<Size>,   // This may also have some that are no longer stale.
-  views: List<Weight> = [],  // Scratch space for `refresh`.
+  views: List<Weight> = [],  // Scratch space for `offer`.
   terms: List<Weight> = [],  // The same.
   draft: List<Weight> = [],  // The same.
 }
