@@ -4,7 +4,7 @@ import beliefs { Contradiction, Model, Network }
 import random
 import ./explanations { expect_push }
 import ./plain {
-  Mix, Plain, PlainEdge, agreement, alike, are_close, are_close_logs, log_shares, name,
+  Mix, Plain, PlainEdge, agreement, alike, are_close, are_close_logs, chain, log_shares, name,
   random_loops, random_weights, triangle,
 }
 
@@ -93,6 +93,26 @@ test "neighbors on one loop push together, even on a node that was observed" {
   expect solution.belief("y").probabilities == [0.0, 1.0]
   [only] = solution.explain("y").pushes else panic("y has one side")
   expect only.neighbors == ["x", "z"] and only.support == [0.7, 0.3] and only.toward == ["a"]
+}
+
+test "a node with one state closes a loop, so it joins a push and makes a run approximate" {
+  var plain = chain(2, alike(3.0))
+  plain.hang(0, [[1.0, 2.0]])
+  plain.edges.push(PlainEdge { first: 2, second: 1, rows: [[3.0, 1.0]] })
+  var network = plain.network()
+  solution = network.solve()
+  [joint] = solution.explain("n0").pushes else panic("n0 has one side")
+  expect joint.neighbors == ["n1", "n2"] and are_close(joint.support, [5.0 / 11.0, 6.0 / 11.0])
+  scenario = solution.scenario("n0")
+  expect scenario.states.all(each => each.state == "a")
+  expect scenario.probability.is_near(9.0 / 22.0, 1e-15)
+
+  expect network.run().accuracy == :approximate(:converged)
+  for (node, share) in [("n0", 5.0 / 11.0), ("n1", 15.0 / 22.0)] {
+    expect are_close(solution.belief(node).probabilities, [share, 1.0 - share])
+    expect are_close(network.belief(node).probabilities, [share, 1.0 - share])
+    expect network.belief(node).accuracy == :approximate(:converged)
+  }
 }
 
 test "a loop that can't be satisfied rules out every state of each of its nodes" {

@@ -181,6 +181,57 @@ test "a table that takes nothing back resumes in a strong piece" {
   expect second.accuracy == :approximate(:converged) and 10 * second.updates < first.updates
 }
 
+test "taking back the table that made a piece strong lets it keep its messages" {
+  var plain = triangle(alike_at(4.0))
+  plain.edges[0].rows = alike_at(400.0)
+  var network = plain.network()
+  network.observe("n0", "a")
+  _ = network.run()
+  before = network.belief("n1").probabilities
+  expect before[0].is_near(0.998825, 5e-7)
+
+  network.set_table("n0", "n1", alike_at(1.0))
+  expect network.belief("n1").probabilities == before
+  expect network.belief("n1").accuracy == :approximate(:not_converged)
+  expect network.run().accuracy == :approximate(:converged)
+  expect are_close(network.belief("n1").probabilities, [0.68, 0.32])
+  expect are_close(network.belief("n2").probabilities, [0.8, 0.2])
+}
+
+// Returns a weak triangle that has settled, just after the table that tilted it was taken back.
+fn leaning_triangle() -> Network {
+  var plain = triangle(alike_at(4.0))
+  plain.evidence.push([1.0, 1.0])
+  plain.edges.push(PlainEdge { first: 0, second: 3, rows: [[2.0, 2.0], [1.0, 1.0]] })
+  var network = plain.network()
+  _ = network.run()
+  expect network.belief("n1").probabilities[0].is_near(0.689797, 5e-7)
+  network.set_table("n0", "n3", alike_at(1.0))
+  network
+}
+
+test "a loose run starts a leaning piece afresh, even if it may make no updates" {
+  var network = leaning_triangle()
+  _ = network.run(max_updates: 0)
+  expect network.belief("n1").probabilities[0].is_near(0.689797, 5e-7)
+  expect network.run(tolerance: 0.01, max_updates: 0).accuracy == :approximate(:not_converged)
+  expect network.belief("n1").probabilities == [0.5, 0.5]
+  report = network.run(tolerance: 0.01)
+  expect report.accuracy == :approximate(:converged) and report.updates == 2
+}
+
+test "a lean that's worn down outlasts a loose run, but not a table that makes its piece strong" {
+  var network = leaning_triangle()
+  _ = network.run()
+  worn = network.belief("n1").probabilities
+  expect worn[0].is_near(0.5, 1e-6) and worn[0] != 0.5
+  expect network.run(tolerance: 0.01).updates == 0
+  expect network.belief("n1").probabilities == worn
+
+  network.set_table("n0", "n1", alike_at(400.0))
+  expect network.explain("n1").pushes.map(push => push.support) == [[0.5, 0.5], [0.5, 0.5]]
+}
+
 type History = kept | taken_back | taken_back_before_any_run | taken_back_and_restarted
 
 test "a piece that becomes strong forgets only if it may hold a lean, and only once" {
