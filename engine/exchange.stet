@@ -7,6 +7,7 @@ import ./graph { Edge, joins, survey }
 import ./hub { Hub }
 import ./node { Node }
 import ./pull { Pulls }
+import ./stale { Stale }
 import ./turns { Turns }
 import ./weight { Weight, raise_to_floor }
 
@@ -46,6 +47,9 @@ type Piece {
   rounds: Map<Size, Int> = Map(),  // For each of its nodes that's on the way to becoming a hub.
 }
 
+// Space that `offer` uses again and again, so that an update allocates nothing.
+type Scratch { views: List<Weight> = [], terms: List<Weight> = [], draft: List<Weight> = [] }
+
 // A node is stale if its evidence, one of its tables or what it has heard has changed since it last
 // offered its neighbors their messages. `turns` is right about every message whose sender isn't
 // stale, unless it's owed. For one that's asleep at a hub, it has a bound that's at least the
@@ -66,21 +70,15 @@ pub type Exchange {
   owed: Agenda,          // A message's change here is infinite if it's owed, and otherwise 0.
   turns: Turns,
   hubs: Map<Size, Hub> = Map(),  // A node stops being one when it goes stale.
-  is_stale: List<Bool>,
-  stale_nodes: List<Size>,   // This may also have some that are no longer stale.
-  views: List<Weight> = [],  // Scratch space for `offer`.
-  terms: List<Weight> = [],  // The same.
-  draft: List<Weight> = [],  // The same.
+  stale: Stale,
+  scratch: Scratch = Scratch {},
 }
-  claim @is_stale.size == @nodes.size and @messages.size <= @owed.changes().size
-  claim every node in 0..@nodes.size {
-    if @is_stale[node] { @stale_nodes.has(node) }
-  }
+  claim @stale.marks.size == @nodes.size and @messages.size <= @owed.changes().size
 
   // `contradicted` is right about every node that isn't stale.
   claim every node in @contradicted { node < @nodes.size }
   claim every node in 0..@nodes.size {
-    @is_stale[node] or @contradicted.has(node) == @nodes[node].is_contradicted()
+    @stale.marks[node] or @contradicted.has(node) == @nodes[node].is_contradicted()
   }
 
   claim @has_loops or every message in @messages { message.is_on_branch }
@@ -125,9 +123,7 @@ spec fn Exchange.is_in_piece(self, number: Int, piece: Int) -> Bool {
 
 // Whether every node's messages have been worked out from its latest evidence and what it has
 // heard.
-pub spec fn Exchange.is_up_to_date(self) -> Bool {
-  every is_stale in @is_stale { not is_stale }
-}
+pub spec fn Exchange.is_up_to_date(self) -> Bool { @stale.is_empty() }
 
 // Whether every message that has to be sent has been, and none would now change by more than
 // `tolerance`.
@@ -210,8 +206,7 @@ pub fn Exchange.new(state_counts: [Size], take edges: List<Edge>) -> Exchange {
     piece_of: shape.pieces.of_node,
     owed,
     turns,
-    is_stale: List.filled(state_counts.size, true),
-    stale_nodes: List.filled_by(state_counts.size, node => node),
+    stale: Stale.new(state_counts.size),
   }
 }
 
@@ -254,7 +249,7 @@ pub fn Exchange.set_table(edit self, edge: Size, take weights: List<Weight>) {
     identical(now, if other == edge { Edge { ..before, weights: old weights } } else { before })
   }
 
-  claim @is_stale[@edges[edge].first] and @is_stale[@edges[edge].second]
+  claim @stale.marks[@edges[edge].first] and @stale.marks[@edges[edge].second]
   claim if @pieces[own].is_strong and (is_taken_back or (old @pieces)[own].may_lean) {
     @has_forgotten_just(own, before: old self)
   } else if not lifts_a_zero((old @edges)[edge].weights, old weights) {
@@ -608,7 +603,7 @@ fn Exchange.slot_at_sender(self, number: Size) -> Size {
 }
 
 fn Exchange.offer_from_hub(edit self, node: Size, slot: Size) {
-  @hubs[node].leave_out(slot, edit @views)
+  @hubs[node].leave_out(slot, edit @scratch.views)
   @offer(@outgoing[node][slot], row: 0)
 }
 
@@ -618,10 +613,9 @@ fn Exchange.has_zero(self, message: Message) -> Bool {
 }
 
 fn Exchange.mark_stale(edit self, node: Size) {
-  if @is_stale[node] { return }
+  if @stale.has(node) { return }
   _ = @hubs.swap_remove(node)
-  @is_stale[node] = true
-  @stale_nodes.push(node)
+  @stale.mark(node)
 }
 
 fn Exchange.refresh_all(edit self) {
@@ -629,30 +623,29 @@ fn Exchange.refresh_all(edit self) {
   claim if (old self).is_up_to_date() { identical(@turns, old @turns) }
   claim @keeps_evidence_of(old self)
 
-  while @stale_nodes.last() is some(node) {
+  while @stale.latest() is some(node) {
     invariant if (old self).is_up_to_date() { @is_up_to_date() and identical(@turns, old @turns) }
 
     @refresh(node)
-    _ = @stale_nodes.pop()
   }
 }
 
 // If a node is stale, works out what it would now send to each neighbor.
 fn Exchange.refresh(edit self, node: Size) {
-  claim @is_stale.size == old @is_stale.size
-    and every other, now in @is_stale { now == (other != node and (old @is_stale)[other]) }
-  claim if not (old @is_stale)[node] { identical(self, old self) }
+  claim @stale.marks.size == old @stale.marks.size
+    and every other, now in @stale.marks { now == (other != node and (old @stale.marks)[other]) }
+  claim if not (old @stale.marks)[node] { identical(self, old self) }
   claim @keeps_evidence_of(old self)
 
-  if not @is_stale[node] { return }
-  @is_stale[node] = false
+  if not @stale.has(node) { return }
+  @stale.unmark(node)
   if @nodes[node].has_possible_state() {
     _ = @contradicted.swap_remove(node)
   } else {
     @contradicted.add(node)
   }
 
-  @nodes[node].leave_each_out(edit @views)
+  @nodes[node].leave_each_out(edit @scratch.views)
   for slot in 0..@outgoing[node].size { @offer(@outgoing[node][slot], row: slot) }
   @wake_leaders(@piece_of[node])
 }
@@ -661,9 +654,9 @@ fn Exchange.refresh(edit self, node: Size) {
 fn Exchange.offer(edit self, number: Size, row: Size) {
   message = @messages[number]
   size = @nodes[message.sender].state_count()
-  view = @views[row * size..(row + 1) * size]
-  carry(view, @edges[message.edge], message.sender, edit @terms, edit @draft)
-  if @has_loops { raise_to_floor(edit @draft) }
-  change = @nodes[message.receiver].offer(message.slot, @draft)
+  view = @scratch.views[row * size..(row + 1) * size]
+  carry(view, @edges[message.edge], message.sender, edit @scratch.terms, edit @scratch.draft)
+  if @has_loops { raise_to_floor(edit @scratch.draft) }
+  change = @nodes[message.receiver].offer(message.slot, @scratch.draft)
   if not message.is_owed() { @turns.set(number, change) }
 }
