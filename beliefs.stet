@@ -6,9 +6,10 @@ pub module
 
 part solution
 
-import ./engine/exchange { Exchange, default_tolerance }
+import ./engine/exchange { Exchange }
 import ./engine/graph { Edge, joins, split_into_pieces, transpose }
 import ./engine/solver { Answer }
+import ./engine/turns { default_tolerance }
 import ./engine/weight { Weight, are_weights, level_ties, multiply, to_log_shares, to_shares }
 import ./model
 import ./names { Names }
@@ -68,7 +69,7 @@ pub Contradiction is Shown {
 pub type Network { names: Names, exchange: Exchange, accuracy: Accuracy }
   claim if @accuracy is :exact { not @exchange.has_loops and @exchange.is_at_rest(0.0) }
   claim if @accuracy is :approximate(:converged) {
-    @exchange.is_at_rest(F64.max_value()) and @exchange.unworn.is_empty()
+    @exchange.is_at_rest(F64.max_value()) and @exchange.leans.unworn.is_empty()
   }
 
 // Whether a node's current evidence gives zero weight to the state at this position.

@@ -1,17 +1,17 @@
 // Passes messages between numbered nodes. The pieces take turns, and each sends its message that
 // would change most.
 
+part withdrawing
+
 import ./agenda { Agenda, Change }
 import ./carry { carry }
 import ./graph { Edge, joins, survey }
 import ./hub { Hub }
+import ./leans { Leans, lifts_a_zero, takes_back }
 import ./node { Node }
-import ./pull { Pulls }
 import ./stale { Stale }
-import ./turns { Turns }
+import ./turns { Turns, default_tolerance }
 import ./weight { Weight, raise_to_floor }
-
-pub const default_tolerance = 1e-9
 
 // A node becomes a hub (see hub.stet) if it has this many outer neighbors, and has had this many
 // rounds of news since its piece's evidence or tables last changed. Most loops settle long before
@@ -39,11 +39,7 @@ fn Message.is_owed(self) -> Bool { @is_on_branch and not @is_sent }
 // A connected piece of the graph. It lists the messages that it has sent since it last forgot them
 // all, so that forgetting them again and again takes no longer than sending them did.
 type Piece {
-  is_strong: Bool,
   sent: List<Size> = [],
-  // Whether those messages may hold a lean from evidence or a table that was taken back. Weak loops
-  // only wear it down to the tolerance, and strong ones would build it up again.
-  may_lean: Bool = false,
   rounds: Map<Size, Int> = Map(),  // For each of its nodes that's on the way to becoming a hub.
 }
 
@@ -63,9 +59,7 @@ pub type Exchange {
   outgoing: List<List<Size>>,   // For each node, its message to the neighbor in each slot.
   sent_zeros: List<Set<Size>>,  // For each node, those of them that were last sent with a zero.
   pieces: List<Piece>,
-  // The pieces whose lean hasn't yet been worn down as far as the default tolerance would take it.
-  pub readonly unworn: Set<Size> = Set(),
-  pulls: Pulls,
+  pub readonly leans: Leans,
   piece_of: List<Size>,  // For each node.
   owed: Agenda,          // A message's change here is infinite if it's owed, and otherwise 0.
   turns: Turns,
@@ -95,7 +89,7 @@ pub type Exchange {
     every number in piece.sent { @is_in_piece(number, at) }
   }
 
-  claim every piece in @pieces { not (piece.is_strong and piece.may_lean) }
+  claim @leans.has_loops == @has_loops and @leans.has_none_in_strong_pieces()
 
   // With loops, a message waits for its own piece's turn. Without, they all share one order.
   claim @turns.message_count() == @messages.size
@@ -189,8 +183,7 @@ pub fn Exchange.new(state_counts: [Size], take edges: List<Edge>) -> Exchange {
     Turns.new(1, List<Size>.filled(messages.size, 0))
   }
 
-  pulls = Pulls.new(shape, edges)
-  pieces = List.filled_by(shape.pieces.count, piece => Piece { is_strong: pulls.is_strong(piece) })
+  leans = Leans.new(shape, edges)
   Exchange {
     nodes: List.filled_by(
       state_counts.size,
@@ -201,8 +194,8 @@ pub fn Exchange.new(state_counts: [Size], take edges: List<Edge>) -> Exchange {
     messages,
     outgoing,
     sent_zeros: List.filled(state_counts.size, Set<Size>()),
-    pieces,
-    pulls,
+    pieces: List.filled(shape.pieces.count, Piece {}),
+    leans,
     piece_of: shape.pieces.of_node,
     owed,
     turns,
@@ -237,198 +230,6 @@ fn Exchange.messages_between(self, a: Size, b: Size) -> (Size, Size)? {
   (number, @outgoing[@messages[number].receiver][@messages[number].slot])
 }
 
-// Replaces an edge's table, which has a row for each state of the edge's first node.
-pub fn Exchange.set_table(edit self, edge: Size, take weights: List<Weight>) {
-  require weights.size == @edges[edge].weights.size
-  spec own = (old @piece_of)[(old @edges)[edge].first]
-  spec is_taken_back = takes_back((old @edges)[edge].weights, old weights)
-
-  claim @keeps_evidence_of(old self) and identical(@turns, old @turns)
-  claim @edges.size == old @edges.size and every other, now in @edges {
-    before = (old @edges)[other]
-    identical(now, if other == edge { Edge { ..before, weights: old weights } } else { before })
-  }
-
-  claim @stale.marks[@edges[edge].first] and @stale.marks[@edges[edge].second]
-  claim if @pieces[own].is_strong and (is_taken_back or (old @pieces)[own].may_lean) {
-    @has_forgotten_just(own, before: old self)
-  } else if not lifts_a_zero((old @edges)[edge].weights, old weights) {
-    identical(@messages, old @messages) and identical(@nodes, old @nodes)
-  }
-
-  claim if is_taken_back { @knows_of_a_lean(own) }
-
-  (first, second) = (@edges[edge].first, @edges[edge].second)
-  may_leave_zeros = lifts_a_zero(@edges[edge].weights, weights)
-  may_leave_a_lean = takes_back(@edges[edge].weights, weights)
-  @edges[edge].weights = weights
-  piece = @piece_of[first]
-  @pulls.set(edge, @edges[edge], piece)
-  is_strong = @pulls.is_strong(piece)
-  if is_strong and (may_leave_a_lean or @pieces[piece].may_lean) {
-    @withdraw_piece(piece)
-  } else if may_leave_zeros {
-    @withdraw_zeros_between(first, second)
-  }
-
-  @pieces[piece].is_strong = is_strong
-  @pieces[piece].rounds = Map()
-  if may_leave_a_lean and not is_strong { @note_lean(piece) }
-  @mark_stale(first)
-  @mark_stale(second)
-}
-
-pub fn Exchange.set_evidence(edit self, node: Size, take evidence: List<Weight>) {
-  claim @nodes.size == old @nodes.size and identical(@turns, old @turns)
-  claim every other, now in @nodes {
-    identical(now.evidence, if other == node { old evidence } else { (old @nodes)[other].evidence })
-  }
-
-  claim if not takes_back((old @nodes)[node].evidence, old evidence) {
-    identical(@messages, old @messages)
-  } else if @pieces[@piece_of[node]].is_strong {
-    @has_forgotten_just(@piece_of[node], before: old self)
-  }
-
-  claim if takes_back((old @nodes)[node].evidence, old evidence) {
-    @knows_of_a_lean(@piece_of[node])
-  }
-
-  may_leave_zeros = lifts_a_zero(@nodes[node].evidence, evidence)
-  may_leave_a_lean = takes_back(@nodes[node].evidence, evidence)
-  @mark_stale(node)
-  @nodes[node].set_evidence(evidence)
-  piece = @piece_of[node]
-  @pieces[piece].rounds = Map()
-  if may_leave_a_lean and @pieces[piece].is_strong {
-    @withdraw_piece(piece)
-  } else if may_leave_a_lean {
-    @note_lean(piece)
-    if may_leave_zeros { @withdraw_zeros(node) }
-  }
-}
-
-// Notes that something was taken back in a piece that keeps its messages.
-fn Exchange.note_lean(edit self, piece: Size) {
-  proved require piece < @pieces.size and not @pieces[piece].is_strong
-
-  @pieces[piece].may_lean = not @pieces[piece].sent.is_empty()
-  if @pieces[piece].may_lean and @has_loops { @unworn.add(piece) }
-}
-
-// Whether new evidence or a new table takes back the old one, and doesn't just replace it.
-fn takes_back(before: [Weight], after: [Weight]) -> Bool {
-  lifts_a_zero(before, after)
-    or (not are_equal(before) and are_equal(after) and not after[0].is_zero())
-}
-
-// Whether new evidence or a new table allows something that the old one ruled out.
-fn lifts_a_zero(before: [Weight], after: [Weight]) -> Bool {
-  any at, own in before { own.is_zero() and not after[at].is_zero() }
-}
-
-fn are_equal(weights: [Weight]) -> Bool { weights.all(each => each == weights[0]) }
-
-// Whether a piece has either no messages that could hold a lean, or a note that they may. A strong
-// piece never has that note.
-spec fn Exchange.knows_of_a_lean(self, piece: Int) -> Bool {
-  every number, message in @messages {
-    if message.is_sent and @is_in_piece(number, piece) {
-      @pieces[piece].may_lean and (@unworn.has(piece) or not @has_loops)
-    }
-  }
-}
-
-// Whether one piece's messages are all unsent, and the others are as they were before.
-spec fn Exchange.has_forgotten_just(self, piece: Int, before: Exchange) -> Bool {
-  @messages.size == before.messages.size and every number, message in @messages {
-    message.is_sent == (before.messages[number].is_sent and not @is_in_piece(number, piece))
-  }
-}
-
-fn Exchange.withdraw_piece(edit self, piece: Size) {
-  claim @has_forgotten_just(piece, before: old self) and not @pieces[piece].may_lean
-  claim every other: Size {
-    @unworn.has(other) == (other != piece and (old @unworn).has(other))
-  }
-
-  claim @keeps_evidence_of(old self)
-
-  while @pieces[piece].sent.last() is some(number) {
-    invariant every other, message in @messages {
-      message.is_sent == (old @messages)[other].is_sent
-        or (not message.is_sent and @is_in_piece(other, piece))
-    }
-
-    @withdraw(number)
-    @messages[number].is_listed = false
-    _ = @pieces[piece].sent.pop()
-  }
-
-  @pieces[piece].may_lean = false
-  _ = @unworn.swap_remove(piece)
-}
-
-// Withdraws every message whose zeros may have come from the table between two nodes.
-fn Exchange.withdraw_zeros_between(edit self, a: Size, b: Size) {
-  claim @keeps_evidence_of(old self)
-
-  (there, back) = @messages_between(a, b) else panic("an edge has two messages")
-  for number in [there, back] {
-    message = @messages[number]
-    if not @has_zero(message) { continue }
-    @withdraw(number)
-    @withdraw_zeros(message.receiver, cause: message.sender)
-  }
-}
-
-// Withdraws every message whose zeros may have come from this node's evidence, or from what the
-// neighbor `cause` told it. Around a loop, zeros would otherwise go on justifying each other after
-// their cause had gone.
-fn Exchange.withdraw_zeros(edit self, origin: Size, cause: Size? = none) {
-  claim @keeps_evidence_of(old self)
-
-  // Each node comes with the neighbor whose message it has lost. Its answer to that neighbor never
-  // depended on the message, so that's kept.
-  var to_visit: List<(Size, Size?)> = [(origin, cause)]
-  while to_visit.pop() is some((node, lost)) {
-    for number in @sent_zeros[node].keys() {
-      receiver = @messages[number].receiver
-      if lost == receiver { continue }
-      @withdraw(number)
-      to_visit.push((receiver, node))
-    }
-  }
-}
-
-// Withdraws every message, and gives the turn back to the first piece.
-pub fn Exchange.restart(edit self) {
-  claim @has_sent_nothing() and @turns.next == 0
-  claim @keeps_evidence_of(old self)
-
-  for number in 0..@messages.size {
-    @withdraw(number)
-    @messages[number].is_listed = false
-  }
-
-  for edit piece in @pieces { piece = Piece { is_strong: piece.is_strong } }
-  @unworn.clear()
-  @turns.rewind()
-}
-
-// Makes it as if a message had never been sent.
-fn Exchange.withdraw(edit self, number: Size) {
-  claim @keeps_evidence_of(old self)
-
-  message = @messages[number]
-  @mark_stale(message.sender)  // So that its change is worked out again.
-  @mark_stale(message.receiver)
-  @nodes[message.receiver].forget(message.slot)
-  _ = @sent_zeros[message.sender].swap_remove(number)
-  @messages[number].is_sent = false
-  if message.is_on_branch { @owed.set(number, F64.infinity()) }
-}
-
 pub spec fn Exchange.keeps_evidence_of(self, before: Exchange) -> Bool {
   @nodes.size == before.nodes.size and every node in 0..@nodes.size {
     identical(@nodes[node].evidence, before.nodes[node].evidence)
@@ -443,10 +244,10 @@ pub fn Exchange.run(edit self, tolerance: Change, max_updates: Int) -> Progress 
   claim if tolerance.is_finite() and result.largest_change <= tolerance { @is_at_rest(tolerance) }
   claim result.updates == Exchange.send.calls.size and result.updates <= max(max_updates, 0)
   claim result.largest_change <= tolerance or result.updates >= max_updates
-  claim if result.largest_change <= tolerance { @unworn.is_empty() }
+  claim if result.largest_change <= tolerance { @leans.unworn.is_empty() }
   claim @keeps_evidence_of(old self)
 
-  if tolerance > default_tolerance { @withdraw_unworn() }
+  @withdraw_unworn(tolerance)
   @refresh_all()
   var updates = 0
   while updates < max_updates {
@@ -464,57 +265,8 @@ pub fn Exchange.run(edit self, tolerance: Change, max_updates: Int) -> Progress 
   }
 
   @refresh_all()
-  @note_worn()
+  @wear_down_leans()
   Progress { updates, largest_change: @largest_change() }
-}
-
-// A loose tolerance lets each message keep some of an old lean, and all of those can add up. So the
-// pieces that may have one start afresh.
-fn Exchange.withdraw_unworn(edit self) {
-  claim @unworn.is_empty()
-  claim @messages.size == old @messages.size and every number, message in @messages {
-    message.is_sent
-      == ((old @messages)[number].is_sent
-        and every piece in old @unworn { not @is_in_piece(number, piece) })
-  }
-
-  claim @keeps_evidence_of(old self)
-
-  while not @unworn.is_empty() {
-    invariant every piece in @unworn { (old @unworn).has(piece) }
-    invariant @messages.size == old @messages.size and every number, message in @messages {
-      message.is_sent
-        == ((old @messages)[number].is_sent
-          and every piece in old @unworn { @unworn.has(piece) or not @is_in_piece(number, piece) })
-    }
-
-    @withdraw_piece(@unworn.key_at(0))
-  }
-}
-
-// Takes the pieces that have settled out of `unworn`. It stops at the first that hasn't, so that
-// many short runs don't each go through them all. Weak pieces all settle in the end.
-fn Exchange.note_worn(edit self) {
-  proved require @is_up_to_date()
-  claim identical(self, Exchange { ..old self, unworn: @unworn })
-  claim every piece in old @unworn { @unworn.has(piece) or @is_worn(piece) }
-  claim if @largest_change() <= default_tolerance or (old @unworn).is_empty() { @unworn.is_empty() }
-
-  while not @unworn.is_empty() and @is_worn(@unworn.key_at(0)) {
-    _ = @unworn.swap_remove(@unworn.key_at(0))
-  }
-}
-
-fn Exchange.is_worn(self, piece: Size) -> Bool {
-  claim if result and @has_loops {
-    every number, message in @messages {
-      if @is_in_piece(number, piece) {
-        not message.is_owed() and @turns.change_of(number) <= default_tolerance
-      }
-    }
-  }
-
-  @owed.largest_change() == 0.0 and @turns.largest_change_in(piece) <= default_tolerance
 }
 
 fn Exchange.largest_change(self) -> Change {

@@ -2,6 +2,8 @@
 
 import ./agenda { Agenda, Change }
 
+pub const default_tolerance = 1e-9
+
 // One piece's messages, from the lowest number up, and their changes in the same order.
 type Line { messages: List<Size>, agenda: Agenda }
 
