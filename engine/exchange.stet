@@ -1,23 +1,17 @@
 // Passes messages between numbered nodes. The pieces take turns, and each sends its message that
 // would change most.
 
-part withdrawing
+part sleep, withdrawing
 
 import ./agenda { Agenda, Change }
 import ./carry { carry }
-import ./graph { Edge, joins, survey }
-import ./hub { Hub }
+import ./graph { Edge, Survey, joins, survey }
+import ./bounds { Bounds }
 import ./leans { Leans, lifts_a_zero, takes_back }
 import ./node { Node }
 import ./stale { Stale }
 import ./turns { Turns, default_tolerance }
 import ./weight { Weight, raise_to_floor }
-
-// A node becomes a hub (see hub.stet) if it has this many outer neighbors, and has had this many
-// rounds of news since its piece's evidence or tables last changed. Most loops settle long before
-// that, and so never meet a hub's slightly different rounding.
-const hub_neighbors = 16
-const hub_rounds = 256
 
 // One direction of an edge. `slot` is the sender's position among the receiver's neighbors.
 type Message {
@@ -27,7 +21,6 @@ type Message {
   slot: Size,
   is_on_branch: Bool,
   is_outward: Bool,
-  is_news: Bool = false,  // Whether it comes from an inner neighbor of a node that could be a hub.
   is_sent: Bool = false,
   is_listed: Bool = false,  // Whether it's in its piece's `sent`.
 }
@@ -38,10 +31,7 @@ fn Message.is_owed(self) -> Bool { @is_on_branch and not @is_sent }
 
 // A connected piece of the graph. It lists the messages that it has sent since it last forgot them
 // all, so that forgetting them again and again takes no longer than sending them did.
-type Piece {
-  sent: List<Size> = [],
-  rounds: Map<Size, Int> = Map(),  // For each of its nodes that's on the way to becoming a hub.
-}
+type Piece { sent: List<Size> = [] }
 
 // Space that `offer` uses again and again, so that an update allocates nothing.
 type Scratch { views: List<Weight> = [], terms: List<Weight> = [], draft: List<Weight> = [] }
@@ -63,7 +53,7 @@ pub type Exchange {
   piece_of: List<Size>,  // For each node.
   owed: Agenda,          // A message's change here is infinite if it's owed, and otherwise 0.
   turns: Turns,
-  hubs: Map<Size, Hub> = Map(),  // A node stops being one when it goes stale.
+  sleep: Sleep,
   stale: Stale,
   scratch: Scratch = Scratch {},
 }
@@ -163,14 +153,6 @@ pub fn Exchange.new(state_counts: [Size], take edges: List<Edge>) -> Exchange {
     })
   }
 
-  if shape.has_loops {
-    outer_counts = outgoing.map(own => own.count(number => messages[number].is_outward))
-    for edit message in messages {
-      is_inward = message.is_on_branch and not message.is_outward
-      message.is_news = not is_inward and outer_counts[message.receiver] >= hub_neighbors
-    }
-  }
-
   var owed = Agenda.new(messages.size)
   for number, message in messages {
     if message.is_owed() { owed.set(number, F64.infinity()) }
@@ -184,6 +166,7 @@ pub fn Exchange.new(state_counts: [Size], take edges: List<Edge>) -> Exchange {
   }
 
   leans = Leans.new(shape, edges)
+  sleep = Sleep.new(shape)
   Exchange {
     nodes: List.filled_by(
       state_counts.size,
@@ -199,6 +182,7 @@ pub fn Exchange.new(state_counts: [Size], take edges: List<Edge>) -> Exchange {
     piece_of: shape.pieces.of_node,
     owed,
     turns,
+    sleep,
     stale: Stale.new(state_counts.size),
   }
 }
@@ -292,71 +276,24 @@ fn Exchange.send(edit self, number: Size) {
 
   message = @messages[number]
   @refresh(message.sender)
-  is_for_a_hub = message.is_news and not message.is_owed() and @count_round(message)
-  if not is_for_a_hub { @mark_stale(message.receiver) }
-  @nodes[message.receiver].accept(message.slot)
+  @turns.set(number, 0.0)
+  if @count_as_news(message) {
+    @deliver_news(message)  // This is only a shortcut for a busy hub.
+  } else {
+    @mark_stale(message.receiver)
+    @nodes[message.receiver].accept(message.slot)
+  }
+
   if @has_zero(message) { @sent_zeros[message.sender].add(number) }
   if not message.is_listed { @pieces[@piece_of[message.sender]].sent.push(number) }
   @messages[number].is_listed = true
   @messages[number].is_sent = true
   if message.is_on_branch { @owed.set(number, 0.0) }
-  @turns.set(number, 0.0)
-  if is_for_a_hub { @refresh_hub(message.receiver) }
-}
-
-// Counts a round of news that's about to be sent, and returns whether its receiver can take it as a
-// hub.
-fn Exchange.count_round(edit self, message: Message) -> Bool {
-  claim if result { @nodes[message.receiver].would_keep_zeros(message.slot) }
-
-  node = message.receiver
-  if not @nodes[node].would_keep_zeros(message.slot) { return false }
-  if @hubs.has(node) { return true }
-  edit rounds = @pieces[@piece_of[node]].rounds
-  rounds.increment(node)
-  if rounds[node] < hub_rounds { return false }
-  _ = rounds.swap_remove(node)
-  @hubs[node] = Hub.new(@nodes[node], @outgoing[node].map(number => @messages[number].is_outward))
-  true
-}
-
-// Works out a hub's messages after a round of news, or just bounds for those that can sleep.
-fn Exchange.refresh_hub(edit self, node: Size) {
-  for slot in @hubs[node].hear(@nodes[node]) {
-    if @hubs[node].is_asleep_at(slot) {
-      number = @outgoing[node][slot]
-      message = @messages[number]
-      sent = @nodes[message.receiver].heard_from(message.slot)
-      @turns.set(number, @hubs[node].bound(slot, @edges[message.edge], node, sent))
-    } else {
-      @offer_from_hub(node, slot)
-    }
-  }
-
-  @wake_leaders(@piece_of[node])
-}
-
-// Wakes a piece's messages from the largest bound down, until one that's awake leads it.
-fn Exchange.wake_leaders(edit self, piece: Size) {
-  while not @hubs.is_empty() and @turns.leader_of(piece) is some(number) and @is_asleep(number) {
-    (node, slot) = (@messages[number].sender, @slot_at_sender(number))
-    @hubs[node].wake(slot)
-    @offer_from_hub(node, slot)
-  }
-}
-
-fn Exchange.is_asleep(self, number: Size) -> Bool {
-  @hubs.get(@messages[number].sender) is some(hub) and hub.is_asleep_at(@slot_at_sender(number))
 }
 
 // Returns the receiver's position among the sender's neighbors.
 fn Exchange.slot_at_sender(self, number: Size) -> Size {
   @messages[@outgoing[@messages[number].receiver][@messages[number].slot]].slot
-}
-
-fn Exchange.offer_from_hub(edit self, node: Size, slot: Size) {
-  @hubs[node].leave_out(slot, edit @scratch.views)
-  @offer(@outgoing[node][slot], row: 0)
 }
 
 // Whether a message had a zero when it was last sent. It can only lose one by being withdrawn.
@@ -366,7 +303,7 @@ fn Exchange.has_zero(self, message: Message) -> Bool {
 
 fn Exchange.mark_stale(edit self, node: Size) {
   if @stale.has(node) { return }
-  _ = @hubs.swap_remove(node)
+  @sleep.drop_bounds(node)
   @stale.mark(node)
 }
 

@@ -33,7 +33,7 @@ pub fn Exchange.set_table(edit self, edge: Size, take weights: List<Weight>) {
     :everything => @withdraw_piece(piece)
   }
 
-  @pieces[piece].rounds = Map()
+  @sleep.reset_news_in(piece)
   @mark_stale(first)
   @mark_stale(second)
 }
@@ -64,7 +64,7 @@ pub fn Exchange.set_evidence(edit self, node: Size, take evidence: List<Weight>)
     :everything => @withdraw_piece(piece)
   }
 
-  @pieces[piece].rounds = Map()
+  @sleep.reset_news_in(piece)
 }
 
 fn Exchange.has_sent_in(self, piece: Size) -> Bool { not @pieces[piece].sent.is_empty() }
@@ -153,6 +153,7 @@ pub fn Exchange.restart(edit self) {
 
   @pieces.fill(Piece {})
   @leans.clear()
+  @sleep.reset_news()
   @turns.rewind()
 }
 

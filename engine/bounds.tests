@@ -48,40 +48,40 @@ test "a hub's views are its node's, and a sleeping message never outgrows its bo
   weights = random_weights(edit rng, size * far_size, spread, zeros)
   edge = Edge { first: 1, second: 0, weights }
 
-  var hub = Hub.new(node, is_outer), sent = List<Weight>(), bound = 0.0
+  var bounds = Bounds.new(node, is_outer), sent = List<Weight>(), bound = 0.0
   for round in 0..60 {
     inner = [1, 4][rng.below(2)]
     var news = copy node.heard_from(inner)
     multiply(edit news, random_weights(edit rng, size, step))
     node.hear(inner, news)
-    outdated = hub.hear(node)
-    expect outdated.has(1) and outdated.has(4) and (outdated.has(2) or hub.is_asleep_at(2))
+    outdated = bounds.hear(node)
+    expect outdated.has(1) and outdated.has(4) and (outdated.has(2) or bounds.is_asleep_at(2))
 
     node.leave_each_out(edit views)
     for slot in 0..5 {
-      hub.leave_out(slot, edit view)
+      bounds.leave_out(slot, edit view)
       expect are_alike(view, views[slot * size..(slot + 1) * size])
     }
 
     message = message_for(views[2 * size..3 * size], edge)
-    if round == 0 or not hub.is_asleep_at(2) {
+    if round == 0 or not bounds.is_asleep_at(2) {
       sent = message
       continue
     }
 
-    if outdated.has(2) { bound = hub.bound(2, edge, 0, sent) }
+    if outdated.has(2) { bound = bounds.bound(2, edge, 0, sent) }
     expect every state, share in message { share.distance(sent[state]) <= bound }
-    if rng.chance(0.05) { hub.wake(2) }
+    if rng.chance(0.05) { bounds.wake(2) }
   }
 }
 
 test "news that keeps drifting seldom needs new bounds" {
   var node = Node.new(2, 2), news = [weight.one, weight.one]
-  var hub = Hub.new(node, [true, false]), renewals = 0
+  var bounds = Bounds.new(node, [true, false]), renewals = 0
   for _ in 0..1000 {
     news[0] = news[0].plus(news[0])
     node.hear(1, news)
-    if hub.hear(node).has(0) { renewals += 1 }
+    if bounds.hear(node).has(0) { renewals += 1 }
   }
 
   expect renewals < rounds_to_watch + 20

@@ -1,10 +1,10 @@
-// Saves a node with many leaves from working out all of its messages, each time that a loop tells
-// it something new.
+// Saves a hub, which is a node with many neighbors, from working out all of its messages each time
+// that a loop tells it something new.
 //
-// What the node hears from its inner neighbors, those toward the loops, is its news. While that
+// What the hub hears from its inner neighbors, those toward the loops, is its news. While that
 // stays within some range, a message to an outer neighbor can only change so much. That bound
 // stands in for the message's change, and the message sleeps until no change in its piece is
-// larger.
+// larger. sleep.stet says which hubs keep bounds, and wakes their messages.
 
 import ./graph { Edge, transpose }
 import ./node { Node }
@@ -12,6 +12,9 @@ import ./weight { Weight, multiply, normalize, raise_to_floor }
 
 // A hub watches this many rounds of news before it sets a range, so as to see all of a short cycle.
 const rounds_to_watch = 16
+
+// A range is too costly to keep once one round wakes one in this many of the outer messages.
+const costly_waking_ratio = 8
 
 // A bound is raised by this much, to cover the rounding in it and in the change that it stands for.
 const margin = 1e-10
@@ -24,8 +27,14 @@ fn Span.take_in(edit self, share: Weight) {
   if @most.is_below(share) { @most = share }
 }
 
-// This holds only until something changes at its node, other than news that keeps the same zeros.
-pub type Hub {
+type Phase =
+  | watching(Size)  // Every message is awake, and it has seen this many rounds of news.
+  | ready           // It has seen enough, so the next round puts the outer messages to sleep.
+  | sleeping        // They sleep unless they've been woken since the last round.
+
+// One hub's bounds. They hold only until something changes there, other than news that keeps the
+// same zeros.
+pub type Bounds {
   inner: List<Size>,    // Slots.
   outer: List<Size>,    // The other slots.
   places: List<Size?>,  // For each slot, its place in `inner`.
@@ -36,13 +45,13 @@ pub type Hub {
   news: List<Weight> = [],
   watched: List<Span> = [],  // For each state, its shares of the news that was watched.
   range: List<Span> = [],    // The same, widened to take in all of the news since.
-  rounds: Size = 0,          // Since it began to watch.
-  wakings: Size = 0,         // The same.
-  is_asleep: List<Bool>,     // For each slot.
-  woken: List<Size> = [],    // Since the last news.
+  phase: Phase = :watching(0),
+  wakings: Size = 0,       // Since it began to watch.
+  is_asleep: List<Bool>,   // For each slot.
+  woken: List<Size> = [],  // Since the last news.
 }
 
-pub fn Hub.new(node: Node, is_outer: [Bool]) -> Hub {
+pub fn Bounds.new(node: Node, is_outer: [Bool]) -> Bounds {
   slots = List<Size>.filled_by(is_outer.size, slot => slot)
   inner = slots.filter(slot => not is_outer[slot])
   var without_news = copy node, fixed = List<Weight>()
@@ -53,7 +62,7 @@ pub fn Hub.new(node: Node, is_outer: [Bool]) -> Hub {
   }
 
   without_news.leave_each_out(edit fixed)
-  Hub {
+  Bounds {
     inner,
     outer: slots.filter(slot => is_outer[slot]),
     places,
@@ -64,40 +73,53 @@ pub fn Hub.new(node: Node, is_outer: [Bool]) -> Hub {
 
 // Takes in the node's latest news. Returns the slots that need a new change, or a new bound if
 // they're asleep.
-pub fn Hub.hear(edit self, node: Node) -> List<Size> {
+pub fn Bounds.hear(edit self, node: Node) -> List<Size> {
   node.hearing_just(@inner).leave_each_out(edit @passed_on)
   @news = List.filled(node.state_count(), weight.one)
   for slot in @inner { multiply(edit @news, node.heard_from(slot)) }
   normalize(edit @news)
 
-  // A range that wakes many messages at once, or keeps waking some, is costing more than a new one.
   woken = replace(edit @woken, [])
   @wakings += woken.size
-  if 8 * woken.size >= @outer.size or @wakings >= rounds_to_watch * @outer.size {
-    @rounds = 0
+  if @is_range_too_costly(woken.size) {
+    @phase = :watching(0)
     @wakings = 0
   }
 
-  @rounds += 1
-  is_watching = @rounds <= rounds_to_watch
-  is_range_new = @rounds == rounds_to_watch + 1 or (not is_watching and not @is_in_range())
-  if @rounds == 1 {
-    @watched = @news.map(share => Span { least: share, most: share })
+  outdated = match @phase {
+    :watching(seen) => {
+      @watch(seen)
+      @outer[..]
+    }
+    :sleeping if @is_in_range() => woken[..]
+    :ready | :sleeping => {
+      @widen()
+      @phase = :sleeping
+      @outer[..]
+    }
   }
 
-  if is_watching { @watch() } else if is_range_new { @widen() }
-
-  outdated = if is_watching or is_range_new { @outer[..] } else { woken[..] }
-  for slot in outdated { @is_asleep[slot] = not is_watching }
+  is_asleep = @phase is :sleeping
+  for slot in outdated { @is_asleep[slot] = is_asleep }
   @inner + outdated
 }
 
-fn Hub.watch(edit self) {
-  for state, share in @news { @watched[state].take_in(share) }
-  @range = copy @watched
+// A range that wakes many messages at once, or keeps waking some, is costing more than a new one.
+fn Bounds.is_range_too_costly(self, just_woken: Size) -> Bool {
+  costly_waking_ratio * just_woken >= @outer.size or @wakings >= rounds_to_watch * @outer.size
 }
 
-fn Hub.is_in_range(self) -> Bool {
+fn Bounds.watch(edit self, seen: Size) {
+  if seen == 0 {
+    @watched = @news.map(share => Span { least: share, most: share })
+  }
+
+  for state, share in @news { @watched[state].take_in(share) }
+  @range = copy @watched
+  @phase = if seen + 1 < rounds_to_watch { :watching(seen + 1) } else { :ready }
+}
+
+fn Bounds.is_in_range(self) -> Bool {
   every state, share in @news {
     not share.is_below(@range[state].least) and not @range[state].most.is_below(share)
   }
@@ -105,7 +127,7 @@ fn Hub.is_in_range(self) -> Bool {
 
 // Takes the range twice as far past what was watched as the news has gone, so that news that keeps
 // drifting seldom leaves it.
-fn Hub.widen(edit self) {
+fn Bounds.widen(edit self) {
   for state, share in @news {
     Span { least, most } = @watched[state]
     if share.is_below(least) { @range[state].take_in(share.times(share.divided_by(least))) }
@@ -113,15 +135,15 @@ fn Hub.widen(edit self) {
   }
 }
 
-pub fn Hub.is_asleep_at(self, slot: Size) -> Bool { @is_asleep[slot] }
+pub fn Bounds.is_asleep_at(self, slot: Size) -> Bool { @is_asleep[slot] }
 
-pub fn Hub.wake(edit self, slot: Size) {
+pub fn Bounds.wake(edit self, slot: Size) {
   @is_asleep[slot] = false
   @woken.push(slot)
 }
 
 // Fills `view` with the product of the node's evidence and what all but one neighbor said.
-pub fn Hub.leave_out(self, slot: Size, edit view: List<Weight>) {
+pub fn Bounds.leave_out(self, slot: Size, edit view: List<Weight>) {
   size = @news.size
   view.clear()
   view.extend(@fixed[slot * size..(slot + 1) * size])
@@ -133,7 +155,7 @@ pub fn Hub.leave_out(self, slot: Size, edit view: List<Weight>) {
 }
 
 // Returns the most that an outer slot's message can differ from `sent`, while the news is in range.
-pub fn Hub.bound(self, slot: Size, edge: Edge, sender: Size, sent: [Weight]) -> F64 {
+pub fn Bounds.bound(self, slot: Size, edge: Edge, sender: Size, sent: [Weight]) -> F64 {
   size = @news.size
   rows = if sender == edge.first { edge.weights } else { transpose(edge.weights, size) }
   totals = rows.chunks(sent.size).map(row => weight.sum(row))
