@@ -46,11 +46,11 @@ fn Exchange.count_as_news(edit self, message: Message) -> Bool {
   if not @nodes[hub].would_keep_zeros(message.slot) { return false }
   if @sleep.bounds.has(hub) { return true }
 
-  edit counts = @sleep.news_counts[@piece_of[hub]]
+  edit counts = @sleep.news_counts[@messages.piece_of[hub]]
   counts.increment(hub)
   if counts[hub] < news_for_bounds { return false }
   _ = counts.swap_remove(hub)
-  is_outer = @outgoing[hub].map(number => @messages[number].is_outward)
+  is_outer = @messages.outgoing[hub].map(number => @messages.all[number].is_outward)
   @sleep.bounds[hub] = Bounds.new(@nodes[hub], is_outer)
   true
 }
@@ -64,8 +64,8 @@ fn Exchange.deliver_news(edit self, news: Message) {
   @nodes[hub].accept(news.slot)
   for slot in @sleep.bounds[hub].hear(@nodes[hub]) {
     if @sleep.bounds[hub].is_asleep_at(slot) {
-      number = @outgoing[hub][slot]
-      message = @messages[number]
+      number = @messages.outgoing[hub][slot]
+      message = @messages.all[number]
       sent = @nodes[message.receiver].heard_from(message.slot)
       @turns.set(number, @sleep.bounds[hub].bound(slot, @edges[message.edge], hub, sent))
     } else {
@@ -73,7 +73,7 @@ fn Exchange.deliver_news(edit self, news: Message) {
     }
   }
 
-  @wake_leaders(@piece_of[hub])
+  @wake_leaders(@messages.piece_of[hub])
 }
 
 // Wakes a piece's messages from the largest bound down, until one that's awake leads it.
@@ -81,18 +81,23 @@ fn Exchange.wake_leaders(edit self, piece: Size) {
   while not @sleep.bounds.is_empty()
       and @turns.leader_of(piece) is some(number)
       and @is_asleep(number) {
-    (hub, slot) = (@messages[number].sender, @slot_at_sender(number))
+    (hub, slot) = (@messages.all[number].sender, @slot_at_sender(number))
     @sleep.bounds[hub].wake(slot)
     @offer_from_bounds(hub, slot)
   }
 }
 
 fn Exchange.is_asleep(self, number: Size) -> Bool {
-  @sleep.bounds.get(@messages[number].sender) is some(own)
+  @sleep.bounds.get(@messages.all[number].sender) is some(own)
     and own.is_asleep_at(@slot_at_sender(number))
+}
+
+// Returns the receiver's position among the sender's neighbors.
+fn Exchange.slot_at_sender(self, number: Size) -> Size {
+  @messages.all[@messages.opposite(number)].slot
 }
 
 fn Exchange.offer_from_bounds(edit self, hub: Size, slot: Size) {
   @sleep.bounds[hub].leave_out(slot, edit @scratch.views)
-  @offer(@outgoing[hub][slot], row: 0)
+  @offer(@messages.outgoing[hub][slot], row: 0)
 }

@@ -5,7 +5,7 @@ part of exchange
 // Replaces an edge's table, which has a row for each state of the edge's first node.
 pub fn Exchange.set_table(edit self, edge: Size, take weights: List<Weight>) {
   require weights.size == @edges[edge].weights.size
-  spec own = (old @piece_of)[(old @edges)[edge].first]
+  spec own = (old @messages.piece_of)[(old @edges)[edge].first]
   spec is_taken_back = takes_back((old @edges)[edge].weights, old weights)
   spec had_a_lean = (old @leans).of_piece[own] is not :absent
 
@@ -25,9 +25,9 @@ pub fn Exchange.set_table(edit self, edge: Size, take weights: List<Weight>) {
   claim if is_taken_back { @knows_of_a_lean(own) }
 
   (first, second) = (@edges[edge].first, @edges[edge].second)
-  piece = @piece_of[first]
+  piece = @messages.piece_of[first]
   before = replace(edit @edges[edge].weights, weights)
-  match @leans.revise_table(piece, edge, before, @edges[edge], @has_sent_in(piece)) {
+  match @leans.revise_table(piece, edge, before, @edges[edge], @messages.has_sent_in(piece)) {
     :nothing => {}
     :zeros => @withdraw_zeros_between(first, second)
     :everything => @withdraw_piece(piece)
@@ -46,16 +46,16 @@ pub fn Exchange.set_evidence(edit self, node: Size, take evidence: List<Weight>)
 
   claim if not takes_back((old @nodes)[node].evidence, old evidence) {
     identical(@messages, old @messages)
-  } else if @leans.pulls.is_strong(@piece_of[node]) {
-    @has_forgotten_just(@piece_of[node], before: old self)
+  } else if @leans.pulls.is_strong(@messages.piece_of[node]) {
+    @has_forgotten_just(@messages.piece_of[node], before: old self)
   }
 
   claim if takes_back((old @nodes)[node].evidence, old evidence) {
-    @knows_of_a_lean(@piece_of[node])
+    @knows_of_a_lean(@messages.piece_of[node])
   }
 
-  piece = @piece_of[node]
-  loss = @leans.revise(piece, @nodes[node].evidence, evidence, @has_sent_in(piece))
+  piece = @messages.piece_of[node]
+  loss = @leans.revise(piece, @nodes[node].evidence, evidence, @messages.has_sent_in(piece))
   @mark_stale(node)
   @nodes[node].set_evidence(evidence)
   match loss {
@@ -67,13 +67,11 @@ pub fn Exchange.set_evidence(edit self, node: Size, take evidence: List<Weight>)
   @sleep.reset_news_in(piece)
 }
 
-fn Exchange.has_sent_in(self, piece: Size) -> Bool { not @pieces[piece].sent.is_empty() }
-
 // Whether a piece has either no messages that could hold a lean, or is known to have one. With
 // loops, that's unworn.
 spec fn Exchange.knows_of_a_lean(self, piece: Int) -> Bool {
-  every number, message in @messages {
-    if message.is_sent and @is_in_piece(number, piece) {
+  every number, message in @messages.all {
+    if message.is_sent and @messages.is_in_piece(number, piece) {
       @leans.of_piece[piece] is not :absent and (@leans.unworn.has(piece) or not @has_loops)
     }
   }
@@ -81,8 +79,9 @@ spec fn Exchange.knows_of_a_lean(self, piece: Int) -> Bool {
 
 // Whether one piece's messages are all unsent, and the others are as they were before.
 spec fn Exchange.has_forgotten_just(self, piece: Int, before: Exchange) -> Bool {
-  @messages.size == before.messages.size and every number, message in @messages {
-    message.is_sent == (before.messages[number].is_sent and not @is_in_piece(number, piece))
+  @messages.all.size == before.messages.all.size and every number, message in @messages.all {
+    message.is_sent
+      == (before.messages.all[number].is_sent and not @messages.is_in_piece(number, piece))
   }
 }
 
@@ -90,11 +89,11 @@ spec fn Exchange.has_forgotten_just(self, piece: Int, before: Exchange) -> Bool 
 fn Exchange.withdraw_unworn(edit self, tolerance: Change) {
   claim if tolerance > default_tolerance {
     @leans.unworn.is_empty()
-      and @messages.size == old @messages.size
-      and every number, message in @messages {
+      and @messages.all.size == old @messages.all.size
+      and every number, message in @messages.all {
         message.is_sent
-          == ((old @messages)[number].is_sent
-            and every piece in old @leans.unworn { not @is_in_piece(number, piece) })
+          == ((old @messages.all)[number].is_sent
+            and every piece in old @leans.unworn { not @messages.is_in_piece(number, piece) })
       }
   } else {
     identical(self, old self)
@@ -105,12 +104,13 @@ fn Exchange.withdraw_unworn(edit self, tolerance: Change) {
   while @leans.next_to_forget(tolerance) is some(piece) {
     invariant if tolerance <= default_tolerance { identical(self, old self) }
     invariant every other in @leans.unworn { (old @leans.unworn).has(other) }
-    invariant @messages.size == old @messages.size and every number, message in @messages {
-      message.is_sent
-        == ((old @messages)[number].is_sent and every other in old @leans.unworn {
-          @leans.unworn.has(other) or not @is_in_piece(number, other)
-        })
-    }
+    invariant @messages.all.size == old @messages.all.size
+      and every number, message in @messages.all {
+        message.is_sent
+          == ((old @messages.all)[number].is_sent and every other in old @leans.unworn {
+            @leans.unworn.has(other) or not @messages.is_in_piece(number, other)
+          })
+      }
 
     @withdraw_piece(piece)
   }
@@ -130,12 +130,12 @@ fn Exchange.wear_down_leans(edit self) {
     @leans.unworn.is_empty()
   }
 
-  if @owed.largest_change() == 0.0 { @leans.wear_down(@turns) }
+  if not @messages.is_any_owed() { @leans.wear_down(@turns) }
 }
 
 spec fn Exchange.has_settled(self, piece: Int) -> Bool {
-  every number, message in @messages {
-    if @has_loops and @is_in_piece(number, piece) {
+  every number, message in @messages.all {
+    if @has_loops and @messages.is_in_piece(number, piece) {
       not message.is_owed() and @turns.change_of(number) <= default_tolerance
     }
   }
@@ -146,12 +146,9 @@ pub fn Exchange.restart(edit self) {
   claim @has_sent_nothing() and @turns.next == 0
   claim @keeps_evidence_of(old self)
 
-  for number in 0..@messages.size {
-    @withdraw(number)
-    @messages[number].is_listed = false
-  }
-
-  @pieces.fill(Piece {})
+  // In the order of their numbers, this is several times as fast as it would be piece by piece.
+  for number in 0..@messages.all.size { @erase_at_receiver(number) }
+  @messages.unlist_all()
   @leans.clear()
   @sleep.reset_news()
   @turns.rewind()
@@ -162,15 +159,13 @@ fn Exchange.withdraw_piece(edit self, piece: Size) {
   claim @has_forgotten_just(piece, before: old self)
   claim @keeps_evidence_of(old self)
 
-  while @pieces[piece].sent.last() is some(number) {
-    invariant every other, message in @messages {
-      message.is_sent == (old @messages)[other].is_sent
-        or (not message.is_sent and @is_in_piece(other, piece))
+  while @messages.unlist_last(piece) is some(number) {
+    invariant every other, message in @messages.all {
+      message.is_sent == (old @messages.all)[other].is_sent
+        or (not message.is_sent and @messages.is_in_piece(other, piece))
     }
 
-    @withdraw(number)
-    @messages[number].is_listed = false
-    _ = @pieces[piece].sent.pop()
+    @erase_at_receiver(number)
   }
 }
 
@@ -178,9 +173,9 @@ fn Exchange.withdraw_piece(edit self, piece: Size) {
 fn Exchange.withdraw_zeros_between(edit self, a: Size, b: Size) {
   claim @keeps_evidence_of(old self)
 
-  (there, back) = @messages_between(a, b) else panic("an edge has two messages")
-  for number in [there, back] {
-    message = @messages[number]
+  there = @messages.between(a, b, @edges) else panic("an edge has two messages")
+  for number in [there, @messages.opposite(there)] {
+    message = @messages.all[number]
     if not @has_zero(message) { continue }
     @withdraw(number)
     @withdraw_zeros(message.receiver, cause: message.sender)
@@ -197,8 +192,8 @@ fn Exchange.withdraw_zeros(edit self, origin: Size, cause: Size? = none) {
   // depended on the message, so that's kept.
   var to_visit: List<(Size, Size?)> = [(origin, cause)]
   while to_visit.pop() is some((node, lost)) {
-    for number in @sent_zeros[node].keys() {
-      receiver = @messages[number].receiver
+    for number in @messages.with_zeros[node].keys() {
+      receiver = @messages.all[number].receiver
       if lost == receiver { continue }
       @withdraw(number)
       to_visit.push((receiver, node))
@@ -210,11 +205,16 @@ fn Exchange.withdraw_zeros(edit self, origin: Size, cause: Size? = none) {
 fn Exchange.withdraw(edit self, number: Size) {
   claim @keeps_evidence_of(old self)
 
-  message = @messages[number]
+  @messages.mark_unsent(number)
+  @erase_at_receiver(number)
+}
+
+// Has a message's receiver go back to having heard nothing from its sender.
+fn Exchange.erase_at_receiver(edit self, number: Size) {
+  claim @keeps_evidence_of(old self)
+
+  message = @messages.all[number]
   @mark_stale(message.sender)  // So that its change is worked out again.
   @mark_stale(message.receiver)
   @nodes[message.receiver].forget(message.slot)
-  _ = @sent_zeros[message.sender].swap_remove(number)
-  @messages[number].is_sent = false
-  if message.is_on_branch { @owed.set(number, F64.infinity()) }
 }
