@@ -167,7 +167,7 @@ spec fn Exchange.is_due(self, number: Int) -> Bool {
     and @turns.leads_its_piece(number)
 }
 
-fn Exchange.send(edit self, number: Size) {
+inline fn Exchange.send(edit self, number: Size) {
   proved require number < @messages.all.size
   proved require (@messages.all[number].is_on_branch and not @messages.all[number].is_sent)
     or @is_due(number)
@@ -189,11 +189,11 @@ fn Exchange.send(edit self, number: Size) {
 }
 
 // Whether a message had a zero when it was last sent.
-fn Exchange.has_zero(self, message: Message) -> Bool {
+inline fn Exchange.has_zero(self, message: Message) -> Bool {
   @nodes[message.receiver].heard_from(message.slot).any(share => share.is_zero())
 }
 
-fn Exchange.mark_stale(edit self, node: Size) {
+inline fn Exchange.mark_stale(edit self, node: Size) {
   if @stale.has(node) { return }
   @sleep.drop_bounds(node)
   @stale.mark(node)
@@ -220,10 +220,10 @@ fn Exchange.refresh(edit self, node: Size) {
 
   if not @stale.has(node) { return }
   @stale.unmark(node)
-  if @nodes[node].has_possible_state() {
-    _ = @contradicted.swap_remove(node)
-  } else {
+  if not @nodes[node].has_possible_state() {
     @contradicted.add(node)
+  } else if not @contradicted.is_empty() {
+    _ = @contradicted.swap_remove(node)
   }
 
   @nodes[node].leave_each_out(edit @scratch.views)

@@ -59,7 +59,7 @@ pub fn Leans.new(shape: Survey, edges: [Edge]) -> Leans {
 
 // Takes in a piece's new evidence or table, and returns what the piece has to withdraw. It can only
 // lean if it `has_sent` a message since it last forgot them.
-pub fn Leans.revise(
+pub inline fn Leans.revise(
   edit self,
   piece: Size,
   before: [Weight],

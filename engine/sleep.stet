@@ -27,9 +27,13 @@ fn Sleep.new(shape: Survey) -> Sleep {
   }
 }
 
-fn Sleep.drop_bounds(edit self, node: Size) { _ = @bounds.swap_remove(node) }
+fn Sleep.drop_bounds(edit self, node: Size) {
+  if not @bounds.is_empty() { _ = @bounds.swap_remove(node) }
+}
 
-fn Sleep.reset_news_in(edit self, piece: Size) { @news_counts[piece] = Map() }
+fn Sleep.reset_news_in(edit self, piece: Size) {
+  if not @news_counts[piece].is_empty() { @news_counts[piece] = Map() }
+}
 
 fn Sleep.reset_news(edit self) {
   for piece in 0..@news_counts.size { @reset_news_in(piece) }
