@@ -46,7 +46,13 @@ pub type Leans {
   claim every piece, lean in @of_piece { @unworn.has(piece) == (lean is :unworn) }
 
 pub spec fn Leans.has_none_in_strong_pieces(self) -> Bool {
-  every piece, lean in @of_piece { lean is :absent or not @pulls.is_strong(piece) }
+  @of_piece.size == @pulls.strong_nodes.size
+    and every piece, lean in @of_piece { lean is :absent or not @pulls.is_strong(piece) }
+}
+
+spec fn Leans.differs_only_at(self, piece: Int, before: Leans) -> Bool {
+  @of_piece.size == before.of_piece.size
+    and every other, lean in @of_piece { other == piece or lean == before.of_piece[other] }
 }
 
 pub fn Leans.new(shape: Survey, edges: [Edge]) -> Leans {
@@ -66,6 +72,9 @@ pub inline fn Leans.revise(
   after: [Weight],
   has_sent: Bool,
 ) -> Loss {
+  claim @differs_only_at(piece, before: old self)
+  claim if result is :everything { @of_piece[piece] is :absent }
+
   is_taken_back = takes_back(before, after)
   if @pulls.is_strong(piece) and (is_taken_back or @of_piece[piece] is not :absent) {
     @set(piece, :absent)
@@ -91,6 +100,8 @@ pub fn Leans.revise_table(
   edge: Edge,
   has_sent: Bool,
 ) -> Loss {
+  claim if (old self).has_none_in_strong_pieces() { @has_none_in_strong_pieces() }
+
   @pulls.set(number, edge, piece)
   @revise(piece, before, edge.weights, has_sent)
 }
@@ -98,6 +109,10 @@ pub fn Leans.revise_table(
 // Returns a piece that has to forget its messages before a run, and counts it as having done so. A
 // loose tolerance lets each message keep some of an unworn lean, and all of those can add up.
 pub fn Leans.next_to_forget(edit self, tolerance: Change) -> Size? {
+  claim if result is some(piece) {
+    @of_piece[piece] is :absent and @differs_only_at(piece, before: old self)
+  }
+
   if tolerance <= default_tolerance or @unworn.is_empty() { return none }
   piece = @unworn.key_at(0)
   @set(piece, :absent)

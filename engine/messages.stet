@@ -118,6 +118,7 @@ pub fn Messages.between(self, a: Size, b: Size, edges: [Edge]) -> Size? {
 pub fn Messages.is_any_owed(self) -> Bool {
   claim result == any message in @all { message.is_on_branch and not message.is_sent }
 
+  prove @owed.changes()[@owed.most_changed()] == @owed.largest_change()
   @owed.largest_change() > 0.0
 }
 

@@ -54,7 +54,7 @@ pub type Pulls {
   nodes: List<NodePulls>,
   // Where each edge is among its first and its second node's pulls, or none if it's on a branch.
   places: List<(Size, Size)?>,
-  strong_nodes: List<Size>,  // How many each piece has.
+  pub readonly strong_nodes: List<Size>,  // How many each piece has.
 }
 
 pub fn Pulls.new(shape: Survey, edges: [Edge]) -> Pulls {
@@ -79,6 +79,10 @@ pub fn Pulls.new(shape: Survey, edges: [Edge]) -> Pulls {
 
 // Takes in the table that an edge has now.
 pub fn Pulls.set(edit self, number: Size, edge: Edge, piece: Size) {
+  claim @strong_nodes.size == old @strong_nodes.size and every other, count in @strong_nodes {
+    other == piece or count == (old @strong_nodes)[other]
+  }
+
   (first, second) = @places[number] else return
   pull = pull_of(edge)
   for (node, place) in [(edge.first, first), (edge.second, second)] {
