@@ -2,9 +2,9 @@
 
 import ./problem { NodeState, Problem }
 
-type Node { name: Text, states: List<Text> }
+type NamedNode { name: Text, states: List<Text> }
 
-pub type Names { nodes: List<Node>, numbers: Map<Text, Size> }
+pub type Names { nodes: List<NamedNode>, numbers: Map<Text, Size> }
   claim every name, number in @numbers { number < @nodes.size and @nodes[number].name == name }
 
 pub fn Names.new() -> Names { Names { nodes: [], numbers: Map() } }
@@ -42,7 +42,7 @@ pub fn Names.add(edit self, name: Str, states: [Str]) fails Problem {
   }
 
   @numbers[name] = @nodes.size
-  @nodes.push(Node { name, states: seen.keys() })
+  @nodes.push(NamedNode { name, states: seen.keys() })
 }
 
 pub fn Names.find(self, name: Str) -> Size? { @numbers.get(name) }

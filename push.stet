@@ -1,6 +1,6 @@
 // Describes a neighbor's message in a user's terms.
 
-import ./engine/weight { Weight, rounding, to_log_shares, to_shares }
+import ./engine/weight { Weight, tie_margin, to_log_shares, to_shares }
 
 // What one neighbor says about a node, on behalf of everything that lies beyond it. In a solution,
 // neighbors that would still be connected without the node say it together, as one joint push.
@@ -38,7 +38,7 @@ pub fn describe(take neighbors: List<Text>, message: [Weight], states: [Text]) -
 
   var toward = List<Text>(), ruled_out = List<Text>()
   for state, share in message {
-    if share.distance(most) <= rounding { toward.push(states[state]) }
+    if share.distance(most) <= tie_margin { toward.push(states[state]) }
     if share.is_zero() { ruled_out.push(states[state]) }
   }
 
@@ -70,7 +70,7 @@ pub fn rank(edit pushes: [Push]) {
   order.sort_by(at => -pushes[at].strength)
   for at in 1..order.size {
     (above, own) = (pushes[order[at - 1]].strength, pushes[order[at]].strength)
-    if above - own <= rounding * max(own, 1.0) { pushes[order[at]].strength = above }
+    if above - own <= tie_margin * max(own, 1.0) { pushes[order[at]].strength = above }
   }
 
   pushes.sort_by(each => -each.strength)

@@ -1,16 +1,16 @@
-// Times a first run, and a run after some evidence changes, on large graphs of several shapes.
+// Times a first run, and a run after some evidence changes, on large graphs of several kinds.
 
 import beliefs { Model, Network }
 import random { Rng }
 
-type Shape = chain | tree | star | grid
+type GraphKind = chain | tree | star | grid
 
 fn name(node: Int) -> Text { "{node}" }
 
 // Returns the earlier nodes that a node is connected to.
-fn earlier_neighbors(shape: Shape, node: Int, node_count: Int, edit rng: Rng) -> List<Int> {
+fn earlier_neighbors(kind: GraphKind, node: Int, node_count: Int, edit rng: Rng) -> List<Int> {
   if node == 0 { return [] }
-  match shape {
+  match kind {
     :chain => [node - 1]
     :tree => [rng.below(node)]
     :star => [0]
@@ -24,12 +24,12 @@ fn earlier_neighbors(shape: Shape, node: Int, node_count: Int, edit rng: Rng) ->
   }
 }
 
-fn measure(shape: Shape, node_count: Size, changes: Size) {
+fn measure(kind: GraphKind, node_count: Size, changes: Size) {
   var rng = random.new(1), model = Model.new()
   start = Clock.monotonic()
   for node in 0..node_count {
     model.add_node(name(node), ["a", "b"])
-    for other in earlier_neighbors(shape, node, node_count, edit rng) {
+    for other in earlier_neighbors(kind, node, node_count, edit rng) {
       same = 0.5 + 1.5 * rng.float()
       model.connect(name(other), name(node), [[same, 1.0], [1.0, same]])
     }
@@ -40,7 +40,7 @@ fn measure(shape: Shape, node_count: Size, changes: Size) {
     network.set_evidence(name(node), [1.0, (rng.float() - 0.5).exp()])
   }
 
-  Console.print("{shape} of {node_count.with_commas()} nodes, built in {since(start)}")
+  Console.print("{kind} of {node_count.with_commas()} nodes, built in {since(start)}")
   timed_run("first run", edit network)
   for _ in 0..changes { network.observe(name(rng.below(node_count)), "a") }
   timed_run("after {changes} observations", edit network)

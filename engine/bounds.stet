@@ -17,7 +17,7 @@ const rounds_to_watch = 16
 const costly_waking_ratio = 8
 
 // A bound is raised by this much, to cover the rounding in it and in the change that it stands for.
-const margin = 1e-10
+const bound_margin = 1e-10
 
 // Either both ends are zero, or neither is.
 type Span { least: Weight, most: Weight }
@@ -175,7 +175,7 @@ pub fn Bounds.bound(self, slot: Size, edge: Edge, sender: Size, sent: [Weight]) 
     for end in ends { change = max(change, end.distance(before)) }
   }
 
-  change + (1.0 + change) * margin
+  change + (1.0 + change) * bound_margin
 }
 
 // The weight that a message gives to one state, and to all of them.

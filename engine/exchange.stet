@@ -6,7 +6,7 @@ part sleep, withdrawing
 import ./agenda { Change }
 import ./bounds { Bounds }
 import ./carry { carry }
-import ./graph { Edge, Survey, joins, survey }
+import ./graph { Edge, Survey, joins }
 import ./leans { Leans, lifts_a_zero, takes_back }
 import ./messages { Message, Messages }
 import ./node { Node }
@@ -74,24 +74,27 @@ pub spec fn Exchange.has_sent_nothing(self) -> Bool {
 }
 
 pub fn Exchange.new(state_counts: [Size], take edges: List<Edge>) -> Exchange {
-  shape = survey(state_counts.size, edges)
-  messages = Messages.new(shape, edges)
+  survey = Survey.of(state_counts.size, edges)
+  messages = Messages.new(survey, edges)
 
   // Without loops every piece settles, so there they all share one order.
-  turns = if shape.has_loops {
-    Turns.new(shape.pieces.count, messages.all.map(message => shape.pieces.of_node[message.sender]))
+  turns = if survey.has_loops {
+    Turns.new(
+      survey.pieces.count,
+      messages.all.map(message => survey.pieces.of_node[message.sender]),
+    )
   } else {
     Turns.new(1, List<Size>.filled(messages.all.size, 0))
   }
 
-  leans = Leans.new(shape, edges)
-  sleep = Sleep.new(shape)
+  leans = Leans.new(survey, edges)
+  sleep = Sleep.new(survey)
   Exchange {
     nodes: List.filled_by(
       state_counts.size,
       node => Node.new(state_counts[node], messages.outgoing[node].size),
     ),
-    has_loops: shape.has_loops,
+    has_loops: survey.has_loops,
     edges,
     messages,
     leans,

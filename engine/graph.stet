@@ -1,4 +1,4 @@
-// The shape of a graph whose nodes are numbered from 0: its connected pieces, whether it has loops,
+// Surveys a graph whose nodes are numbered from 0: its connected pieces, whether it has loops,
 // and which edges are on branches. An edge is on a branch if cutting it would leave a tree on
 // either side.
 
@@ -41,7 +41,7 @@ pub data Survey { routes: List<Route>, has_loops: Bool, pieces: Pieces }
 // The connected pieces are numbered from 0, in the order of their first nodes.
 pub data Pieces { count: Size, of_node: List<Size> }
 
-pub fn survey(node_count: Size, edges: [Edge]) -> Survey {
+pub fn Survey.of(node_count: Size, edges: [Edge]) -> Survey {
   claim result.has_loops == result.routes.any(route => not route.is_on_branch)
 
   (inward, is_cut) = cut_branches(node_count, edges)

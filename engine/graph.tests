@@ -25,14 +25,14 @@ fn closes_a_loop(edges: [Edge]) -> Bool {
 
 test "loops are found in exactly the graphs that have them" {
   for chosen in 0..1024 {
-    expect survey(5, edges_of(chosen)).has_loops == closes_a_loop(edges_of(chosen))
+    expect Survey.of(5, edges_of(chosen)).has_loops == closes_a_loop(edges_of(chosen))
   }
 }
 
 test "each edge has one route in each direction" {
   for chosen in 0..1024 {
     edges = edges_of(chosen)
-    routes = survey(5, edges).routes.map(route => (route.edge, route.sender, route.receiver))
+    routes = Survey.of(5, edges).routes.map(route => (route.edge, route.sender, route.receiver))
     expect routes.size == 2 * edges.size
     for edge, ends in edges {
       expect routes.has((edge, ends.first, ends.second))
@@ -57,7 +57,7 @@ fn reached_from(node: Size, edges: [Edge]) -> Set<Size> {
 test "connected nodes share a piece, and pieces are in the order of their first nodes" {
   for chosen in 0..1024 {
     edges = edges_of(chosen)
-    pieces = survey(5, edges).pieces
+    pieces = Survey.of(5, edges).pieces
     firsts = List.filled_by(5, node => reached_from(node, edges).keys().sorted()[0])
     in_order = Set.of(firsts).keys().sorted()
     expect pieces.count == in_order.size
@@ -89,7 +89,7 @@ fn is_cut_off_as_a_tree(edges: [Edge], cut: Size, node: Size, other: Size) -> Bo
 test "a route is on a branch exactly if its edge would cut off a tree" {
   for chosen in 0..1024 {
     edges = edges_of(chosen)
-    for route in survey(5, edges).routes {
+    for route in Survey.of(5, edges).routes {
       expect route.is_on_branch
         == (is_cut_off_as_a_tree(edges, route.edge, route.sender, route.receiver)
           or is_cut_off_as_a_tree(edges, route.edge, route.receiver, route.sender))
@@ -99,7 +99,7 @@ test "a route is on a branch exactly if its edge would cut off a tree" {
 
 test "on branches, no route comes before one that it depends on" {
   for chosen in 0..1024 {
-    routes = survey(5, edges_of(chosen)).routes.filter(route => route.is_on_branch)
+    routes = Survey.of(5, edges_of(chosen)).routes.filter(route => route.is_on_branch)
     for at, route in routes {
       expect not routes[at..].any(
         later => later.receiver == route.sender and later.edge != route.edge
@@ -108,5 +108,5 @@ test "on branches, no route comes before one that it depends on" {
   }
 }
 
-expect survey(0, [])
+expect Survey.of(0, [])
   == Survey { routes: [], has_loops: false, pieces: Pieces { count: 0, of_node: [] } }

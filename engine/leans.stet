@@ -55,11 +55,11 @@ spec fn Leans.differs_only_at(self, piece: Int, before: Leans) -> Bool {
     and every other, lean in @of_piece { other == piece or lean == before.of_piece[other] }
 }
 
-pub fn Leans.new(shape: Survey, edges: [Edge]) -> Leans {
+pub fn Leans.new(survey: Survey, edges: [Edge]) -> Leans {
   Leans {
-    has_loops: shape.has_loops,
-    pulls: Pulls.new(shape, edges),
-    of_piece: List.filled(shape.pieces.count, Lean.absent),
+    has_loops: survey.has_loops,
+    pulls: Pulls.new(survey, edges),
+    of_piece: List.filled(survey.pieces.count, Lean.absent),
   }
 }
 

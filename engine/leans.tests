@@ -1,5 +1,3 @@
-import ./graph { survey }
-
 fn weights(numbers: [F64]) -> List<Weight> {
   numbers.map(number => Weight.of(number) else panic("the test's number is a weight"))
 }
@@ -14,7 +12,7 @@ test "a lean is worn once its piece settles, and absent once the piece forgets" 
     weights: weights([2.0, 1.0, 1.0, 2.0]),
   })
 
-  var leans = Leans.new(survey(3, edges), edges), expected = Lean.absent, is_strong = false
+  var leans = Leans.new(Survey.of(3, edges), edges), expected = Lean.absent, is_strong = false
   for event in [Event.taking_back, first, second] {
     match event {
       :taking_back => {

@@ -55,8 +55,8 @@ pub spec fn Messages.is_in_piece(self, number: Int, piece: Int) -> Bool {
   @all.get(number) is some(message) and @piece_of.get(message.sender) is some(own) and own == piece
 }
 
-pub fn Messages.new(shape: Survey, edges: [Edge]) -> Messages {
-  node_count = shape.pieces.of_node.size
+pub fn Messages.new(survey: Survey, edges: [Edge]) -> Messages {
+  node_count = survey.pieces.of_node.size
   var outgoing = List.filled(node_count, List<Size>())
   var slots = List<(Size, Size)>()  // Where each edge is among its first and its second node's.
   for edge in edges {
@@ -66,7 +66,7 @@ pub fn Messages.new(shape: Survey, edges: [Edge]) -> Messages {
   }
 
   var all = List<Message>()
-  for number, route in shape.routes {
+  for number, route in survey.routes {
     (first, second) = slots[route.edge]
     (near, far) = if route.sender == edges[route.edge].first {
       (first, second)
@@ -93,9 +93,9 @@ pub fn Messages.new(shape: Survey, edges: [Edge]) -> Messages {
   Messages {
     all,
     outgoing,
-    piece_of: shape.pieces.of_node,
+    piece_of: survey.pieces.of_node,
     with_zeros: List.filled(node_count, Set<Size>()),
-    listed: List.filled(shape.pieces.count, List<Size>()),
+    listed: List.filled(survey.pieces.count, List<Size>()),
     owed,
   }
 }

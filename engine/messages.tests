@@ -1,5 +1,3 @@
-import ./graph { survey }
-
 // A triangle with a leaf, and a separate pair.
 fn some_edges() -> List<Edge> {
   pairs: List<(Size, Size)> = [(0, 1), (2, 1), (2, 0), (3, 0), (4, 5)]
@@ -7,7 +5,7 @@ fn some_edges() -> List<Edge> {
 }
 
 test "a message's opposite goes the other way along its edge" {
-  messages = Messages.new(survey(6, some_edges()), some_edges())
+  messages = Messages.new(Survey.of(6, some_edges()), some_edges())
   for number, there in messages.all {
     back = messages.all[messages.opposite(number)]
     expect (back.edge, back.sender, back.receiver) == (there.edge, there.receiver, there.sender)
@@ -15,7 +13,7 @@ test "a message's opposite goes the other way along its edge" {
 }
 
 test "a piece stays listed as having sent messages until they're taken off its list" {
-  var messages = Messages.new(survey(6, some_edges()), some_edges())
+  var messages = Messages.new(Survey.of(6, some_edges()), some_edges())
   number = messages.between(4, 5, some_edges()) else panic("they're neighbors")
   for _ in 0..2 { messages.mark_sent(number, has_zero: true) }
   messages.mark_unsent(number)

@@ -4,7 +4,7 @@
 // still tied to: its neighbors that are left, and the nodes in the results that it takes in. That's
 // worked through once for each of those results, and at least once.
 
-import ./order { Shape, fewest_new_ties, sweep }
+import ./removal { Shape, fewest_new_ties, sweep }
 import ./width { is_too_wide }
 
 // `order` ends with the block's top. For each node, `inputs` has the earlier ones whose results it

@@ -9,7 +9,7 @@ import ./weight { Weight }
 const strong_pull = 0.99
 
 // Pulls that add up to just `strong_pull` have to count, whichever way their sum is rounded.
-const rounding = 1e-12
+const pull_margin = 1e-12
 
 // Returns (largest - smallest) / (largest + smallest) of an edge's weights, or 1 if one is zero.
 fn pull_of(edge: Edge) -> F64 {
@@ -47,7 +47,7 @@ fn NodePulls.set(edit self, place: Size, pull: F64) {
 
 // Whether the pulls add up to `strong_pull` without the smallest of them.
 fn NodePulls.is_strong(self) -> Bool {
-  @tallies[1].total - @tallies[1].smallest >= strong_pull - rounding
+  @tallies[1].total - @tallies[1].smallest >= strong_pull - pull_margin
 }
 
 pub type Pulls {
@@ -57,10 +57,10 @@ pub type Pulls {
   pub readonly strong_nodes: List<Size>,  // How many each piece has.
 }
 
-pub fn Pulls.new(shape: Survey, edges: [Edge]) -> Pulls {
-  var counts = List<Size>.filled(shape.pieces.of_node.size, 0)
+pub fn Pulls.new(survey: Survey, edges: [Edge]) -> Pulls {
+  var counts = List<Size>.filled(survey.pieces.of_node.size, 0)
   var places = List<(Size, Size)?>.filled(edges.size, none)
-  for route in shape.routes {
+  for route in survey.routes {
     if route.is_on_branch or route.sender != edges[route.edge].first { continue }
     places[route.edge] = (counts[route.sender], counts[route.receiver])
     counts[route.sender] += 1
@@ -70,10 +70,10 @@ pub fn Pulls.new(shape: Survey, edges: [Edge]) -> Pulls {
   var pulls = Pulls {
     nodes: counts.map(count => NodePulls { tallies: List.filled(2 * count, Tally {}) }),
     places,
-    strong_nodes: List<Size>.filled(shape.pieces.count, 0),
+    strong_nodes: List<Size>.filled(survey.pieces.count, 0),
   }
 
-  for number, edge in edges { pulls.set(number, edge, shape.pieces.of_node[edge.first]) }
+  for number, edge in edges { pulls.set(number, edge, survey.pieces.of_node[edge.first]) }
   pulls
 }
 

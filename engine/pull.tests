@@ -1,5 +1,3 @@
-import ./graph { survey }
-
 fn edge_of(first: Size, second: Size, numbers: [F64]) -> Edge {
   weights = numbers.map(number => Weight.of(number) else panic("the test's number is a weight"))
   Edge { first, second, weights }
@@ -24,9 +22,9 @@ test "a table with a zero pulls 1" {
 fn strong_pieces(node_count: Size, links: [(Size, Size, Int)]) -> List<Bool> {
   edges =
     links.map(((first, second, pull)) => edge_of(first, second, [F64(100 + pull), F64(100 - pull)]))
-  shape = survey(node_count, edges)
-  pulls = Pulls.new(shape, edges)
-  List.filled_by(shape.pieces.count, piece => pulls.is_strong(piece))
+  survey = Survey.of(node_count, edges)
+  pulls = Pulls.new(survey, edges)
+  List.filled_by(survey.pieces.count, piece => pulls.is_strong(piece))
 }
 
 test "a piece is strong from 0.99 up, however the pulls at a node add up to that" {
@@ -76,12 +74,12 @@ test "pulls that were replaced are just as if they'd been there from the start" 
     edges.extend([edge_of(0, node, [1.0]), edge_of(node, node % 5 + 1, [1.0])])
   }
 
-  shape = survey(6, edges)
-  var pulls = Pulls.new(shape, edges)
+  survey = Survey.of(6, edges)
+  var pulls = Pulls.new(survey, edges)
   for (number, pull) in changes {
     edges[number] =
       edge_of(edges[number].first, edges[number].second, [F64(100 + pull), F64(100 - pull)])
     pulls.set(number, edges[number], 0)
-    expect pulls == Pulls.new(shape, edges)
+    expect pulls == Pulls.new(survey, edges)
   }
 }

@@ -15,15 +15,15 @@ type Sleep {
   bounds: Map<Size, Bounds> = Map(),  // A hub drops its own when it goes stale.
 }
 
-fn Sleep.new(shape: Survey) -> Sleep {
-  var outer_counts = List<Size>.filled(shape.pieces.of_node.size, 0)
-  if shape.has_loops {
-    for route in shape.routes { outer_counts[route.sender] += Int(route.is_outward) }
+fn Sleep.new(survey: Survey) -> Sleep {
+  var outer_counts = List<Size>.filled(survey.pieces.of_node.size, 0)
+  if survey.has_loops {
+    for route in survey.routes { outer_counts[route.sender] += Int(route.is_outward) }
   }
 
   Sleep {
     can_keep_bounds: outer_counts.map(count => count >= neighbors_for_bounds),
-    news_counts: List.filled(shape.pieces.count, Map<Size, Int>()),
+    news_counts: List.filled(survey.pieces.count, Map<Size, Int>()),
   }
 }
 

@@ -6,7 +6,7 @@
 
 import ./blocks { Block, Link, find_blocks }
 import ./graph { Edge }
-import ./order { Shape }
+import ./removal { Shape }
 import ./plan { Plan, find_plan, ranks_in }
 import ./steps { Step, find_heaviest, gather, spread }
 import ./table { Axis, Table }

@@ -6,10 +6,10 @@ table Level | change: Change {
   infinite  | F64.infinity()
 }
 
-type Piece = Size where it < 5
+type PieceNumber = Size where it < 5
 type Step = set(u8, Level) | take_turn(Level) | rewind
 
-test "agrees with going round a plain list" (pieces: List<Piece>, steps: List<Step>) {
+test "agrees with going round a plain list" (pieces: List<PieceNumber>, steps: List<Step>) {
   var turns = Turns.new(5, pieces.map(piece => Size(piece)))
   var changes = List.filled(pieces.size, 0.0), line: List<Int> = [0, 1, 2, 3, 4]
   for step in steps {

@@ -21,7 +21,7 @@ pub const one = Weight { fraction: 1.0, exponent: 0 }
 const floor = Weight { fraction: 1.0, exponent: -(1 << 32) }
 
 // Shares this close count as a tie, since adding the same numbers in another order can part them.
-pub const rounding = 1e-12
+pub const tie_margin = 1e-12
 
 pub spec fn are_weights(numbers: [F64]) -> Bool {
   every number in numbers { number.is_finite() and number >= 0.0 }
@@ -167,7 +167,7 @@ pub fn raise_to_floor(edit shares: [Weight]) {
   }
 }
 
-// Makes weights equal if they're within `rounding` of the largest of them.
+// Makes weights equal if they're within `tie_margin` of the largest of them.
 pub fn level_ties(edit weights: [Weight]) {
   claim every at in 0..weights.size { weights[at].is_zero() == (old weights)[at].is_zero() }
 
@@ -175,7 +175,7 @@ pub fn level_ties(edit weights: [Weight]) {
   order.sort_with((a, b) => weights[b].is_below(weights[a]))
   for at in 1..order.size {
     above = weights[order[at - 1]]
-    if above.distance(weights[order[at]]) <= rounding { weights[order[at]] = above }
+    if above.distance(weights[order[at]]) <= tie_margin { weights[order[at]] = above }
   }
 }
 

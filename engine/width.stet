@@ -4,7 +4,7 @@
 // Merging two neighbors never makes the best order tie more nodes together. So if merges leave such
 // a graph, every order has a step that wide. This is known as the contraction degeneracy bound.
 
-import ./order { Shape }
+import ./removal { Shape }
 
 // Whether every order is sure to cost more than `max_cost`. They all may even if this is false.
 pub fn is_too_wide(shape: Shape, max_cost: Int) -> Bool {
