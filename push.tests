@@ -1,7 +1,8 @@
+import ./engine/samples { as_weights }
+
 fn push_of(numbers: [F64]) -> Push {
   states: List<Text> = ["a", "b", "c"]
-  message = numbers.map(number => Weight.of(number) else panic("the test's number is a weight"))
-  describe(["neighbor"], message, states[..numbers.size])
+  describe(["neighbor"], as_weights(numbers), states[..numbers.size])
 }
 
 test "shares count as tied only within one part in 10^12" {

@@ -1,11 +1,11 @@
 import random { Rng }
+import ./samples { as_weight }
 import ./weight { to_log_shares }
 
 // Returns weights that differ by up to about 2^`spread`.
 fn random_weights(edit rng: Rng, count: Size, spread: F64, zeros: F64 = 0.0) -> List<Weight> {
   List.filled_by(count, _ => {
-    number = if rng.chance(zeros) { 0.0 } else { 2.0.pow(spread * (rng.float() - 0.5)) }
-    Weight.of(number) else panic("it's a weight")
+    as_weight(if rng.chance(zeros) { 0.0 } else { 2.0.pow(spread * (rng.float() - 0.5)) })
   })
 }
 

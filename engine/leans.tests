@@ -1,6 +1,4 @@
-fn weights(numbers: [F64]) -> List<Weight> {
-  numbers.map(number => Weight.of(number) else panic("the test's number is a weight"))
-}
+import ./samples { as_weights }
 
 type Event = taking_back | settling | a_loose_run | turning_strong
 
@@ -9,14 +7,14 @@ test "a lean is worn once its piece settles, and absent once the piece forgets" 
   edges = List.filled_by(3, node => Edge {
     first: node,
     second: (node + 1) % 3,
-    weights: weights([2.0, 1.0, 1.0, 2.0]),
+    weights: as_weights([2.0, 1.0, 1.0, 2.0]),
   })
 
   var leans = Leans.new(Survey.of(3, edges), edges), expected = Lean.absent, is_strong = false
   for event in [Event.taking_back, first, second] {
     match event {
       :taking_back => {
-        loss = leans.revise(0, weights([1.0, 0.0]), weights([1.0, 2.0]), has_sent: true)
+        loss = leans.revise(0, as_weights([1.0, 0.0]), as_weights([1.0, 2.0]), has_sent: true)
         expect loss == if is_strong { :everything } else { :zeros }
         if not is_strong { expected = :unworn }
       }
@@ -29,7 +27,7 @@ test "a lean is worn once its piece settles, and absent once the piece forgets" 
         if expected is :unworn { expected = :absent }
       }
       :turning_strong => {
-        strong = Edge { ..edges[0], weights: weights([400.0, 1.0, 1.0, 400.0]) }
+        strong = Edge { ..edges[0], weights: as_weights([400.0, 1.0, 1.0, 400.0]) }
         loss = leans.revise_table(0, 0, edges[0].weights, strong, has_sent: true)
         expect loss == if expected is :absent { :nothing } else { :everything }
         (expected, is_strong) = (:absent, true)

@@ -1,16 +1,7 @@
 import random { Rng }
+import ./samples { complete_shape, shape_of }
 
 const no_limit = Int.max_value()
-
-fn shape_of(take state_counts: List<Size>, pairs: [(Size, Size)]) -> Shape {
-  var neighbors = List.filled(state_counts.size, List<Size>())
-  for (first, second) in pairs {
-    neighbors[first].push(second)
-    neighbors[second].push(first)
-  }
-
-  Shape { state_counts, neighbors }
-}
 
 // Returns a grid of two-state nodes, with its nodes and its edges in a random order.
 fn shuffled_grid(edit rng: Rng, rows: Size, columns: Size) -> Shape {
@@ -25,17 +16,8 @@ fn shuffled_grid(edit rng: Rng, rows: Size, columns: Size) -> Shape {
   shape_of(List<Size>.filled(numbers.size, 2), pairs)
 }
 
-fn complete(node_count: Size) -> Shape {
-  var pairs = List<(Size, Size)>()
-  for first in 0..node_count {
-    for second in 0..first { pairs.push((first, second)) }
-  }
-
-  shape_of(List<Size>.filled(node_count, 2), pairs)
-}
-
 test "a plan costs the combinations of each node with those that it's still tied to" {
-  expect find_plan(complete(3), no_limit)?.cost == 8 + 4 + 2
+  expect find_plan(complete_shape(3), no_limit)?.cost == 8 + 4 + 2
 
   // Removing 1 from this ring ties 0 to 2.
   ring = shape_of([2, 3, 5, 7], [(0, 1), (1, 2), (2, 3), (3, 0)])
@@ -47,8 +29,8 @@ test "a plan costs the combinations of each node with those that it's still tied
 }
 
 test "a cost that no Int can hold is over every limit" {
-  expect find_plan(complete(62), no_limit)?.cost == no_limit - 1
-  expect find_plan(complete(each(63, 64, 200)), no_limit) is none
+  expect find_plan(complete_shape(62), no_limit)?.cost == no_limit - 1
+  expect find_plan(complete_shape(each(63, 64, 200)), no_limit) is none
 }
 
 test "the limit decides whether there's a plan, and not which" (seed: u32) {

@@ -4,7 +4,6 @@
 // around a piece's loops pull less than 1 in all, an old lean dies away as the messages go round.
 
 import ./graph { Edge, Survey }
-import ./weight { Weight }
 
 const strong_pull = 0.99
 

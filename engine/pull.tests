@@ -1,6 +1,7 @@
+import ./samples { as_weights }
+
 fn edge_of(first: Size, second: Size, numbers: [F64]) -> Edge {
-  weights = numbers.map(number => Weight.of(number) else panic("the test's number is a weight"))
-  Edge { first, second, weights }
+  Edge { first, second, weights: as_weights(numbers) }
 }
 
 fn pull_of_table(numbers: [F64]) -> F64 { pull_of(edge_of(0, 1, numbers)) }

@@ -1,19 +1,5 @@
-import random { Rng }
-
-fn random_shape(edit rng: Rng) -> Shape {
-  (count, density) = (2 + rng.below(12), rng.float())
-  var shape = Shape { state_counts: [], neighbors: List.filled(count, List<Size>()) }
-  for node in 0..count {
-    shape.state_counts.push(2 + rng.below(3))
-    for other in 0..node {
-      if not rng.chance(density) { continue }
-      shape.neighbors[node].push(other)
-      shape.neighbors[other].push(node)
-    }
-  }
-
-  shape
-}
+import random
+import ./samples { random_shape }
 
 // Counts every node's ties afresh for each choice.
 fn slow_order(shape: Shape) -> List<Size> {
@@ -47,6 +33,6 @@ fn slow_rank(shape: Shape, ties: [Set<Size>], node: Size) -> (Int, Int) {
 
 test "each node that's removed ties the fewest new pairs of states together" (seed: u32) {
   var rng = random.new(seed)
-  shape = random_shape(edit rng)
+  shape = random_shape(edit rng, max_nodes: 13, max_states: 4)
   expect fewest_new_ties(shape, Int.max_value()) == slow_order(shape)
 }

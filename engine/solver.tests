@@ -1,13 +1,15 @@
-fn weights(count: Size) -> List<Weight> { List.filled(count, weight.one) }
+import ./samples { all_pairs }
+
+fn ones(count: Size) -> List<Weight> { List.filled(count, weight.one) }
 
 fn solves(state_counts: [Size], pairs: [(Size, Size)], max_cost: Size) -> Bool {
   edges = pairs.map(((first, second)) => Edge {
     first,
     second,
-    weights: weights(state_counts[first] * state_counts[second]),
+    weights: ones(state_counts[first] * state_counts[second]),
   })
 
-  solve(state_counts.map(count => weights(count)), edges, max_cost) is not none
+  solve(state_counts.map(count => ones(count)), edges, max_cost) is not none
 }
 
 test "a piece costs what all of its blocks do, and is solved if that's just the limit" {
@@ -25,18 +27,13 @@ test "a limit of 0 allows every piece without loops, and none with them" {
 }
 
 test "nodes with one state add no combinations, however they're joined" {
-  var pairs = List<(Size, Size)>()
-  for first in 0..100 {
-    for second in 0..first { pairs.push((first, second)) }
-  }
-
-  expect solves(List<Size>.filled(100, 1), pairs, max_cost: 200)
+  expect solves(List<Size>.filled(100, 1), all_pairs(100), max_cost: 200)
 }
 
 test "a side's support is the total weight on that side" {
   edge = Edge { first: 0, second: 1, weights: [weight.one, weight.zero, weight.one, weight.one] }
   two = weight.one.plus(weight.one)
-  answer = solve([weights(2), [weight.zero, two]], [edge], 0) else panic("it has no loops")
+  answer = solve([ones(2), [weight.zero, two]], [edge], 0) else panic("it has no loops")
   expect answer.sides.map(own => own.map(side => side.support))
     == [[[weight.zero, two]], [[two, weight.one]]]
 }

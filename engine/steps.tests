@@ -1,4 +1,5 @@
 import random { Rng }
+import ./samples { as_weight }
 import ./table { Axis }
 
 // Returns a table over some two-state nodes. Its weights are small whole numbers, so that nothing
@@ -6,7 +7,7 @@ import ./table { Axis }
 fn random_table(edit rng: Rng, nodes: [Size]) -> Table {
   Table.new(
     nodes.map(node => Axis { node, state_count: 2 }),
-    List.filled_by(1 << nodes.size, _ => Weight.of(F64(rng.below(5))) else panic("it's a weight")),
+    List.filled_by(1 << nodes.size, _ => as_weight(F64(rng.below(5)))),
   )
 }
 

@@ -1,4 +1,5 @@
 import random { Rng }
+import ./samples { as_weight }
 
 const state_counts: List<Size> = [2, 3, 1, 4]
 
@@ -10,10 +11,8 @@ fn random_table(edit rng: Rng) -> Table {
   axes.truncate(rng.below(5))
   var size = 1
   for axis in axes { size *= axis.state_count }
-  Table.new(axes, List.filled_by(size, _ => whole(rng.below(9))))
+  Table.new(axes, List.filled_by(size, _ => as_weight(F64(rng.below(9)))))
 }
-
-fn whole(number: Int) -> Weight { Weight.of(F64(number)) else panic("it isn't negative") }
 
 fn combinations() -> List<List<Size>> {
   List.filled_by(24, number => [number % 2, number / 2 % 3, 0, number / 6])
@@ -21,8 +20,8 @@ fn combinations() -> List<List<Size>> {
 
 test "the first axis changes fastest" {
   axes: List<Axis> = [Axis { node: 1, state_count: 3 }, Axis { node: 0, state_count: 2 }]
-  counting = Table.new(axes, List.filled_by(6, at => whole(at)))
-  expect counting.at([0, 2]) == whole(2) and counting.at([1, 0]) == whole(3)
+  counting = Table.new(axes, List.filled_by(6, at => as_weight(F64(at))))
+  expect counting.at([0, 2]) == as_weight(2.0) and counting.at([1, 0]) == as_weight(3.0)
 }
 
 test "a product multiplies the weights of each combination" (seed: u32) {

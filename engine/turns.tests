@@ -1,10 +1,4 @@
-// With so few sizes of change, ties are common.
-table Level | change: Change {
-  nothing   | 0.0
-  small     | 1e-16
-  large     | 3.0
-  infinite  | F64.infinity()
-}
+import ./samples { Level }
 
 type PieceNumber = Size where it < 5
 type Step = set(u8, Level) | take_turn(Level) | rewind

@@ -1,22 +1,5 @@
-import random { Rng }
-
-fn random_shape(edit rng: Rng) -> Shape {
-  (count, density) = (2 + rng.below(7), rng.float())
-  var shape = Shape {
-    state_counts: List<Size>.filled(count, 2),
-    neighbors: List.filled(count, List<Size>()),
-  }
-
-  for node in 0..count {
-    for other in 0..node {
-      if not rng.chance(density) { continue }
-      shape.neighbors[node].push(other)
-      shape.neighbors[other].push(node)
-    }
-  }
-
-  shape
-}
+import random
+import ./samples { complete_shape, random_shape }
 
 // Returns how many nodes one is tied to, once those in the bit set `removed` have gone.
 fn tie_count(shape: Shape, node: Size, removed: Int) -> Int {
@@ -50,18 +33,13 @@ fn least_width(shape: Shape) -> Int {
 
 test "a block isn't too wide if the widest step of some order is within the limit" (seed: u32) {
   var rng = random.new(seed)
-  shape = random_shape(edit rng)
+  shape = random_shape(edit rng, max_nodes: 8, max_states: 2)
   expect not is_too_wide(shape, 2 << least_width(shape))
 }
 
 test "nodes that are all tied are too wide for anything less than their combinations" {
   count: Size = each(2, 3, 24, 62)
-  nodes = List<Size>.filled_by(count, node => node)
-  shape = Shape {
-    state_counts: List<Size>.filled(count, 2),
-    neighbors: nodes.map(node => nodes.filter(other => other != node)),
-  }
-
+  shape = complete_shape(count)
   expect is_too_wide(shape, (1 << count) - 1) and not is_too_wide(shape, 1 << count)
   expect is_too_wide(shape, 0) and not is_too_wide(shape, Int.max_value())
 }

@@ -1,6 +1,5 @@
 // Checks what `run` does when it's given no tolerance or limit.
 
-import beliefs { Network }
 import random
 import ./plain { Plain, PlainEdge, are_close, name, random_graph }
 
