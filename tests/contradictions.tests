@@ -1,15 +1,15 @@
 import beliefs { Contradiction, Model, Network }
 import random
 import ./plain {
-  Changing, agreement, chain, name, random_graph, random_pieces, state_names, triangle,
+  Changing, alike, chain, must_agree, name, random_graph, random_pieces, state_names, triangle,
 }
 
 // Three switches in a row that have to agree, and a lamp that isn't connected to them.
 fn switches() -> Network {
   var model = Model.new()
   for node in ["left", "middle", "right", "lamp"] { model.add_node(node, ["on", "off"]) }
-  model.connect("left", "middle", [[1.0, 0.0], [0.0, 1.0]])
-  model.connect("middle", "right", [[1.0, 0.0], [0.0, 1.0]])
+  model.connect("left", "middle", must_agree())
+  model.connect("middle", "right", must_agree())
   Network.new(model)
 }
 
@@ -27,12 +27,12 @@ test "clashing evidence contradicts its own piece, until it's withdrawn" {
 }
 
 test "a contradiction goes with the table that caused it, even around a loop" {
-  var network = triangle(agreement(2, same: 1.0, different: 0.0)).network()
+  var network = triangle(must_agree()).network()
   _ = network.run()
   network.set_table("n0", "n1", [[0.0, 0.0], [0.0, 0.0]])
   expect network.run().contradictions == ["n0", "n1", "n2"]
 
-  network.set_table("n0", "n1", [[1.0, 0.0], [0.0, 1.0]])
+  network.set_table("n0", "n1", must_agree())
   for node in 0..3 {
     expect network.belief(name(node)).probabilities == [0.5, 0.5]
   }
@@ -41,10 +41,10 @@ test "a contradiction goes with the table that caused it, even around a loop" {
 }
 
 test "loosening a table keeps the zeros that come toward it" {
-  var network = chain(100, agreement(2, same: 1.0, different: 0.0)).network()
+  var network = chain(100, must_agree()).network()
   network.observe("n0", "a")
   _ = network.run()
-  network.set_table("n89", "n90", agreement(2, same: 3.0, different: 1.0))
+  network.set_table("n89", "n90", alike(3.0))
   expect network.belief("n89").probabilities == [1.0, 0.0]
   expect network.belief("n99").probabilities == [0.5, 0.5]
   expect network.run().updates == 10

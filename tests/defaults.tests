@@ -1,21 +1,23 @@
 // Checks what `run` does when it's given no tolerance or limit.
 
+import beliefs { Network }
 import random
-import ./plain { Plain, PlainEdge, are_close, name, random_graph }
-
-fn two_state_nodes(count: Size) -> Plain {
-  Plain { evidence: List<List<F64>>.filled(count, [1.0, 1.0]), edges: [] }
+import ./plain {
+  alike, are_close, chain, must_agree, name, random_graph, restless_triangle, star, triangle,
 }
 
-fn Plain.link(edit self, first: Size, second: Size, same: F64, different: F64) {
-  @edges.push(PlainEdge { first, second, rows: [[same, different], [different, same]] })
+// Nodes n0 and n1 have to agree, and a triangle beside them makes the tolerance count.
+fn settled_pair_beside_a_loop() -> Network {
+  var plain = chain(2, must_agree())
+  plain.add(triangle(alike(2.0)))
+  var network = plain.network()
+  _ = network.run()
+  network
 }
 
 test "a tree runs to the end, past any limit that a graph with loops would have" {
   leaves = 520
-  var plain = two_state_nodes(leaves + 1)
-  for leaf in 1..=leaves { plain.link(0, leaf, 1.0, 0.0) }
-  var network = plain.network()
+  var network = star(leaves, must_agree()).network()
   _ = network.run()
 
   // Each leaf's news is a quarter of a percent smaller than the last, and is passed on in full
@@ -36,20 +38,15 @@ test "with loops, a run stops after 400 updates for each edge, or 100,000 if tha
   (edge_count, limit) = each((249, 100_000), (251, 100_400))
 
   // Messages circle the triangle forever. The other edges only join pairs of nodes.
-  var plain = two_state_nodes(2 * edge_count)
-  plain.evidence[0] = [2.0, 1.0]
-  for node in 0..3 { plain.link(node, (node + 1) % 3, 0.0, 1.0) }
-  for pair in 3..edge_count { plain.link(2 * pair, 2 * pair + 1, 1.0, 1.0) }
+  var plain = restless_triangle()
+  for _ in 3..edge_count { plain.add(chain(2, alike(1.0))) }
   var network = plain.network()
   report = network.run()
   expect report.accuracy == :approximate(:not_converged) and report.updates == limit
 }
 
 test "a limit that's given can be higher than the default" {
-  var plain = two_state_nodes(3)
-  plain.evidence[0] = [2.0, 1.0]
-  for node in 0..3 { plain.link(node, (node + 1) % 3, 0.0, 1.0) }
-  var network = plain.network()
+  var network = restless_triangle().network()
   expect network.run(max_updates: 100_001).updates == 100_001
 }
 
@@ -57,22 +54,14 @@ test "with loops, a change is passed on if it's over one part in a billion" {
   (change, updates) = each((0.99e-9, 0), (1.01e-9, 1))
 
   // n0 and n1 have to agree, so a tiny lean changes their message by half as much.
-  var plain = two_state_nodes(5)
-  plain.link(0, 1, 1.0, 0.0)
-  for node in 0..3 { plain.link(2 + node, 2 + (node + 1) % 3, 2.0, 1.0) }
-  var network = plain.network()
-  _ = network.run()
+  var network = settled_pair_beside_a_loop()
   network.set_evidence("n0", [1.0 + 2.0 * change, 1.0])
   report = network.run()
   expect report.accuracy == :approximate(:converged) and report.updates == updates
 }
 
 test "a tolerance of 0 passes on the smallest change" {
-  var plain = two_state_nodes(5)
-  plain.link(0, 1, 1.0, 0.0)
-  for node in 0..3 { plain.link(2 + node, 2 + (node + 1) % 3, 2.0, 1.0) }
-  var network = plain.network()
-  _ = network.run()
+  var network = settled_pair_beside_a_loop()
   network.set_evidence("n0", [1.0 + 2.0 * F64.epsilon(), 1.0])
   expect network.run(tolerance: 0.0).updates == 1
 }

@@ -1,8 +1,8 @@
 import beliefs { Contradiction, Model, Network, Push }
 import random
 import ./plain {
-  Mix, Plain, PlainEdge, are_close, are_close_logs, log_shares, name, random_graph, random_pieces,
-  shares, state_names,
+  Mix, Plain, alike, are_close, are_close_logs, complete, log_shares, must_agree, name,
+  random_graph, random_pieces, shares, star, state_names,
 }
 
 test "pushes name their neighbor and their answer, strongest first" {
@@ -85,13 +85,11 @@ test "their logs account for it whatever the weights, and as evidence changes" (
 
 test "opposite pushes that are each too strong for a float still account for the belief" {
   // n0 has to agree with two hubs, whose leaves were seen in opposite states.
-  var plain = Plain { evidence: List<List<F64>>.filled(3, [1.0, 1.0]), edges: [] }
+  var plain = star(2, must_agree())
   for (hub, leaves, seen) in [(1, 401, [1.0, 0.0]), (2, 400, [0.0, 1.0])] {
-    plain.edges.push(PlainEdge { first: 0, second: hub, rows: [[1.0, 0.0], [0.0, 1.0]] })
     for _ in 0..leaves {
-      leaf = plain.evidence.size
-      plain.evidence.push(seen)
-      plain.edges.push(PlainEdge { first: hub, second: leaf, rows: [[9.0, 1.0], [1.0, 9.0]] })
+      plain.hang(hub, alike(9.0))
+      plain.evidence[plain.evidence.size - 1] = seen
     }
   }
 
@@ -108,13 +106,8 @@ test "opposite pushes that are each too strong for a float still account for the
 
 test "evidence still counts among states that loops have made vanishingly unlikely" {
   // Five nodes all have to agree, so their lean toward the first state feeds on itself.
-  rows: List<List<F64>> = [[1.0, 0.0, 0.0], [0.0, 1.0, 0.0], [0.0, 0.0, 1.0]]
-  var plain = Plain { evidence: List<List<F64>>.filled(5, [1.0, 1.0, 1.0]), edges: [] }
+  var plain = complete(5, must_agree(3))
   plain.evidence[0] = [2.0, 1.0, 1.0]
-  for first in 0..5 {
-    for second in 0..first { plain.edges.push(PlainEdge { first, second, rows }) }
-  }
-
   var network = plain.network()
   expect network.run().accuracy == :approximate(:converged)
   network.set_evidence("n1", [0.0, 1.0, 9.0])

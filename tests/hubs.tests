@@ -1,7 +1,7 @@
 // Runs around a hub, which is a node with many neighbors, on a loop that's slow to settle.
 
 import beliefs { Network }
-import ./plain { agreement, alike, are_close, name, triangle }
+import ./plain { alike, are_close, must_agree, name, triangle }
 
 // Returns a triangle whose first node has 20 leaves, n3 to n22, that are alike at 4.
 fn triangle_with_leaves(rows: [List<F64>]) -> Network {
@@ -24,7 +24,7 @@ test "a hub's leaves keep up with a slow loop, and the loop with a leaf's new ev
 }
 
 test "a hub on a loop that never settled soon follows an observation, and its clearing" {
-  var network = triangle_with_leaves(agreement(2, same: 1.0, different: 0.0))
+  var network = triangle_with_leaves(must_agree())
   network.set_evidence("n1", [9.0, 1.0])
   restless = network.run()
   expect restless.accuracy == :approximate(:not_converged) and restless.updates == 100_000

@@ -4,7 +4,7 @@ import beliefs { Contradiction, Model, Network }
 import random
 import ./explanations { expect_push }
 import ./plain {
-  Mix, Plain, PlainEdge, agreement, alike, are_close, are_close_logs, chain, log_shares, name,
+  Mix, Plain, PlainEdge, alike, are_close, are_close_logs, chain, log_shares, must_differ, name,
   random_loops, random_weights, triangle,
 }
 
@@ -98,7 +98,7 @@ test "neighbors on one loop push together, even on a node that was observed" {
 test "a node with one state closes a loop, so it joins a push and makes a run approximate" {
   var plain = chain(2, alike(3.0))
   plain.hang(0, [[1.0, 2.0]])
-  plain.edges.push(PlainEdge { first: 2, second: 1, rows: [[3.0, 1.0]] })
+  plain.connect(2, 1, [[3.0, 1.0]])
   var network = plain.network()
   solution = network.solve()
   [joint] = solution.explain("n0").pushes else panic("n0 has one side")
@@ -116,7 +116,7 @@ test "a node with one state closes a loop, so it joins a push and makes a run ap
 }
 
 test "a loop that can't be satisfied rules out every state of each of its nodes" {
-  solution = triangle(agreement(2, same: 0.0, different: 1.0)).network().solve()
+  solution = triangle(must_differ()).network().solve()
   for node, others in [["n1", "n2"], ["n0", "n2"], ["n1", "n0"]] {
     [push] = solution.explain(name(node)).pushes else panic("it has one side")
     expect push.neighbors == others.map(other => "{other}") and push.ruled_out == ["a", "b"]
@@ -131,9 +131,7 @@ test "equal loops push in the order of their edges, whichever way each was worke
     start = plain.evidence.size
     plain.evidence.grow_by(4, [1.0, 1.0])
     nodes = [0, start, start + 1, start + 2, start + 3, 0]
-    for at, rows in tables {
-      plain.edges.push(PlainEdge { first: nodes[at], second: nodes[at + 1], rows })
-    }
+    for at, rows in tables { plain.connect(nodes[at], nodes[at + 1], rows) }
   }
 
   rng.shuffle(edit plain.edges)

@@ -1,24 +1,12 @@
 import beliefs { Contradiction, Network }
 import random
 import ./plain {
-  Mix, Plain, PlainEdge, agreement, are_close, name, random_graph, random_pieces, random_weights,
-  triangle,
-}
-
-// Connects every pair of some two-state nodes by the same table.
-fn clique(node_count: Size, same: F64, different: F64) -> Network {
-  var plain = Plain { evidence: List<List<F64>>.filled(node_count, [1.0, 1.0]), edges: [] }
-  for first in 0..node_count {
-    for second in 0..first {
-      plain.edges.push(PlainEdge { first, second, rows: [[same, different], [different, same]] })
-    }
-  }
-
-  plain.network()
+  Mix, alike, are_close, chain, complete, must_agree, must_differ, name, random_graph,
+  random_pieces, random_weights, ring, triangle,
 }
 
 test "a loop converges on its known fixed point, and is marked approximate" {
-  var network = clique(3, 3.0, 1.0)
+  var network = triangle(alike(3.0)).network()
   network.set_evidence("n0", [2.0, 1.0])
   report = network.run(tolerance: 1e-13)
   expect report.accuracy == :approximate(:converged) and report.largest_change <= 1e-13
@@ -33,7 +21,7 @@ test "a loop converges on its known fixed point, and is marked approximate" {
 }
 
 test "messages that circle forever are stopped, and said not to have converged" {
-  var network = clique(3, 0.0, 1.0)
+  var network = triangle(must_differ()).network()
   network.set_evidence("n0", [2.0, 1.0])
   report = network.run()
   expect report.accuracy == :approximate(:not_converged)
@@ -42,7 +30,7 @@ test "messages that circle forever are stopped, and said not to have converged" 
 }
 
 test "messages that feed on each other never make a possible state impossible" {
-  var network = clique(5, 1.0, 0.0)
+  var network = complete(5, must_agree()).network()
   network.set_evidence("n0", [2.0, 1.0])
   _ = network.run()
   network.observe("n1", "b")
@@ -51,7 +39,7 @@ test "messages that feed on each other never make a possible state impossible" {
 }
 
 test "withdrawn evidence doesn't live on around a loop" {
-  var network = clique(3, 1.0, 0.0)
+  var network = triangle(must_agree()).network()
   network.observe("n0", "a")
   _ = network.run()
   expect network.belief("n2").probabilities == [1.0, 0.0]
@@ -65,13 +53,8 @@ test "withdrawn evidence doesn't live on around a loop" {
 
 test "nor does a contradiction, around a loop that's far from its cause" {
   // A chain of 2,000 nodes ends in a triangle, and all of them have to agree.
-  var plain = Plain { evidence: List<List<F64>>.filled(2003, [1.0, 1.0]), edges: [] }
-  rows: List<List<F64>> = [[1.0, 0.0], [0.0, 1.0]]
-  for first in 0..2002 {
-    plain.edges.push(PlainEdge { first, second: first + 1, rows })
-  }
-
-  plain.edges.push(PlainEdge { first: 2002, second: 2000, rows })
+  var plain = chain(2003, must_agree())
+  plain.connect(2002, 2000, must_agree())
   var network = plain.network()
   network.observe("n0", "a")
   network.observe("n1", "b")
@@ -85,9 +68,8 @@ test "nor does a contradiction, around a loop that's far from its cause" {
 
 test "nor around a loop that isn't strong" {
   // n3 hangs off a weak triangle, and has to agree with n0.
-  var plain = triangle(agreement(2, same: 2.0, different: 1.0))
-  plain.evidence.push([1.0, 1.0])
-  plain.edges.push(PlainEdge { first: 0, second: 3, rows: agreement(2, same: 1.0, different: 0.0) })
+  var plain = triangle(alike(2.0))
+  plain.hang(0, must_agree())
   var network = plain.network()
   network.observe("n0", "a")
   network.observe("n3", "b")
@@ -100,7 +82,7 @@ test "nor around a loop that isn't strong" {
 }
 
 test "restarting, or clearing before replacing, forgets a lean that loops have kept up" {
-  var network = clique(4, 9.0, 1.0), fresh = clique(4, 9.0, 1.0)
+  var network = complete(4, alike(9.0)).network(), fresh = copy network
   network.set_evidence("n0", [9.0, 1.0])
   _ = network.run()
   network.set_evidence("n0", [1.0, 9.0])
@@ -204,14 +186,11 @@ test "a loop in one piece makes every piece's answers approximate" (seed: u32) {
 
 test "a loop is noticed however long it is" {
   size = each(3, 6, 7, 500)
-  var plain = Plain { evidence: List<List<F64>>.filled(size + 2, [1.0]), edges: [] }
-  for first in 0..size {
-    plain.edges.push(PlainEdge { first, second: (first + 1) % size, rows: [[1.0]] })
-  }
-
-  var ring = plain.network()
-  expect ring.run().accuracy == :approximate(:converged)
+  var plain = ring(size, [[1.0]])
+  plain.evidence.grow_by(2, [1.0])
+  var closed = plain.network()
+  expect closed.run().accuracy == :approximate(:converged)
   _ = plain.edges.pop()
-  var chain = plain.network()
-  expect chain.run().accuracy == :exact
+  var opened = plain.network()
+  expect opened.run().accuracy == :exact
 }

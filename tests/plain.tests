@@ -114,7 +114,7 @@ pub fn random_hub(edit rng: Rng, mix: Mix, leaves: Size) -> Plain {
     if column == (row + shift) % state_count { 1.0 } else { 0.0 }
   }))
 
-  same = agreement(state_count, same: 1.0, different: 0.0)
+  same = must_agree(state_count)
   var plain = triangle(same)
   plain.edges[1].rows = rows
   hint = [0.01, 0.3, 8.0][rng.below(3)]
@@ -135,30 +135,6 @@ pub fn random_hub(edit rng: Rng, mix: Mix, leaves: Size) -> Plain {
   plain
 }
 
-// Returns a chain with no evidence, whose edges all have the same table.
-pub fn chain(node_count: Size, rows: [List<F64>]) -> Plain {
-  Plain {
-    evidence: List.filled(node_count, List.filled(rows.size, 1.0)),
-    edges: List.filled_by(node_count - 1, first => PlainEdge { first, second: first + 1, rows }),
-  }
-}
-
-// Returns a square grid with no evidence, whose edges all have the same table.
-pub fn grid(width: Size, rows: [List<F64>]) -> Plain {
-  var plain = Plain { evidence: List.filled(width * width, List.filled(rows.size, 1.0)), edges: [] }
-  for second in 0..width * width {
-    if second % width > 0 {
-      plain.edges.push(PlainEdge { first: second - 1, second, rows })
-    }
-
-    if second >= width {
-      plain.edges.push(PlainEdge { first: second - width, second, rows })
-    }
-  }
-
-  plain
-}
-
 // Returns a table with one weight for two nodes' being in the same state, and another for the rest.
 pub fn agreement(state_count: Size, same: F64, different: F64) -> List<List<F64>> {
   List.filled_by(state_count, row => List.filled_by(state_count, column => if row == column {
@@ -170,27 +146,73 @@ pub fn agreement(state_count: Size, same: F64, different: F64) -> List<List<F64>
 
 pub fn alike(ratio: F64) -> List<List<F64>> { agreement(2, same: ratio, different: 1.0) }
 
-// Returns three nodes with no evidence, whose edges all have the same table.
-pub fn triangle(rows: [List<F64>]) -> Plain {
-  Plain {
-    evidence: List.filled(3, List.filled(rows.size, 1.0)),
-    edges: List.filled_by(3, first => PlainEdge { first, second: (first + 1) % 3, rows }),
-  }
+pub fn must_agree(state_count: Size = 2) -> List<List<F64>> {
+  agreement(state_count, same: 1.0, different: 0.0)
 }
 
-// Returns some nodes with no evidence, of which every two are joined by the same table.
-pub fn complete(node_count: Size, rows: [List<F64>]) -> Plain {
-  var plain = Plain { evidence: List.filled(node_count, List.filled(rows.size, 1.0)), edges: [] }
-  for second in 0..node_count {
-    for first in 0..second { plain.edges.push(PlainEdge { first, second, rows }) }
+pub fn must_differ() -> List<List<F64>> { agreement(2, same: 0.0, different: 1.0) }
+
+fn unconnected(node_count: Size, state_count: Size) -> Plain {
+  Plain { evidence: List.filled(node_count, List.filled(state_count, 1.0)), edges: [] }
+}
+
+// The graphs from here to `complete` have no evidence, and the same table on every edge.
+pub fn chain(node_count: Size, rows: [List<F64>]) -> Plain {
+  var plain = unconnected(node_count, rows.size)
+  for second in 1..node_count { plain.connect(second - 1, second, rows) }
+  plain
+}
+
+pub fn ring(node_count: Size, rows: [List<F64>]) -> Plain {
+  var plain = chain(node_count, rows)
+  plain.connect(node_count - 1, 0, rows)
+  plain
+}
+
+pub fn triangle(rows: [List<F64>]) -> Plain { ring(3, rows) }
+
+// The hub is node 0, and the table has a row for each of its states.
+pub fn star(leaves: Size, rows: [List<F64>]) -> Plain {
+  var plain = unconnected(leaves + 1, rows[0].size)
+  plain.evidence[0] = List.filled(rows.size, 1.0)
+  for leaf in 1..=leaves { plain.connect(0, leaf, rows) }
+  plain
+}
+
+pub fn grid(width: Size, rows: [List<F64>]) -> Plain {
+  var plain = unconnected(width * width, rows.size)
+  for second in 0..width * width {
+    if second % width > 0 { plain.connect(second - 1, second, rows) }
+    if second >= width { plain.connect(second - width, second, rows) }
   }
 
   plain
 }
 
+// Every two nodes are joined.
+pub fn complete(node_count: Size, rows: [List<F64>]) -> Plain {
+  var plain = unconnected(node_count, rows.size)
+  for second in 0..node_count {
+    for first in 0..second { plain.connect(first, second, rows) }
+  }
+
+  plain
+}
+
+// Returns three nodes that must all differ. With this evidence, their messages circle forever.
+pub fn restless_triangle() -> Plain {
+  var plain = triangle(must_differ())
+  plain.evidence[0] = [9.0, 1.0]
+  plain
+}
+
+pub fn Plain.connect(edit self, first: Size, second: Size, rows: [List<F64>]) {
+  @edges.push(PlainEdge { first, second, rows })
+}
+
 // Hangs a new node with no evidence from `stem`. The table's rows are for the new node.
 pub fn Plain.hang(edit self, stem: Size, rows: [List<F64>]) {
-  @edges.push(PlainEdge { first: @evidence.size, second: stem, rows })
+  @connect(@evidence.size, stem, rows)
   @evidence.push(List.filled(rows.size, 1.0))
 }
 
@@ -212,7 +234,7 @@ fn Plain.join(edit self, edit rng: Rng, mix: Mix, a: Size, b: Size) {
     @evidence[first].size,
     _ => random_weights(edit rng, mix, @evidence[second].size),
   )
-  @edges.push(PlainEdge { first, second, rows })
+  @connect(first, second, rows)
 }
 
 // Gives one node new evidence, in both the plain graph and its network.

@@ -3,7 +3,7 @@
 import beliefs { Ends, Network }
 import random
 import ./plain {
-  Mix, Plain, PlainEdge, alike, are_close, chain, grid, name, random_loops, triangle,
+  Mix, Plain, PlainEdge, alike, are_close, chain, grid, name, random_loops, star, triangle,
 }
 
 // A chain of three that's alike at 4, after a run with n0 observed as a.
@@ -118,14 +118,10 @@ test "a later solution uses the new table, and an earlier one keeps its answers"
 }
 
 test "an edge keeps its place in the order" {
-  var network = Plain {
-    evidence: [[1.0, 1.0], [1.0, 0.0], [0.0, 1.0]],
-    edges: [
-      PlainEdge { first: 0, second: 1, rows: alike(2.0) },
-      PlainEdge { first: 0, second: 2, rows: alike(3.0) },
-    ],
-  }.network()
-
+  var plain = star(2, alike(3.0))
+  plain.edges[0].rows = alike(2.0)
+  plain.evidence = [[1.0, 1.0], [1.0, 0.0], [0.0, 1.0]]
+  var network = plain.network()
   network.set_table("n0", "n1", alike(3.0))
   solution = network.solve()
   expect solution.belief("n0").probabilities == [0.5, 0.5]

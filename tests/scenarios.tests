@@ -3,7 +3,7 @@
 import beliefs { Contradiction, NodeState, Scenario }
 import random
 import ./plain {
-  Mix, Plain, agreement, alike, are_close, are_close_logs, chain, grid, log_of_sum, name,
+  Mix, Plain, alike, are_close, are_close_logs, chain, grid, log_of_sum, must_differ, name,
   random_loops, state_names, triangle,
 }
 
@@ -63,7 +63,7 @@ test "a grid's scenario follows the stronger inspection" {
 }
 
 test "a contradiction has no scenario, and another piece has its own" {
-  var plain = triangle(agreement(2, same: 0.0, different: 1.0))
+  var plain = triangle(must_differ())
   plain.add(chain(2, alike(3.0)))
   plain.evidence[3] = [0.0, 1.0]
   solution = plain.network().solve()

@@ -3,7 +3,8 @@
 import beliefs { Contradiction, Model, Network, Problem, Solution, TooLarge }
 import random
 import ./plain {
-  Mix, Plain, agreement, alike, are_close, chain, grid, name, random_graph, random_loops, triangle,
+  Mix, Plain, agreement, alike, are_close, chain, grid, must_agree, must_differ, name, random_graph,
+  random_loops, triangle,
 }
 
 fn expect_enumeration(plain: Plain, solution: Solution) {
@@ -108,7 +109,7 @@ test "a grid is solved with no run, and a run afterwards is none the wiser" {
 }
 
 test "a solution counts evidence once around a loop, and keeps the evidence that it had" {
-  var network = triangle(agreement(2, same: 1.0, different: 0.0)).network()
+  var network = triangle(must_agree()).network()
   network.set_evidence("n0", [9.0, 1.0])
   _ = network.run()
   earlier = network.solve()
@@ -125,7 +126,7 @@ test "a solution counts evidence once around a loop, and keeps the evidence that
 }
 
 test "a contradiction around a loop is found, and doesn't spoil another piece" {
-  var plain = triangle(agreement(2, same: 0.0, different: 1.0))
+  var plain = triangle(must_differ())
   plain.add(chain(2, alike(3.0)))
   plain.evidence[3] = [0.0, 1.0]
   solution = plain.network().solve()
@@ -161,7 +162,7 @@ test "only the pieces that are over the limit are too large" {
 }
 
 test "too large isn't a contradiction or an unknown node" {
-  solution = triangle(agreement(2, same: 0.0, different: 1.0)).network().solve(max_cost: 13)
+  solution = triangle(must_differ()).network().solve(max_cost: 13)
   expect solution.too_large() == ["n0", "n1", "n2"] and solution.contradictions() == []
   expect solution.belief("n1") fails TooLarge { node: "n1" }
   expect solution.explain("n1") fails TooLarge { node: "n1" }

@@ -3,22 +3,24 @@
 
 import random
 import ./plain {
-  Mix, Plain, PlainEdge, agreement, alike, are_close, chain, complete, name, random_hub, triangle,
+  Mix, Plain, agreement, alike, are_close, chain, complete, must_agree, must_differ, name,
+  random_hub, star, triangle,
 }
 
 const leaves = 100_000
 
-// Returns a hub, n0, with many leaves. The table has a row for each of the hub's states.
-fn star(rows: [List<F64>]) -> Plain {
-  var plain = Plain { evidence: List.filled(leaves + 1, List.filled(rows[0].size, 1.0)), edges: [] }
-  plain.evidence[0] = List.filled(rows.size, 1.0)
-  for leaf in 1..=leaves { plain.edges.push(PlainEdge { first: 0, second: leaf, rows }) }
-  plain
-}
+// With these tables, observing b rules out nothing, a state of the edge's first node, of its
+// second, or of both.
+const placings_of_zeros: List<List<List<F64>>> = [
+  [[2.0, 1.0], [1.0, 2.0]],
+  [[2.0, 0.0], [1.0, 2.0]],
+  [[2.0, 1.0], [0.0, 2.0]],
+  [[2.0, 0.0], [0.0, 2.0]],
+]
 
 test "clearing the evidence on every leaf of a hub takes linear time" {
   // A leaf that's seen in state b rules out the hub's state c.
-  var network = star([[1.0, 1.0], [2.0, 1.0], [1.0, 0.0]]).network()
+  var network = star(leaves, [[1.0, 1.0], [2.0, 1.0], [1.0, 0.0]]).network()
   for leaf in 1..=leaves { network.observe(name(leaf), "b") }
   _ = network.run()
   for leaf in 1..=leaves { network.clear_evidence(name(leaf)) }
@@ -28,16 +30,10 @@ test "clearing the evidence on every leaf of a hub takes linear time" {
 type Turnover = every_leaf | the_hub_again_and_again
 
 test "changing evidence takes linear time in all, wherever the zeros are" {
-  // Observing b rules out nothing, a state of the hub, a state of each leaf, or both.
-  rows: List<List<F64>> = each(
-    [[2.0, 1.0], [1.0, 2.0]],
-    [[2.0, 0.0], [1.0, 2.0]],
-    [[2.0, 1.0], [0.0, 2.0]],
-    [[2.0, 0.0], [0.0, 2.0]],
-  )
+  rows = each(placings_of_zeros)
   turnover = each(Turnover.all)
 
-  var network = star(rows).network()
+  var network = star(leaves, rows).network()
   for node in 0..=leaves { network.observe(name(node), "b") }
   _ = network.run()
   for leaf in 1..=leaves {
@@ -51,14 +47,12 @@ test "changing evidence takes linear time in all, wherever the zeros are" {
 
 test "taking back every node's evidence in strong pieces takes linear time in all" {
   // It's one large piece, or many small ones.
-  rows = agreement(2, same: 1.0, different: 0.0)
+  rows = must_agree()
   var plain = Plain { evidence: [], edges: [] }
   is_joined = each(true, false)
   for count in 0..leaves / 3 {
     plain.add(triangle(rows))
-    if is_joined and count > 0 {
-      plain.edges.push(PlainEdge { first: 3 * count - 1, second: 3 * count, rows })
-    }
+    if is_joined and count > 0 { plain.connect(3 * count - 1, 3 * count, rows) }
   }
 
   var network = plain.network()
@@ -70,14 +64,8 @@ test "taking back every node's evidence in strong pieces takes linear time in al
 }
 
 test "replacing every table of a chain or a star takes linear time, wherever the zeros are" {
-  // Observing b rules out nothing, a state of the first node, of the second, or of both.
-  rows: List<List<F64>> = each(
-    [[2.0, 1.0], [1.0, 2.0]],
-    [[2.0, 0.0], [1.0, 2.0]],
-    [[2.0, 1.0], [0.0, 2.0]],
-    [[2.0, 0.0], [0.0, 2.0]],
-  )
-  plain = if each(true, false) { star(rows) } else { chain(leaves + 1, rows) }
+  rows = each(placings_of_zeros)
+  plain = if each(true, false) { star(leaves, rows) } else { chain(leaves + 1, rows) }
   var network = plain.network()
   for node in 0..=leaves { network.observe(name(node), "b") }
   _ = network.run()
@@ -96,10 +84,8 @@ test "replacing every table of a chain or a star takes linear time, wherever the
 }
 
 test "replacing tables around a hub of many loops takes linear time, however often it turns strong" {
-  var plain = star(alike(1.0))
-  for leaf in 1..leaves by 2 {
-    plain.edges.push(PlainEdge { first: leaf, second: leaf + 1, rows: alike(1.0) })
-  }
+  var plain = star(leaves, alike(1.0))
+  for leaf in 1..leaves by 2 { plain.connect(leaf, leaf + 1, alike(1.0)) }
 
   var network = plain.network()
   for leaf in 1..=leaves {
@@ -113,7 +99,7 @@ test "replacing tables around a hub of many loops takes linear time, however oft
 
 test "a turn takes no longer for all the pieces that have settled, however a run is split" {
   var plain = Plain { evidence: [], edges: [] }
-  for _ in 0..leaves / 3 { plain.add(triangle(agreement(2, same: 0.0, different: 1.0))) }
+  for _ in 0..leaves / 3 { plain.add(triangle(must_differ())) }
   var network = plain.network()
   network.set_evidence(name(leaves / 2), [9.0, 1.0])
   expect network.run(max_updates: leaves).updates == leaves
@@ -139,13 +125,11 @@ test "nodes with one state take no longer to solve for being beside a costly blo
     plain.evidence.push([1.0])
     for other in Set.of(List.filled_by(1 + rng.below(4), _ => rng.below(count))) {
       weights = List.filled_by(state_count, _ => 1.0 + 0.01 * (rng.float() - 0.5))
-      plain.edges.push(PlainEdge { first: node, second: other, rows: [weights] })
+      plain.connect(node, other, [weights])
       for state, weight in weights { without.evidence[other][state] *= weight }
     }
 
-    if node > count and rng.chance(0.3) {
-      plain.edges.push(PlainEdge { first: node - 1, second: node, rows: [[2.0]] })
-    }
+    if node > count and rng.chance(0.3) { plain.connect(node - 1, node, [[2.0]]) }
   }
 
   rng.shuffle(edit plain.edges)

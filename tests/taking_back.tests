@@ -4,18 +4,16 @@
 import beliefs { Accuracy, Contradiction, Network, Push }
 import random { Rng }
 import ./plain {
-  Mix, Plain, PlainEdge, agreement, are_close, chain, complete, grid, name, random_evidence,
-  random_graph, triangle,
+  Mix, Plain, agreement, alike, are_close, chain, complete, grid, must_agree, must_differ, name,
+  random_evidence, random_graph, triangle,
 }
-
-fn alike_at(ratio: F64) -> List<List<F64>> { agreement(2, same: ratio, different: 1.0) }
 
 fn pushes_at(network: Network, first: Size, count: Size) -> List<Push> {
   List.filled_by(count, at => network.explain(name(first + at)).pushes).flat_map(pushes => pushes)
 }
 
 test "correcting an observation on a strong grid gives a new network's answer" {
-  plain = grid(10, alike_at(4.0))
+  plain = grid(10, alike(4.0))
   var corrected = plain.network(), fresh = plain.network()
   corrected.observe("n0", "a")
   _ = corrected.run()
@@ -30,7 +28,7 @@ test "correcting an observation on a strong grid gives a new network's answer" {
 }
 
 test "clearing the only observation on a strong grid leaves every node even" {
-  var network = grid(10, alike_at(4.0)).network()
+  var network = grid(10, alike(4.0)).network()
   network.observe("n0", "a")
   _ = network.run()
   network.clear_evidence("n0")
@@ -41,7 +39,7 @@ test "clearing the only observation on a strong grid leaves every node even" {
 }
 
 test "equal weights take back a hint that a loop has magnified" {
-  var network = triangle(agreement(2, same: 1.0, different: 0.0)).network()
+  var network = triangle(must_agree()).network()
   network.set_evidence("n0", [9.0, 1.0])
   _ = network.run()
   network.set_evidence("n0", [2.0, 2.0])
@@ -52,7 +50,7 @@ test "equal weights take back a hint that a loop has magnified" {
 }
 
 test "a grid that isn't strong resumes after a correction" {
-  var network = grid(30, alike_at(1.5)).network()
+  var network = grid(30, alike(1.5)).network()
   network.observe("n0", "a")
   _ = network.run()
   pushes = network.explain("n31").pushes
@@ -64,8 +62,8 @@ test "a grid that isn't strong resumes after a correction" {
 }
 
 test "only the piece whose evidence is taken back forgets, and it does so at once" {
-  var plain = grid(10, alike_at(4.0))
-  plain.add(grid(10, alike_at(4.0)))
+  var plain = grid(10, alike(4.0))
+  plain.add(grid(10, alike(4.0)))
   var network = plain.network()
   network.observe("n0", "a")
   network.observe("n100", "a")
@@ -97,7 +95,7 @@ test "a strong piece forgets after just those changes that take evidence back" {
   var plain = triangle(rows)
   plain.evidence[1] = [2.0, 1.0, 1.0]
   plain.evidence.push(before)
-  plain.edges.push(PlainEdge { first: 0, second: 3, rows })
+  plain.connect(0, 3, rows)
   var network = plain.network()
   unsent = pushes_at(network, first: 0, count: 4)
   _ = network.run()
@@ -109,8 +107,8 @@ test "a strong piece forgets after just those changes that take evidence back" {
 
 test "whether a piece forgets goes by the tables that it has now" {
   (before, after) = (each(4.0, 400.0), each(4.0, 400.0))
-  var plain = triangle(alike_at(4.0))
-  plain.edges[0].rows = alike_at(before)
+  var plain = triangle(alike(4.0))
+  plain.edges[0].rows = alike(before)
   var network = plain.network()
   unsent = pushes_at(network, first: 0, count: 3)
   network.observe("n0", "a")
@@ -119,7 +117,7 @@ test "whether a piece forgets goes by the tables that it has now" {
   _ = network.run()
   sent = pushes_at(network, first: 0, count: 3)
 
-  network.set_table("n0", "n1", alike_at(after))
+  network.set_table("n0", "n1", alike(after))
   expect pushes_at(network, first: 0, count: 3) == sent
   network.clear_evidence("n2")
   expect pushes_at(network, first: 0, count: 3) == if after == 400.0 { unsent } else { sent }
@@ -128,14 +126,14 @@ test "whether a piece forgets goes by the tables that it has now" {
 test "evidence that was taken back from a weak grid isn't magnified by stronger tables" {
   // Even a run that converges leaves a lean of about the tolerance.
   runs_between = each(false, true)
-  plain = grid(10, alike_at(1.5))
+  plain = grid(10, alike(1.5))
   var network = plain.network()
   network.observe("n0", "a")
   _ = network.run()
   network.clear_evidence("n0")
   if runs_between { _ = network.run() }
   for edge in plain.edges {
-    network.set_table(name(edge.first), name(edge.second), alike_at(4.0))
+    network.set_table(name(edge.first), name(edge.second), alike(4.0))
   }
 
   expect network.run().accuracy == :approximate(:converged)
@@ -146,10 +144,10 @@ test "evidence that was taken back from a weak grid isn't magnified by stronger 
 
 test "a table that's taken back no longer decides a strong piece" {
   (before, after): (List<List<F64>>, List<List<F64>>) =
-    each(([[2.0, 2.0], [1.0, 1.0]], alike_at(1.0)), ([[1.0, 1.0], [0.0, 0.0]], alike_at(2.0)))
+    each(([[2.0, 2.0], [1.0, 1.0]], alike(1.0)), ([[1.0, 1.0], [0.0, 0.0]], alike(2.0)))
 
-  var plain = complete(4, alike_at(9.0))
-  plain.edges.push(PlainEdge { first: 0, second: 4, rows: before })
+  var plain = complete(4, alike(9.0))
+  plain.connect(0, 4, before)
   plain.evidence.push([1.0, 1.0])
   var network = plain.network()
   _ = network.run()
@@ -160,37 +158,37 @@ test "a table that's taken back no longer decides a strong piece" {
 }
 
 test "nor does an observation that it passed on" {
-  var plain = grid(4, alike_at(4.0))
+  var plain = grid(4, alike(4.0))
   plain.evidence[15] = [1.0, 2.0]
-  plain.hang(0, alike_at(4.0))
+  plain.hang(0, alike(4.0))
   var network = plain.network()
   network.observe("n16", "a")
   _ = network.run()
-  network.set_table("n16", "n0", alike_at(1.0))
+  network.set_table("n16", "n0", alike(1.0))
   expect network.run().accuracy == :approximate(:converged)
   expect network.belief("n10").probabilities[0].is_near(0.014076, 5e-7)
 }
 
 test "a table that takes nothing back resumes in a strong piece" {
-  var plain = grid(30, alike_at(4.0))
+  var plain = grid(30, alike(4.0))
   for edit weights in plain.evidence { weights = [1.0, 2.0] }
   var network = plain.network()
   first = network.run()
-  network.set_table("n465", "n466", alike_at(5.0))
+  network.set_table("n465", "n466", alike(5.0))
   second = network.run()
   expect second.accuracy == :approximate(:converged) and 10 * second.updates < first.updates
 }
 
 test "taking back the table that made a piece strong lets it keep its messages" {
-  var plain = triangle(alike_at(4.0))
-  plain.edges[0].rows = alike_at(400.0)
+  var plain = triangle(alike(4.0))
+  plain.edges[0].rows = alike(400.0)
   var network = plain.network()
   network.observe("n0", "a")
   _ = network.run()
   before = network.belief("n1").probabilities
   expect before[0].is_near(0.998825, 5e-7)
 
-  network.set_table("n0", "n1", alike_at(1.0))
+  network.set_table("n0", "n1", alike(1.0))
   expect network.belief("n1").probabilities == before
   expect network.belief("n1").accuracy == :approximate(:not_converged)
   expect network.run().accuracy == :approximate(:converged)
@@ -200,13 +198,13 @@ test "taking back the table that made a piece strong lets it keep its messages" 
 
 // Returns a weak triangle that has settled, just after the table that tilted it was taken back.
 fn leaning_triangle() -> Network {
-  var plain = triangle(alike_at(4.0))
+  var plain = triangle(alike(4.0))
   plain.evidence.push([1.0, 1.0])
-  plain.edges.push(PlainEdge { first: 0, second: 3, rows: [[2.0, 2.0], [1.0, 1.0]] })
+  plain.connect(0, 3, [[2.0, 2.0], [1.0, 1.0]])
   var network = plain.network()
   _ = network.run()
   expect network.belief("n1").probabilities[0].is_near(0.689797, 5e-7)
-  network.set_table("n0", "n3", alike_at(1.0))
+  network.set_table("n0", "n3", alike(1.0))
   network
 }
 
@@ -228,7 +226,7 @@ test "a lean that's worn down outlasts a loose run, but not a table that makes i
   expect network.run(tolerance: 0.01).updates == 0
   expect network.belief("n1").probabilities == worn
 
-  network.set_table("n0", "n1", alike_at(400.0))
+  network.set_table("n0", "n1", alike(400.0))
   expect network.explain("n1").pushes.map(push => push.support) == [[0.5, 0.5], [0.5, 0.5]]
 }
 
@@ -236,8 +234,8 @@ type History = kept | taken_back | taken_back_before_any_run | taken_back_and_re
 
 test "a piece that becomes strong forgets only if it may hold a lean, and only once" {
   history = each(History.all)
-  var plain = triangle(alike_at(4.0))
-  plain.add(triangle(alike_at(4.0)))
+  var plain = triangle(alike(4.0))
+  plain.add(triangle(alike(4.0)))
   plain.evidence = List<List<F64>>.filled(6, [2.0, 1.0])
   var network = plain.network()
   unsent = pushes_at(network, first: 0, count: 3)
@@ -248,22 +246,22 @@ test "a piece that becomes strong forgets only if it may hold a lean, and only o
   _ = network.run()
   (sent, other) = (pushes_at(network, first: 0, count: 3), pushes_at(network, first: 3, count: 3))
 
-  network.set_table("n0", "n1", alike_at(5.0))
+  network.set_table("n0", "n1", alike(5.0))
   expect pushes_at(network, first: 0, count: 3) == sent
-  network.set_table("n0", "n1", alike_at(400.0))
+  network.set_table("n0", "n1", alike(400.0))
   expect pushes_at(network, first: 0, count: 3)
     == if history is :taken_back { unsent } else { sent }
   expect pushes_at(network, first: 3, count: 3) == other
 
   _ = network.run()
   resent = pushes_at(network, first: 0, count: 3)
-  for ratio in [4.0, 400.0, 1.0] { network.set_table("n0", "n1", alike_at(ratio)) }
+  for ratio in [4.0, 400.0, 1.0] { network.set_table("n0", "n1", alike(ratio)) }
   expect pushes_at(network, first: 0, count: 3) == resent
 }
 
 test "at a loose tolerance, many hints that are cleared don't add up to a lean" {
-  var plain = triangle(alike_at(1.2))
-  for _ in 0..1000 { plain.hang(0, alike_at(4.0)) }
+  var plain = triangle(alike(1.2))
+  for _ in 0..1000 { plain.hang(0, alike(4.0)) }
   var network = plain.network()
   for leaf in 3..1003 { network.set_evidence(name(leaf), [1.01, 1.0]) }
   _ = network.run(tolerance: 0.01)
@@ -276,7 +274,7 @@ test "at a loose tolerance, many hints that are cleared don't add up to a lean" 
 }
 
 test "nor does a cleared observation last, in a loop that's just short of strong" {
-  var network = triangle(alike_at(190.0)).network()
+  var network = triangle(alike(190.0)).network()
   network.observe("n0", "a")
   _ = network.run(tolerance: 0.01)
   network.clear_evidence("n0")
@@ -291,9 +289,9 @@ test "a loose run starts afresh just the pieces whose lean hasn't been worn down
   tolerance = each(1e-9, 1.1e-9)
 
   // The last piece never settles, and nor does any run.
-  var plain = triangle(alike_at(4.0))
-  plain.add(triangle(alike_at(4.0)))
-  plain.add(triangle(alike_at(0.0)))
+  var plain = triangle(alike(4.0))
+  plain.add(triangle(alike(4.0)))
+  plain.add(triangle(must_differ()))
   plain.evidence = List<List<F64>>.filled(9, [2.0, 1.0])
   var network = plain.network()
   unsent = pushes_at(network, first: 0, count: 3)

@@ -1,7 +1,8 @@
 import beliefs { Contradiction, Model, Network }
 import random
 import ./plain {
-  Changing, Mix, Plain, PlainEdge, are_close, name, random_graph, random_pieces, random_weights,
+  Changing, Mix, Plain, PlainEdge, alike, are_close, chain, must_agree, name, random_graph,
+  random_pieces, random_weights, star,
 }
 
 type NodeCount = Int where 1 <= it <= 6
@@ -125,12 +126,7 @@ test "new evidence leaves alone the messages that come toward its node" (seed: u
 }
 
 test "clearing one end of a chain keeps what the other end has said" {
-  var plain = Plain { evidence: List<List<F64>>.filled(100, [1.0, 1.0]), edges: [] }
-  for first in 0..99 {
-    plain.edges.push(PlainEdge { first, second: first + 1, rows: [[1.0, 0.0], [0.0, 1.0]] })
-  }
-
-  var network = plain.network()
+  var network = chain(100, must_agree()).network()
   network.observe("n0", "a")
   network.observe("n99", "a")
   _ = network.run()
@@ -140,42 +136,24 @@ test "clearing one end of a chain keeps what the other end has said" {
 }
 
 test "thousands of neighbors that cancel out don't underflow into a contradiction" {
-  var model = Model.new()
-  model.add_node("hub", ["a", "b"])
-  for leaf in 0..3001 {
-    model.add_node(name(leaf), ["a", "b"])
-    model.connect("hub", name(leaf), [[9.0, 1.0], [1.0, 9.0]])
-  }
-
-  var network = Network.new(model)
-  for leaf in 0..3001 {
-    network.observe(name(leaf), if leaf <= 1500 { "a" } else { "b" })
+  var network = star(3001, alike(9.0)).network()
+  for leaf in 1..=3001 {
+    network.observe(name(leaf), if leaf <= 1501 { "a" } else { "b" })
   }
 
   expect network.run().updates == 6002
-  expect are_close(network.belief("hub").probabilities, [0.9, 0.1])
+  expect are_close(network.belief("n0").probabilities, [0.9, 0.1])
 }
 
 // If the hub worked out all of its messages each time that a leaf spoke, this would run out of
 // time.
 test "a first run around a hub with 30,000 neighbors takes linear time" {
-  var plain = Plain { evidence: List<List<F64>>.filled(30_001, [1.0, 1.0]), edges: [] }
-  for leaf in 1..=30_000 {
-    plain.edges.push(PlainEdge { first: 0, second: leaf, rows: [[2.0, 1.0], [1.0, 2.0]] })
-  }
-
-  var network = plain.network()
+  var network = star(30_000, alike(2.0)).network()
   expect network.run().updates == 60_000
 }
 
 test "a tolerance can't hide a small change that strong evidence magnifies" {
-  var model = Model.new()
-  for node in 0..3 { model.add_node(name(node), ["a", "b"]) }
-  for node in 0..2 {
-    model.connect(name(node), name(node + 1), [[1.0, 0.0], [0.0, 1.0]])
-  }
-
-  var network = Network.new(model)
+  var network = chain(3, must_agree()).network()
   network.set_evidence("n0", [1.0, 1e-200])
   network.set_evidence("n2", [1e-200, 1.0])
   _ = network.run()

@@ -3,24 +3,13 @@
 import beliefs { Network }
 import random
 import ./plain {
-  Mix, Plain, PlainEdge, agreement, are_close, name, random_evidence, random_pieces, triangle,
-}
-
-// Three nodes that must all differ. With this evidence, their messages circle forever.
-fn restless_triangle() -> Plain {
-  var plain = triangle(agreement(2, same: 0.0, different: 1.0))
-  plain.evidence[0] = [9.0, 1.0]
-  plain
-}
-
-fn pair() -> Plain {
-  rows = agreement(2, same: 3.0, different: 1.0)
-  Plain { evidence: [[1.0, 1.0], [1.0, 1.0]], edges: [PlainEdge { first: 0, second: 1, rows }] }
+  Mix, Plain, alike, are_close, chain, must_differ, name, random_evidence, random_pieces,
+  restless_triangle, triangle,
 }
 
 test "a pair gets one of the next two updates, beside a loop that never settles" {
   var plain = restless_triangle()
-  plain.add(pair())
+  plain.add(chain(2, alike(3.0)))
   var network = plain.network()
   _ = network.run()
   network.observe("n3", "b")
@@ -31,7 +20,7 @@ test "a pair gets one of the next two updates, beside a loop that never settles"
 
 test "a loop settles beside one that never does, and the report is about them both" {
   var plain = restless_triangle()
-  plain.add(triangle(agreement(2, same: 1.5, different: 1.0)))
+  plain.add(triangle(alike(1.5)))
   var network = plain.network()
   network.observe("n3", "b")
   report = network.run()
@@ -68,7 +57,7 @@ test "only a restart gives the turn back to the first piece" {
 
 test "branches are swept in one order for the whole graph, and use up no turn" {
   var plain = restless_triangle()
-  for _ in 0..2 { plain.add(pair()) }
+  for _ in 0..2 { plain.add(chain(2, alike(3.0))) }
   plain.add(restless_triangle())
   var network = plain.network()
   for node in 3..7 { network.observe(name(node), "b") }
@@ -82,7 +71,7 @@ test "pieces that never settle don't change where the others do" (seed: u32, mix
   for part in 0..3 {
     start = plain.evidence.size
     if rng.chance(0.5) or (part == 2 and triggers.is_empty()) {
-      plain.add(triangle(agreement(2, same: 0.0, different: 1.0)))
+      plain.add(triangle(must_differ()))
       triggers.push(start)
     } else {
       plain.add(random_pieces(edit rng, mix, extra_edges: 2))

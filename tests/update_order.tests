@@ -4,8 +4,8 @@
 import beliefs { Network }
 import random { Rng }
 import ./plain {
-  Changing, Mix, Plain, agreement, grid, log_of_sum, log_shares, name, random_evidence,
-  random_graph, random_hub, random_pieces,
+  Changing, Mix, Plain, alike, grid, log_of_sum, log_shares, name, random_evidence, random_graph,
+  random_hub, random_pieces,
 }
 
 // `sent` is a message as it was last sent, and `due` is what it would be now. `error` is how far
@@ -416,7 +416,7 @@ test "no message from a hub is overlooked, at any update" (seed: u32, mix: Mix) 
 
 test "an observation spreads before a faint hint, whichever node was added first" {
   (observed, hinted) = each(("n0", "n899"), ("n899", "n0"))
-  var network = grid(30, agreement(2, same: 4.0, different: 1.0)).network()
+  var network = grid(30, alike(4.0)).network()
   network.observe(observed, "b")
   network.set_evidence(hinted, [1.1, 1.0])
   expect network.run().accuracy == :approximate(:converged)
