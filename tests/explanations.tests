@@ -1,8 +1,9 @@
-import beliefs { Contradiction, Model, Network, Push }
+import beliefs { Contradiction, Model, Network }
 import random
+import ./comparing { expect_push }
 import ./plain {
-  Mix, Plain, alike, are_close, are_close_logs, complete, log_shares, must_agree, name,
-  random_graph, random_pieces, shares, star, state_names,
+  Mix, alike, are_close, are_close_logs, complete, log_shares, must_agree, name, random_graph,
+  random_pieces, shares, star,
 }
 
 test "pushes name their neighbor and their answer, strongest first" {
@@ -119,37 +120,6 @@ test "evidence still counts among states that loops have made vanishingly unlike
   }
 }
 
-// Returns what's beyond one neighbor of a node in a forest, and the node without its evidence.
-fn one_side(plain: Plain, node: Size, neighbor: Size) -> Plain {
-  var side = copy plain
-  side.evidence[node].fill(1.0)
-  side.edges.retain(edge => {
-    ends = [edge.first, edge.second]
-    ends.has(neighbor) or not ends.has(node)
-  })
-
-  side.piece_of(node)
-}
-
-// `logs` has the log of each state's share. Random weights don't come close to a tie by chance.
-pub fn expect_push(push: Push, logs: [F64]) {
-  expect are_close(push.support, logs.map(log => log.exp()))
-  expect are_close_logs(push.log_support, logs)
-  (most, least) = (logs.max() else 0.0, logs.min() else 0.0)
-  var toward = List<Text>(), ruled_out = List<Text>()
-  for state, log in logs {
-    if not log.is_finite() { ruled_out.push(state_names[state]) }
-    if log > most - 1e-9 and least < most - 1e-9 { toward.push(state_names[state]) }
-  }
-
-  expect push.ruled_out == ruled_out and push.toward == toward
-  if ruled_out.is_empty() {
-    expect push.strength.is_near(most - least, 1e-10)
-  } else {
-    expect push.strength == F64.infinity()
-  }
-}
-
 test "on a tree, a push is what the node would believe from that side alone" (seed: u32, mix: Mix) {
   var rng = random.new(seed)
   plain = if rng.chance(0.5) {
@@ -167,7 +137,7 @@ test "on a tree, a push is what the node would believe from that side alone" (se
     for neighbor in neighbors {
       push = pushes.first_where(push => push.neighbor == name(neighbor)) else panic("it has a push")
       expect push.neighbors == [name(neighbor)]
-      expect_push(push, one_side(plain, node, neighbor).log_probabilities(node))
+      expect_push(push, plain.side_of(node, [neighbor]).log_probabilities(node))
     }
   }
 }

@@ -2,28 +2,18 @@
 
 import beliefs { Contradiction, Model, Network }
 import random
-import ./explanations { expect_push }
+import ./comparing { expect_push }
 import ./plain {
-  Mix, Plain, PlainEdge, alike, are_close, are_close_logs, chain, log_shares, must_differ, name,
-  random_loops, random_weights, triangle,
+  Mix, Plain, alike, are_close, are_close_logs, chain, log_shares, must_differ, name, random_loops,
+  random_weights, triangle,
 }
-
-fn touches(edge: PlainEdge, node: Size) -> Bool { edge.first == node or edge.second == node }
 
 // Groups a node's neighbors by whether they'd be connected without it, in the order of their edges.
 fn groups_around(plain: Plain, node: Size) -> List<List<Int>> {
   labels =
-    Plain { ..plain, edges: plain.edges.filter(edge => not touches(edge, node)) }.piece_labels()
-  own = plain.edges.filter(edge => touches(edge, node))
+    Plain { ..plain, edges: plain.edges.filter(edge => not edge.touches(node)) }.piece_labels()
+  own = plain.edges.filter(edge => edge.touches(node))
   own.map(edge => edge.first + edge.second - node).group_by(other => labels[other]).values()
-}
-
-// Returns what's beyond some of a node's neighbors, and the node without its evidence.
-fn side_of(plain: Plain, node: Size, group: [Int]) -> Plain {
-  var side = copy plain
-  side.evidence[node].fill(1.0)
-  side.edges.retain(edge => not touches(edge, node) or group.has(edge.first + edge.second - node))
-  side.piece_of(node)
 }
 
 test "each push is what the node would believe from that side alone" (seed: u32, mix: Mix) {
@@ -42,7 +32,7 @@ test "each push is what the node would believe from that side alone" (seed: u32,
       at = groups.find_where(group => group.map(other => name(other)) == push.neighbors)
         else panic("the push is from a group")
       expect push.neighbor == push.neighbors[0] and not order.any(earlier => earlier.1 == at)
-      expect_push(push, side_of(plain, node, groups[at]).log_probabilities(node))
+      expect_push(push, plain.side_of(node, groups[at]).log_probabilities(node))
       order.push((-push.strength, at))
     }
 

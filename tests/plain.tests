@@ -244,6 +244,8 @@ pub fn Plain.change_evidence(edit self, edit network: Network, edit rng: Rng, mi
   network.set_evidence(name(node), @evidence[node])
 }
 
+pub fn PlainEdge.touches(self, node: Size) -> Bool { @first == node or @second == node }
+
 // Returns the same edge as its second node sees it.
 pub fn PlainEdge.turned(self) -> PlainEdge {
   rows = List.filled_by(@rows[0].size, column => @rows.map(row => row[column]))
@@ -353,6 +355,16 @@ pub fn Plain.piece_of(self, node: Size) -> Plain {
   }
 
   piece
+}
+
+// Returns what's beyond some of a node's neighbors, and the node without its evidence.
+pub fn Plain.side_of(self, node: Size, neighbors: [Int]) -> Plain {
+  var side = copy self
+  side.evidence[node].fill(1.0)
+  side.edges.retain(
+    edge => not edge.touches(node) or neighbors.has(edge.first + edge.second - node)
+  )
+  side.piece_of(node)
 }
 
 // Returns the log of each of a node's probabilities, which is -infinity for an impossible state.

@@ -1,38 +1,19 @@
 // A solution's beliefs and contradictions, and the pieces that it leaves as too large.
 
-import beliefs { Contradiction, Model, Network, Problem, Solution, TooLarge }
+import beliefs { Contradiction, Model, Network, Problem, TooLarge }
 import random
+import ./comparing { expect_enumeration }
 import ./plain {
-  Mix, Plain, agreement, alike, are_close, chain, grid, must_agree, must_differ, name, random_graph,
+  Mix, agreement, alike, are_close, chain, grid, must_agree, must_differ, name, random_graph,
   random_loops, triangle,
-}
-
-fn expect_enumeration(plain: Plain, solution: Solution) {
-  var impossible = List<Text>()
-  labels = plain.piece_labels()
-  answers = Map.of(Set.of(labels).keys(), label => (label, plain.piece_of(label).enumerate()))
-  for node, label in labels {
-    expected = answers[label] else {
-      expect solution.belief(name(node)) fails Contradiction { .. }
-      impossible.push(name(node))
-      continue
-    }
-
-    belief = solution.belief(name(node))
-    expect belief.accuracy == :exact and are_close(belief.probabilities, expected[node])
-    for state, probability in expected[node] {
-      if probability == 0.0 { expect belief.probabilities[state] < 1e-320 }
-      if plain.evidence[node][state] == 0.0 { expect belief.probabilities[state] == 0.0 }
-    }
-  }
-
-  expect solution.contradictions() == impossible and solution.too_large() == []
 }
 
 test "each piece of a solution matches its own enumeration" (seed: u32, mix: Mix) {
   var rng = random.new(seed)
   plain = random_loops(edit rng, mix)
-  expect_enumeration(plain, plain.network().solve())
+  solution = plain.network().solve()
+  impossible = expect_enumeration(plain, node => solution.belief(node))
+  expect solution.contradictions() == impossible and solution.too_large() == []
 }
 
 test "a solution owes nothing to runs or to other evidence, and changes nothing" (

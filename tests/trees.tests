@@ -1,5 +1,6 @@
 import beliefs { Contradiction, Model, Network }
 import random
+import ./comparing { expect_enumeration }
 import ./plain {
   Changing, Mix, Plain, PlainEdge, alike, are_close, chain, must_agree, name, random_graph,
   random_pieces, random_weights, star,
@@ -7,20 +8,10 @@ import ./plain {
 
 type NodeCount = Int where 1 <= it <= 6
 
-fn expect_enumeration(plain: Plain, network: Network) {
-  expected = plain.enumerate()
-  for node, evidence in plain.evidence {
-    probabilities = expected else {
-      expect network.belief(name(node)) fails Contradiction { .. }
-      continue
-    }
-
-    belief = network.belief(name(node))
-    expect belief.accuracy == :exact and are_close(belief.probabilities, probabilities[node])
-    for state, weight in evidence {
-      if weight == 0.0 { expect belief.probabilities[state] == 0.0 }
-    }
-  }
+fn expect_exact_run(plain: Plain, edit network: Network) {
+  report = network.run()
+  impossible = expect_enumeration(plain, node => network.belief(node))
+  expect report.accuracy == :exact and report.contradictions == impossible
 }
 
 test "a tree matches enumeration as its evidence changes" (seed: u32, mix: Mix, size: NodeCount) {
@@ -28,10 +19,7 @@ test "a tree matches enumeration as its evidence changes" (seed: u32, mix: Mix, 
   var plain = random_graph(edit rng, mix, size)
   var network = plain.network()
   for _ in 0..4 {
-    report = network.run()
-    expect report.accuracy == :exact
-    expect report.contradictions.size == if plain.enumerate() is none { size } else { 0 }
-    expect_enumeration(plain, network)
+    expect_exact_run(plain, edit network)
     for _ in 0..1 + rng.below(3) {
       plain.change_evidence(edit network, edit rng, mix)
       if rng.chance(0.5) { _ = network.run(max_updates: rng.below(4)) }
@@ -48,20 +36,7 @@ test "each piece of a forest matches its own enumeration" (
   var plain = random_pieces(edit rng, mix)
   var network = plain.network()
   for _ in 0..3 {
-    report = network.run()
-    var impossible = List<Text>()
-    for node in 0..plain.evidence.size {
-      expected = plain.piece_of(node).enumerate() else {
-        expect network.belief(name(node)) fails Contradiction { .. }
-        impossible.push(name(node))
-        continue
-      }
-
-      belief = network.belief(name(node))
-      expect belief.accuracy == :exact and are_close(belief.probabilities, expected[node])
-    }
-
-    expect report.accuracy == :exact and report.contradictions == impossible
+    expect_exact_run(plain, edit network)
     for _ in 0..1 + rng.below(4) {
       plain.change(edit network, edit rng, mix, changing)
       if rng.chance(0.5) { _ = network.run(max_updates: rng.below(4)) }
@@ -81,9 +56,8 @@ test "nodes with hundreds of states match enumeration" {
   model.connect("n0", "n1", rows)
   var network = Network.new(model)
   for node, weights in evidence { network.set_evidence(name(node), weights) }
-  _ = network.run()
   plain = Plain { evidence, edges: [PlainEdge { first: 0, second: 1, rows }] }
-  expect_enumeration(plain, network)
+  expect_exact_run(plain, edit network)
 }
 
 test "a resumed tree gives the very same numbers as a new one" (
