@@ -2,7 +2,7 @@ import ./samples { Level }
 
 type Count = Int where 1 <= it <= 20
 
-test "agrees with searching a plain list" (count: Count, steps: List<(u8, Level)>) {
+test "an agenda agrees with searching a plain list" (count: Count, steps: List<(u8, Level)>) {
   var agenda = Agenda.new(count), plain = List.filled(count, 0.0)
   for (pick, level) in steps {
     agenda.set(pick % count, level.change)
@@ -12,7 +12,7 @@ test "agrees with searching a plain list" (count: Count, steps: List<(u8, Level)
   }
 }
 
-test "finds the first change above a tolerance, from any start" (
+test "an agenda finds the first change above a tolerance, from any start" (
   levels: List<Level>,
   limit: Level,
 ) {

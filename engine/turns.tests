@@ -3,7 +3,10 @@ import ./samples { Level }
 type PieceNumber = Size where it < 5
 type Step = set(u8, Level) | take_turn(Level) | rewind
 
-test "agrees with going round a plain list" (pieces: List<PieceNumber>, steps: List<Step>) {
+test "taking turns agrees with going round a plain list" (
+  pieces: List<PieceNumber>,
+  steps: List<Step>,
+) {
   var turns = Turns.new(5, pieces.map(piece => Size(piece)))
   var changes = List.filled(pieces.size, 0.0), line: List<Int> = [0, 1, 2, 3, 4]
   for step in steps {

@@ -66,7 +66,7 @@ fn expect_accounted_for(network: Network, node: Str) {
   }
 }
 
-test "their logs account for it whatever the weights, and as evidence changes" (
+test "the logs of the pushes and the evidence account for the belief, whatever the weights" (
   seed: u32,
   mix: Mix,
 ) {

@@ -16,7 +16,10 @@ fn groups_around(plain: Plain, node: Size) -> List<List<Int>> {
   own.map(edge => edge.first + edge.second - node).group_by(other => labels[other]).values()
 }
 
-test "each push is what the node would believe from that side alone" (seed: u32, mix: Mix) {
+test "in a solution, a push is what the node would believe from that side alone" (
+  seed: u32,
+  mix: Mix,
+) {
   var rng = random.new(seed)
   plain = random_loops(edit rng, mix)
   solution = plain.network().solve()

@@ -51,7 +51,7 @@ test "withdrawn evidence doesn't live on around a loop" {
   expect network.belief("n2").probabilities == [0.5, 0.5]
 }
 
-test "nor does a contradiction, around a loop that's far from its cause" {
+test "a contradiction goes with its evidence, even around a loop that's far from it" {
   // A chain of 2,000 nodes ends in a triangle, and all of them have to agree.
   var plain = chain(2003, must_agree())
   plain.connect(2002, 2000, must_agree())
@@ -66,7 +66,7 @@ test "nor does a contradiction, around a loop that's far from its cause" {
   expect network.belief("n2002").probabilities == [1.0, 0.0]
 }
 
-test "nor around a loop that isn't strong" {
+test "a contradiction goes with its evidence, around a loop that isn't strong" {
   // n3 hangs off a weak triangle, and has to agree with n0.
   var plain = triangle(alike(2.0))
   plain.hang(0, must_agree())

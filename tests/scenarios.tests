@@ -42,7 +42,7 @@ test "no combination of a piece's states is likelier than its scenario" (seed: u
   expect_likeliest(random_loops(edit rng, mix))
 }
 
-test "among many scenarios that tie, it's one of them and not a mixture" (seed: u32) {
+test "where many combinations tie, the scenario is one of them and not a mixture" (seed: u32) {
   var rng = random.new(seed)
   var plain = random_loops(edit rng, :with_zeros)
   for edit weights in plain.evidence { weights.fill(1.0) }

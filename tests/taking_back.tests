@@ -157,7 +157,7 @@ test "a table that's taken back no longer decides a strong piece" {
   expect network.belief("n1").probabilities == [0.5, 0.5]
 }
 
-test "nor does an observation that it passed on" {
+test "an observation no longer decides a strong piece once its edge's table is taken back" {
   var plain = grid(4, alike(4.0))
   plain.evidence[15] = [1.0, 2.0]
   plain.hang(0, alike(4.0))
@@ -273,7 +273,7 @@ test "at a loose tolerance, many hints that are cleared don't add up to a lean" 
   expect network.run(tolerance: 0.01).updates == 0
 }
 
-test "nor does a cleared observation last, in a loop that's just short of strong" {
+test "at a loose tolerance, a cleared observation leaves no lean in a loop that's nearly strong" {
   var network = triangle(alike(190.0)).network()
   network.observe("n0", "a")
   _ = network.run(tolerance: 0.01)
@@ -392,7 +392,7 @@ fn replace_most_tables(
   }
 }
 
-test "nor does a table that's taken back, on any edge" (seed: u32, mix: Mix) {
+test "a table that's taken back leaves no lean, on any edge" (seed: u32, mix: Mix) {
   var rng = random.new(seed)
   var plain = random_alike(edit rng)
   state_count = plain.evidence[0].size

@@ -62,7 +62,7 @@ test "states that the model treats alike are exactly tied, at any point" (seed: 
   }
 }
 
-test "they're exactly tied in a solution too" (seed: u32, mix: Mix) {
+test "states that the model treats alike are exactly tied in a solution" (seed: u32, mix: Mix) {
   var rng = random.new(seed)
   var plain = random_loops(edit rng, mix)
   var twins = plain.evidence.map(weights => List.filled_by(weights.size, state => state))

@@ -33,7 +33,10 @@ test "each update is the largest of the piece whose turn it is, and new evidence
   }
 }
 
-test "a new table resumes too, in the same order and with the same turn" (seed: u32, mix: Mix) {
+test "a run resumes after a new table, in the same order and with the same turn" (
+  seed: u32,
+  mix: Mix,
+) {
   var rng = random.new(seed)
   var plain = random_graph(edit rng, mix, 5, extra_edges: rng.below(4))
   if rng.chance(0.5) { plain.add(random_pieces(edit rng, mix, extra_edges: 2)) }
@@ -132,7 +135,7 @@ test "after converging, no message would change by more than the tolerance" (see
   expect all_messages(plain, network).all(seen => seen.change() <= 1e-6 + 1e-12)
 }
 
-test "nor would one whatever the weights, the tolerance and the earlier runs" (
+test "a converged run leaves no change above its tolerance, whatever the weights and earlier runs" (
   seed: u32,
   mix: Mix,
   changing: Changing,
