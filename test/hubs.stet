@@ -3,24 +3,11 @@
 
 import beliefs { Model, Network }
 import random
-
-data Mistake { what: Text }
+import ./checks { Trial, alike }
 
 // Each takes a few seconds at most. Going through a hub's neighbors at every step would take
 // minutes.
 const time_limit = 10s
-
-fn check(is_right: Bool, what: Str) {
-  if not is_right { fail Mistake { what } }
-}
-
-fn check_time(title: Str, start: MonotonicTime) {
-  taken = Clock.monotonic() - start
-  Console.print("{title}: {taken.ms()} ms")
-  check(taken < time_limit, "the time for {title}")
-}
-
-fn alike(ratio: F64) -> List<List<F64>> { [[ratio, 1.0], [1.0, ratio]] }
 
 fn run_a_hub_on_a_restless_loop() {
   var model = Model.new()
@@ -36,16 +23,16 @@ fn run_a_hub_on_a_restless_loop() {
 
   var network = Network.new(model)
   network.set_evidence("y", [9.0, 1.0])
-  start = Clock.monotonic()
+  trial = Trial.start("4,000 leaves on a loop that never settles", time_limit)
   report = network.run()
-  check_time("4,000 leaves on a loop that never settles", start)
-  check(report.accuracy == :approximate(:not_converged), "the accuracy")
-  check(report.updates == 400 * 4003 and report.contradictions == [], "the report")
+  trial.check_time()
+  trial.check(report.accuracy == :approximate(:not_converged), "the accuracy")
+  trial.check(report.updates == 400 * 4003 and report.contradictions == [], "the report")
 
   solution = network.solve()
-  check(solution.belief("h").probabilities[0].is_near(0.9, 1e-12), "the hub")
+  trial.check(solution.belief("h").probabilities[0].is_near(0.9, 1e-12), "the hub")
   for leaf in 0..4000 {
-    check(solution.belief("{leaf}").probabilities[0].is_near(0.74, 1e-12), "a leaf")
+    trial.check(solution.belief("{leaf}").probabilities[0].is_near(0.74, 1e-12), "a leaf")
   }
 }
 
@@ -60,10 +47,10 @@ fn find_a_shop_too_large() {
   }
 
   network = Network.new(model)
-  start = Clock.monotonic()
+  trial = Trial.start("150,000 customers of 3,000 products", time_limit)
   solution = network.solve()
-  check_time("150,000 customers of 3,000 products", start)
-  check(solution.too_large().size == 153_000, "too large")
+  trial.check_time()
+  trial.check(solution.too_large().size == 153_000, "too large")
 }
 
 fn solve_among_one_state_nodes() {
@@ -80,10 +67,10 @@ fn solve_among_one_state_nodes() {
   }
 
   network = Network.new(model)
-  start = Clock.monotonic()
+  trial = Trial.start("22 nodes that are all joined, and 50,000 with one state", time_limit)
   solution = network.solve()
-  check_time("22 nodes that are all joined, and 50,000 with one state", start)
-  check(solution.belief("0").probabilities[0].is_near(0.498096, 5e-7), "node 0")
+  trial.check_time()
+  trial.check(solution.belief("0").probabilities[0].is_near(0.498096, 5e-7), "node 0")
 }
 
 fn main() {

@@ -4,10 +4,9 @@
 
 import beliefs { Model, Network, Solution }
 import random
+import ./checks { Trial, alike }
 
 data Sketch { title: Text, node_count: Size, pairs: List<(Int, Int)> }
-
-data Mistake { title: Text, what: Text }
 
 // Each takes about a second at most. Quadratic work would take many minutes.
 const time_limit = 30s
@@ -49,43 +48,48 @@ fn Sketch.network(self, is_shuffled: Bool) -> Network {
 
   var model = Model.new()
   for node in nodes { model.add_node("{node}", ["a", "b"]) }
-  for (first, second) in pairs {
-    model.connect("{first}", "{second}", [[4.0, 1.0], [1.0, 4.0]])
-  }
+  for (first, second) in pairs { model.connect("{first}", "{second}", alike(4.0)) }
 
   var network = Network.new(model)
   network.observe("0", "a")
   network
 }
 
-fn Sketch.check(self, is_right: Bool, what: Str) {
-  if not is_right { fail Mistake { title: @title, what } }
+fn Sketch.start_trial(self, is_shuffled: Bool) -> Trial {
+  Trial.start(if is_shuffled { "{@title}, shuffled" } else { @title }, time_limit)
 }
 
-// `last` is the probability that the last node is a, or none if it should be too large.
-fn Sketch.solve(self, last: F64?, max_cost: Size = 10_000_000) {
+// The last node should be a with the probability `last`.
+fn Sketch.solve(self, last: F64, max_cost: Size = 10_000_000) {
   for is_shuffled in [false, true] {
     network = @network(is_shuffled)
-    start = Clock.monotonic()
+    trial = @start_trial(is_shuffled)
     solution = network.solve(max_cost)
-    @check(solution.too_large().size == if last is none { @node_count } else { 0 }, "too large")
-    if last is some(expected) { @read_all(solution, expected) }
-    taken = Clock.monotonic() - start
-    Console.print("{@title}{if is_shuffled { ", shuffled" } else { "" }}: {taken.ms()} ms")
-    @check(taken < time_limit, "time")
+    trial.check(solution.too_large().is_empty(), "too large")
+    @read_all(trial, solution, last)
+    trial.check_time()
   }
 }
 
-fn Sketch.read_all(self, solution: Solution, last: F64) {
+fn Sketch.find_too_large(self) {
+  for is_shuffled in [false, true] {
+    network = @network(is_shuffled)
+    trial = @start_trial(is_shuffled)
+    trial.check(network.solve().too_large().size == @node_count, "too large")
+    trial.check_time()
+  }
+}
+
+fn Sketch.read_all(self, trial: Trial, solution: Solution, last: F64) {
   var neighbor_count = 0
   for node in 0..@node_count {
-    @check(solution.belief("{node}").likeliest() == "a", "a belief")
+    trial.check(solution.belief("{node}").likeliest() == "a", "a belief")
     for push in solution.explain("{node}").pushes { neighbor_count += push.neighbors.size }
   }
 
-  @check(neighbor_count == 2 * @pairs.size, "the pushes")
-  @check(solution.scenario("0").states.all(each => each.state == "a"), "the scenario")
-  @check(
+  trial.check(neighbor_count == 2 * @pairs.size, "the pushes")
+  trial.check(solution.scenario("0").states.all(each => each.state == "a"), "the scenario")
+  trial.check(
     solution.belief("{@node_count - 1}").probabilities[0].is_near(last, 5e-7),
     "the last belief",
   )
@@ -96,17 +100,12 @@ fn Sketch.read_all(self, solution: Solution, last: F64) {
 fn Sketch.replace_tables(self, last: F64) {
   var network = @network(is_shuffled: true)
   _ = network.run()
-  start = Clock.monotonic()
-  for (first, second) in @pairs {
-    network.set_table("{first}", "{second}", [[3.0, 1.0], [1.0, 3.0]])
-  }
-
-  replacing = Clock.monotonic() - start
-  @check(network.run().accuracy == :exact, "the accuracy")
-  taken = Clock.monotonic() - start
-  Console.print("{@title}, new tables: {replacing.ms()} ms, or with a run {taken.ms()} ms")
-  @check(taken < time_limit, "time")
-  @check(
+  trial = @start_trial(is_shuffled: true)
+  for (first, second) in @pairs { network.set_table("{first}", "{second}", alike(3.0)) }
+  trial.check_time("new tables")
+  trial.check(network.run().accuracy == :exact, "the accuracy")
+  trial.check_time("new tables and a run")
+  trial.check(
     network.belief("{@node_count - 1}").probabilities[0].is_near(last, 1e-12),
     "the last belief",
   )
@@ -117,7 +116,7 @@ fn main() {
   grid(6, 1000).solve(last: 0.501222)  // This was worked out with a transfer matrix.
   ring(100_000).solve(last: 0.8)
   triangles(30_000).solve(last: 17.0 / 19.0)
-  grid(500, 500).solve(last: none)
+  grid(500, 500).find_too_large()
   grid(1, 100_000).solve(last: 0.5, max_cost: 0)
   star(100_000).solve(last: 0.8, max_cost: 0)
   grid(1, 100_000).replace_tables(last: 0.5)
