@@ -33,7 +33,7 @@ pub type Solution {
 // Works out the exact answers for the evidence as it stands, loops and all. It needs no run.
 //
 // Each connected piece is answered by itself. One with loops is left as too large if solving it
-// would work through more than `max_cost` combinations of states. README.md says how they're
+// would work through more than `max_cost` combinations of states. NOTES.md says how they're
 // counted.
 pub fn Network.solve(self, max_cost: Size = 10_000_000) -> Solution {
   claim identical(result.names, @names) and result.evidence.size == @exchange.nodes.size
