@@ -1,5 +1,8 @@
 // Passes messages between numbered nodes. The pieces take turns, and each sends its message that
 // would change most.
+//
+// This file runs. withdrawing.stet takes in new evidence and tables, and sleep.stet has a shortcut
+// for busy hubs. The steps that are marked `inline` are those of every update.
 
 part sleep, withdrawing
 
@@ -26,10 +29,10 @@ pub type Exchange {
   pub readonly has_loops: Bool,
   pub readonly contradicted: Set<Size> = Set(),  // This is up to date after each run.
   pub readonly edges: List<Edge>,
-  pub readonly leans: Leans,
-  messages: Messages,
-  turns: Turns,
-  sleep: Sleep,
+  pub readonly leans: Leans,  // What's left in each piece of anything that was taken back.
+  messages: Messages,         // Where each message goes, and whether it has been sent.
+  turns: Turns,               // How much each would change, and whose turn it is.
+  sleep: Sleep,               // The hubs that keep bounds.
   stale: Stale,
   scratch: Scratch = Scratch {},
 }
@@ -234,7 +237,7 @@ fn Exchange.refresh(edit self, node: Size) {
   @wake_leaders(@messages.piece_of[node])
 }
 
-// Works out a message from one row of `views`, and how much it would change.
+// Works out a message from one row of `scratch.views`, and how much it would change.
 fn Exchange.offer(edit self, number: Size, row: Size) {
   message = @messages.all[number]
   size = @nodes[message.sender].state_count()
