@@ -1,8 +1,8 @@
 // Passes messages between numbered nodes. The pieces take turns, and each sends its message that
 // would change most.
 //
-// This file runs. withdrawing.stet takes in new evidence and tables, and sleep.stet has a shortcut
-// for busy hubs. The steps that are marked `inline` are those of every update.
+// This file has the run itself, whose small steps are `inline` because every update takes them.
+// withdrawing.stet takes in new evidence and tables, and sleep.stet has a shortcut for busy hubs.
 
 part sleep, withdrawing
 
